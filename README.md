@@ -1,0 +1,3 @@
+# sowcycles
+
+Rebuilds each sow's breeding cycles from barn records.

@@ -1,0 +1,41 @@
+import ./sheet { BadLine, Unreadable }
+
+test "a file changes the stages that it names, and no others" {
+  expect parse("\u{feff}Max;Stage;Min\r\n118; Pregnancy ;112\r\n;;\r\n7;weaning to mating;4\r\n")
+    == Ranges {
+      pregnancy: Range { min: 112, max: 118 },
+      weaning_to_mating: Range { min: 4, max: 7 },
+    }
+}
+
+test "what is written reads back the same" (ranges: Ranges) {
+  if ranges.pregnancy.min == 0 {
+    expect parse(ranges.to_csv()) fails Unreadable { .. }
+  } else {
+    expect parse(ranges.to_csv()) == ranges
+  }
+}
+
+fn faults(text: Str) -> List<Text> {
+  _ = parse(text) catch e { return e.lines.map(bad => "{bad.line}: {bad.reason}") }
+  []
+}
+
+test "every bad row is reported" {
+  expect faults("stage,min,max\nnursing,30,20\nnursing,1,2\nheat,-1,2\npregnancy,1\nheat,1,2,3")
+    == [
+      "2: min is above max",
+      "3: nursing is given twice",
+      "4: min has to be a whole number from 0 to 65535, not '-1'",
+      "5: the column 'max' is blank",
+      "6: the row has more cells than the header",
+    ]
+  expect faults("stage,min,max\nsleep,1,2")[0].starts_with("2: unknown stage 'sleep'")
+}
+
+test "a file that isn't a table of ranges is refused" {
+  expect faults("") == ["1: the file has no header"]
+  expect faults("stage,min\n") == ["1: the header has no column 'max'"]
+  expect faults("stage,min,max,Min\n") == ["1: the header has the column 'min' twice"]
+  expect faults("stage,min,max\n\"heat,1,2\n") == ["2: a quote isn't closed"]
+}
