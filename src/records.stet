@@ -1,0 +1,104 @@
+// The barn records, and how they're read from a file.
+import time
+import ./sheet { BadRow, Row }
+
+// Days since 1970-01-01.
+pub type Day = Int
+
+// An estimate can fall outside the years 0 to 9999, though a record can't.
+pub fn date_text(day: Day) -> Text {
+  number = time.DayNumber.of(day) else return "(off the calendar)"
+  "{time.Date.from_day_number(number)}"
+}
+
+// Records have no time of day, so a sow's events of one day are taken in this order. Piglets that
+// arrive on the day of a weaning come after it, as they do for a nurse sow.
+pub table Kind   | word: Str        | counts_piglets: Bool {
+  entry          | "entry"          | false
+  birth          | "birth"          | true
+  piglet_death   | "piglet-death"   | true
+  moved_out      | "transfer"       | true
+  part_weaning   | "part-weaning"   | true
+  weaning        | "weaning"        | true
+  moved_in       | "transfer"       | true
+  check_pregnant | "check-pregnant" | false
+  check_open     | "check-open"     | false
+  abortion       | "abortion"       | false
+  mating         | "mating"         | false
+  removal        | "removal"        | false
+}
+
+// What one line says of one sow. A transfer is an event for each of its two sows.
+pub data Event {
+  line: Int,
+  day: Day,
+  kind: Kind,
+  piglets: u16 = 0,
+  other: Text = "",  // the boar of a mating, or the other sow of a transfer
+}
+
+pub data Record { sow: Text, event: Event }
+
+pub fn normal_tag(written: Str) -> Text { written.upper_ascii() }
+
+fn printable(text: Str, column: Str) -> Str {
+  if text.char_list().any(c => c.is_unsafe_to_print()) {
+    fail BadRow { reason: "the column '{column}' has a control character" }
+  }
+
+  text
+}
+
+fn read_tag(row: Row, column: Str) -> Text { normal_tag(printable(row.required(column), column)) }
+
+fn read_day(row: Row) -> Day {
+  text = row.required("date")
+  date = time.Date.parse(text)
+    else fail BadRow { reason: "'{text}' isn't a date, written as YYYY-MM-DD" }
+  date.day_number()
+}
+
+fn read_kind(row: Row) -> Kind {
+  word = row.keyword("event")
+  Kind.all.first_where(kind => kind.word == word) else {
+    known = Kind.all.filter(kind => kind is not :moved_in).map(kind => kind.word).join(", ")
+    fail BadRow { reason: "unknown event '{word}' (the events are {known})" }
+  }
+}
+
+fn read_row(row: Row, edit records: List<Record>) {
+  day = read_day(row)
+  sow = read_tag(row, "sow")
+  kind = read_kind(row)
+  var event = Event { line: row.line, day, kind }
+  if kind.counts_piglets { event.piglets = row.number("piglets") }
+  if kind is :mating { event.other = printable(row.cell("boar"), "boar") }
+  if kind is :moved_out {
+    event.other = read_tag(row, "to")
+    if event.other == sow {
+      fail BadRow { reason: "a transfer needs two different sows" }
+    }
+
+    records.push(Record { sow: event.other, event: Event { ..event, kind: :moved_in, other: sow } })
+  }
+
+  records.push(Record { sow, event })
+}
+
+pub fn parse(text: Str) -> List<Record> {
+  var records = List<Record>()
+  sheet.each_row(
+    text,
+    ["date", "sow", "event"],
+    ["piglets", "to", "boar"],
+    row => read_row(row, edit records),
+  )
+
+  records
+}
+
+// The line only decides between events that are otherwise the same, so the order in which they
+// were entered changes nothing.
+pub fn sort_events(edit events: List<Event>) {
+  events.sort_by(event => (event.day, Int(event.kind), event.piglets, event.other[..], event.line))
+}
