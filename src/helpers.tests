@@ -1,4 +1,5 @@
 // Short ways for tests to write a sow's records.
+import ./findings { Finding }
 import ./records { Event, Kind }
 
 // Reads events such as "0 mating; 115 birth 12; 116 moved_out 2": a day, a kind and a count of
@@ -18,4 +19,21 @@ pub fn events(script: Str) -> List<Event> {
 
   records.sort_events(edit found)
   found
+}
+
+// Describes each finding in a few words, followed by its lines.
+pub fn brief(found: [Finding]) -> List<Text> {
+  found.map(finding => {
+    words = match finding.problem {
+      :set_aside(_, misfit) => "{misfit.name}"
+      :unrecorded(missing, when) => "unrecorded {missing.name} {when.day}"
+      :no_mating_in_range(days) => "nearest mating {days}"
+      :two_matings_fit(_) => "two matings"
+      :out_of_range(interval, days, _) => "{interval.name} {days}"
+      :piglet_difference(missing) => "missing {missing}"
+      :lone_record(_) => "lone"
+    }
+
+    "{words} {finding.lines}"
+  })
 }

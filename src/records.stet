@@ -102,3 +102,19 @@ pub fn parse(text: Str) -> List<Record> {
 pub fn sort_events(edit events: List<Event>) {
   events.sort_by(event => (event.day, Int(event.kind), event.piglets, event.other[..], event.line))
 }
+
+// Returns the sorted events that are dated from `first` to `last`, both included.
+pub fn between(events: [Event], first: Day, last: Day) -> [Event] {
+  later = events[events.partition_point(event => event.day < first)..]
+  later[..later.partition_point(event => event.day <= last)]
+}
+
+pub fn Event.is_loss(self) -> Bool { @kind is :check_open | :abortion }
+
+pub fn Event.is_breeding(self) -> Bool { @kind is :mating | :check_pregnant or @is_loss() }
+
+pub fn Event.takes_piglets(self) -> Bool {
+  @kind is :piglet_death | :moved_out | :part_weaning | :weaning
+}
+
+pub fn Event.changes_litter(self) -> Bool { @takes_piglets() or @kind is :moved_in }
