@@ -1,0 +1,174 @@
+// Decides which births a sow had, and links each to its mating. The rest of a cycle is built
+// around them.
+import ./findings { Estimate, Finding, estimate, set_aside }
+import ./ranges { Range, Ranges }
+import ./records { Day, Event, between }
+
+pub type Source = recorded(Event) | inferred(Estimate, evidence: Event)
+
+pub data Birth { day: Day, source: Source, mating: Event? = none }
+
+pub fn Birth.record(self) -> Event? {
+  if @source is :recorded(event) { event } else { none }
+}
+
+// The record that shows that there was a birth.
+pub fn Birth.evidence(self) -> Event {
+  match @source {
+    :recorded(event) => event
+    :inferred(_, event) => event
+  }
+}
+
+pub fn is_mating_for(event: Event, birth_day: Day, pregnancy: Range) -> Bool {
+  event.kind is :mating and pregnancy.allows(birth_day - event.day)
+}
+
+// Of the matings that fit, prefers one that no loss follows, and then the most typical length.
+fn best_mating(events: [Event], day: Day, previous_birth: Day?, pregnancy: Range) -> Event? {
+  lost = between(events, day - pregnancy.max, day - 1).last_where(event => event.is_loss())?.day
+  events
+    .filter(event => is_mating_for(event, day, pregnancy) and is_after(event, previous_birth))
+    .min_by(event => (not is_after(event, lost), (day - event.day - pregnancy.typical()).abs()))
+}
+
+fn is_after(event: Event, day: Day?) -> Bool { event.day > (day else return true) }
+
+// Counts the things that bear a birth out, with its mating worth more than its weaning.
+fn support(birth: Event, events: [Event], ranges: Ranges) -> Int {
+  before = between(events, birth.day - ranges.pregnancy.max, birth.day - ranges.pregnancy.min)
+  after = between(events, birth.day + ranges.nursing.min, birth.day + ranges.nursing.max)
+  mated = if before.any(event => event.kind is :mating) { 2 } else { 0 }
+  weaned = if after.any(event => event.kind is :weaning) { 1 } else { 0 }
+  mated + weaned
+}
+
+// Adds a birth in its place by date. If another is less than a pregnancy away, returns that one
+// instead.
+fn add_unless_near(edit births: List<Birth>, take birth: Birth, pregnancy: Range) -> Event? {
+  at = births.partition_point(other => other.day < birth.day)
+  for other in births[max(at - 1, 0)..].first_items(2) {
+    if (other.day - birth.day).abs() < pregnancy.min { return other.evidence() }
+  }
+
+  births.insert(at, birth)
+  none
+}
+
+// A sow with piglets has given birth. That's believed if her last mating fits, or if nothing in
+// the last pregnancy's length speaks against it.
+fn birth_before_piglets(event: Event, events: [Event], ranges: Ranges) -> Estimate? {
+  pregnancy = ranges.pregnancy
+  is_weaning = event.kind is :weaning
+  earliest = event.day - ranges.nursing.max
+  latest = if is_weaning { event.day - ranges.nursing.min } else { event.day }
+  last = between(events, earliest - pregnancy.max, event.day - 1)
+    .last_where(each => each.kind is :mating or each.is_loss())
+  if last is some(last_mating) and last_mating.kind is :mating {
+    mating = between(events, last_mating.day - ranges.heat.max, last_mating.day)
+        .first_where(each => each.kind is :mating)
+      else panic("the last mating is among them")
+    fitting = estimate(
+      mating.day + pregnancy.typical(),
+      max(earliest, mating.day + pregnancy.min),
+      min(latest, last_mating.day + pregnancy.max),
+    )
+    if fitting is not none { return fitting }
+  }
+
+  likely = if is_weaning { event.day - ranges.nursing.typical() } else { event.day }
+  if last is some(objection) and objection.day > likely - pregnancy.min { return none }
+  estimate(likely, earliest, latest)
+}
+
+// A sow that was checked pregnant, and is next mated a pregnancy and a nursing later, has had a
+// litter in between.
+fn birth_before_mating(event: Event, events: [Event], ranges: Ranges) -> Estimate? {
+  pregnancy = ranges.pregnancy
+  earliest = event.day - ranges.weaning_to_mating.max - ranges.nursing.max
+  latest = event.day - ranges.weaning_to_mating.min - ranges.nursing.min
+  before = between(events, earliest - pregnancy.max, event.day - 1)
+  at = try before.find_last_where(each => each.kind is :mating)
+  since = before[at..]
+  if since.any(each => each.is_loss()) or not since.any(each => each.kind is :check_pregnant) {
+    return none
+  }
+
+  mated = before[at].day
+  estimate(
+    mated + pregnancy.typical(),
+    max(earliest, mated + pregnancy.min),
+    min(latest, mated + pregnancy.max),
+  )
+}
+
+// Returns the days of her births in order, with no matings yet. Of two that are too close
+// together, the one with more support stands, and a recorded one always beats an inferred one.
+fn choose(events: [Event], left: Day?, ranges: Ranges, edit found: List<Finding>) -> List<Birth> {
+  var births = List<Birth>()
+  recorded = events.filter(event => event.kind is :birth)
+  for event in recorded.sorted_by(birth => -support(birth, events, ranges)) {
+    birth = Birth { day: event.day, source: :recorded(event) }
+    if add_unless_near(edit births, birth, ranges.pregnancy) is some(other) {
+      found.push(set_aside(event, :near_another_birth, [other]))
+    }
+  }
+
+  for event in events {
+    when = if event.changes_litter() {
+      birth_before_piglets(event, events, ranges) else continue
+    } else if event.kind is :mating {
+      birth_before_mating(event, events, ranges) else continue
+    } else {
+      continue
+    }
+
+    in_herd =
+      estimate(when.day, when.earliest, min(when.latest, left else when.latest)) else continue
+    birth = Birth { day: in_herd.day, source: :inferred(in_herd, event) }
+    _ = add_unless_near(edit births, birth, ranges.pregnancy)
+  }
+
+  births
+}
+
+spec fn fits(event: Event, birth_day: Day, pregnancy: Range) -> Bool {
+  event.kind is :mating and event.day + pregnancy.min <= birth_day <= event.day + pregnancy.max
+}
+
+// A birth's mating, if it has one, is among her events and is an allowed pregnancy before it.
+pub spec fn is_rightly_linked(birth: Birth, events: [Event], pregnancy: Range) -> Bool {
+  if birth.mating is some(mating) {
+    events.has(mating) and fits(mating, birth.day, pregnancy)
+  } else {
+    true
+  }
+}
+
+// Returns one animal's births in order, each with its mating if one fits. `left` is the day on
+// which she left the herd.
+pub fn find(events: [Event], left: Day?, ranges: Ranges, edit found: List<Finding>) -> List<Birth> {
+  claim every birth in result { is_rightly_linked(birth, events, ranges.pregnancy) }
+
+  // A birth goes without a mating only if none since her previous birth fits it.
+  claim every i, birth in result {
+    if birth.mating is none {
+      every event in events {
+        not fits(event, birth.day, ranges.pregnancy) or (i > 0 and event.day <= result[i - 1].day)
+      }
+    }
+  }
+
+  // A mating is never from before her previous birth.
+  claim every i in 1..result.size {
+    if result[i].mating is some(mating) { mating.day > result[i - 1].day }
+  }
+
+  var births = List<Birth>()
+  for birth in choose(events, left, ranges, edit found) {
+    mating = best_mating(events, birth.day, births.last()?.day, ranges.pregnancy)
+    births.push(Birth { ..birth, mating })
+  }
+
+  births
+}

@@ -1,0 +1,64 @@
+import ./helpers { brief, events }
+
+// Returns each birth's day and its mating's, and then the findings. ~ marks an inferred birth.
+fn outcome(script: Str, ranges: Ranges = Ranges {}) -> List<Text> {
+  var found = List<Finding>()
+  links = find(events(script), none, ranges, edit found).map(birth => {
+    mark = if birth.record() is none { "~" } else { "" }
+    mated = birth.mating.map(mating => "{mating.day}") else "none"
+    "{mark}{birth.day} from {mated}"
+  })
+
+  links + brief(found)
+}
+
+test "both ends of the pregnancy range are allowed, and nothing beyond them" {
+  expect outcome("0 mating; 109 birth") == ["109 from none"]
+  expect outcome("0 mating; 110 birth") == ["110 from 0"]
+  expect outcome("0 mating; 120 birth") == ["120 from 0"]
+  expect outcome("0 mating; 121 birth") == ["121 from none"]
+  expect outcome("0 mating; 121 birth", Ranges { pregnancy: Range { min: 121, max: 121 } })
+    == ["121 from 0"]
+}
+
+test "the mating that fits is linked, whether or not it's the latest" {
+  expect outcome("0 mating; 21 mating; 136 birth") == ["136 from 21"]
+  expect outcome("0 mating; 21 mating; 115 birth") == ["115 from 0"]
+}
+
+test "of two matings that fit, one that no loss follows wins, then the typical, then the first" {
+  expect outcome("0 mating; 5 mating; 116 birth") == ["116 from 0"]
+  expect outcome("0 mating; 5 mating; 119 birth") == ["119 from 5"]
+  expect outcome("0 mating; 6 mating; 118 birth") == ["118 from 0"]
+  expect outcome("0 mating; 3 abortion; 5 mating; 116 birth") == ["116 from 5"]
+}
+
+test "a mating has one birth, however wide the range" {
+  expect outcome("0 mating; 50 birth; 150 birth", Ranges { pregnancy: Range { min: 40, max: 200 } })
+    == ["50 from 0", "150 from none"]
+}
+
+test "a stray birth doesn't displace the real one" {
+  expect outcome("0 mating; 60 birth; 115 birth") == ["115 from 0", "near_another_birth [2, 3]"]
+  expect outcome("60 birth; 115 birth; 136 weaning")
+    == ["115 from none", "near_another_birth [1, 2]"]
+}
+
+test "piglets show a birth that wasn't recorded" {
+  expect outcome("0 mating; 140 weaning 9") == ["~115 from 0"]
+  expect outcome("0 mating; 2 mating; 111 piglet_death 1; 135 weaning 9") == ["~111 from 0"]
+  expect outcome("140 weaning 9") == ["~114 from none"]
+  expect outcome("0 mating; 28 check_open; 170 weaning 9") == ["~144 from none"]
+}
+
+test "piglets under the tag of a pregnant or an empty sow show no birth" {
+  expect outcome("0 mating; 80 weaning 9").is_empty()
+  expect outcome("0 mating; 21 mating; 130 weaning 9").is_empty()
+  expect outcome("0 mating; 60 abortion; 140 weaning 9").is_empty()
+}
+
+test "a mating a whole cycle after a checked pregnancy shows a birth" {
+  expect outcome("0 mating; 28 check_pregnant; 145 mating") == ["~115 from 0"]
+  expect outcome("0 mating; 145 mating").is_empty()
+  expect outcome("0 mating; 28 check_pregnant; 125 mating").is_empty()
+}
