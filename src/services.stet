@@ -1,0 +1,249 @@
+// Groups a cycle's matings and checks into services, and decides how each one ended. A service is
+// all the matings of one heat.
+import ./births { Birth }
+import ./findings { Estimate, Finding, Misfit, estimate, set_aside, unrecorded }
+import ./ranges { Ranges }
+import ./records { Day, Event }
+
+pub type Outcome =
+  | pending
+  | birth
+  | returned(days: Int)  // she was mated again
+  | checked_open(Day)
+  | aborted(Day)
+  | lost      // she was checked pregnant, and then mated again
+  | no_birth  // the longest pregnancy has passed
+  | sow_left
+
+pub data Service {
+  day: Day,
+  estimate: Estimate? = none,  // if no mating was recorded
+  events: List<Event> = [],
+  outcome: Outcome = :pending,
+}
+
+pub fn Service.last_mating_day(self) -> Day {
+  @events.last_where(event => event.kind is :mating)?.day else @day
+}
+
+pub fn Service.is_checked_pregnant(self) -> Bool {
+  @events.any(event => event.kind is :check_pregnant)
+}
+
+// What is known of the time up to a birth, or since the last one.
+pub data Setting {
+  free_from: Day?,  // when she stopped nursing her last litter, if she had one
+  birth: Birth?,
+  last_day: Day,  // today, or the day on which she left
+  has_left: Bool,
+}
+
+type Walk {
+  setting: Setting,
+  ranges: Ranges,
+  services: List<Service> = [],
+  found: List<Finding> = [],
+}
+
+fn Walk.is_nursing(self, day: Day) -> Bool { @setting.free_from is some(free) and day < free }
+
+fn Walk.is_carrying(self) -> Bool { @services.last() is some(last) and last.outcome is :birth }
+
+fn Walk.current(self) -> edit Service { @services[@services.size - 1] }
+
+fn Walk.reject(edit self, event: Event, misfit: Misfit) { @found.push(set_aside(event, misfit)) }
+
+// Adds a service, which shows that one that was still pending has failed.
+fn Walk.begin(edit self, take service: Service, evidence: Event) {
+  if edit @services.last() is some(previous) and previous.outcome is :pending {
+    if service.day - previous.last_mating_day() > @ranges.pregnancy.max {
+      previous.outcome = :no_birth
+    } else if previous.events.last_where(event => event.kind is :check_pregnant) is some(check) {
+      when = Estimate { day: service.day, earliest: check.day, latest: service.day }
+      @found.push(unrecorded(:pregnancy_loss, when, [check, evidence]))
+      previous.outcome = :lost
+    } else {
+      previous.outcome = :returned(service.day - previous.day)
+    }
+  }
+
+  @services.push(service)
+}
+
+fn Walk.is_same_heat(self, mating: Event) -> Bool {
+  @services.last() is some(last)
+    and last.estimate is none
+    and last.events.all(event => event.kind is :mating)
+    and mating.day - last.day <= @ranges.heat.max
+}
+
+fn Walk.add_mating(edit self, mating: Event) {
+  is_linked = @setting.birth?.mating is some(linked) and linked.line == mating.line
+  if @is_same_heat(mating) {
+    @current().events.push(mating)
+  } else if @is_carrying() {
+    // A later mating that fits the birth too is reported as that, once the walk is over.
+    if @fits_birth(mating) {
+      @current().events.push(mating)
+    } else {
+      @reject(mating, :while_pregnant)
+    }
+  } else if @is_nursing(mating.day) and not is_linked {
+    @reject(mating, :while_nursing)
+  } else {
+    @begin(Service { day: mating.day, events: [mating] }, mating)
+  }
+
+  if is_linked { @current().outcome = :birth }
+}
+
+fn Walk.fits_birth(self, event: Event) -> Bool {
+  @setting.birth is some(birth) and births.is_mating_for(event, birth.day, @ranges.pregnancy)
+}
+
+// Puts a check or an abortion in the service that it's about.
+fn Walk.add_result(edit self, event: Event) {
+  if @is_carrying() and event.is_loss() {
+    @reject(event, :disproved_by_birth)
+  } else if @services.last() is some(last) and is_about(last, event, @ranges) {
+    if is_too_soon(last, event, @ranges) {
+      @found.push(set_aside(event, :too_soon_to_check, last.events))
+    } else {
+      @current().add_result(event)
+    }
+  } else if @is_nursing(event.day) {
+    @reject(event, :while_nursing)
+  } else if @unrecorded_mating(event) is some(when) {
+    @begin(Service { day: when.day, estimate: when }, event)
+    @current().add_result(event)
+    @found.push(unrecorded(:mating, when, [event]))
+  } else {
+    @reject(event, :no_time_for_mating)
+  }
+}
+
+// A pregnancy that's found too soon after an open check to be a new one overrules that check.
+fn is_about(service: Service, event: Event, ranges: Ranges) -> Bool {
+  if event.is_loss() or service.outcome is :birth { return true }
+  is_in_time = event.day - service.last_mating_day() <= ranges.pregnancy.max
+  match service.outcome {
+    :pending => is_in_time
+    :checked_open(day) => is_in_time and event.day - day < ranges.pregnancy_check.min
+    else => false
+  }
+}
+
+fn is_too_soon(service: Service, event: Event, ranges: Ranges) -> Bool {
+  event.kind is not :abortion
+    and service.estimate is none
+    and event.day - service.day < ranges.pregnancy_check.min
+}
+
+fn Service.add_result(edit self, event: Event) {
+  @events.push(event)
+  @outcome = match (event.kind, @outcome) {
+    (:check_open, :pending) => :checked_open(event.day)
+    (:abortion, :pending | :checked_open(_)) => :aborted(event.day)
+    (:check_pregnant, :checked_open(_)) => :pending
+    else => @outcome
+  }
+}
+
+// Estimates the mating behind a check or an abortion that has none.
+fn Walk.unrecorded_mating(self, event: Event) -> Estimate? {
+  check = @ranges.pregnancy_check
+  var earliest = event.day - @ranges.pregnancy.max
+  if @setting.free_from is some(free) { earliest = max(earliest, free) }
+  if @services.last()?.events.last() is some(last) { earliest = max(earliest, last.day) }
+  latest = if event.kind is :abortion { event.day } else { event.day - check.min }
+  estimate(event.day - check.typical(), earliest, latest)
+}
+
+// Estimates the mating behind a birth that has none. It's after her weaning and her losses, as far
+// as the pregnancy range allows.
+fn conception(birth: Birth, events: [Event], free_from: Day?, ranges: Ranges) -> Estimate {
+  latest = birth.day - ranges.pregnancy.min
+  var earliest = birth.day - ranges.pregnancy.max
+  if free_from is some(free) and free <= latest { earliest = max(earliest, free) }
+  if events.last_where(event => event.is_loss() and event.day < latest) is some(loss) {
+    earliest = max(earliest, loss.day + 1)
+  }
+
+  estimate(birth.day - ranges.pregnancy.typical(), earliest, latest)
+    else panic("earliest never passes latest")
+}
+
+fn Walk.begin_unlinked(edit self, birth: Birth, when: Estimate, events: [Event]) {
+  @begin(Service { day: when.day, estimate: when, outcome: :birth }, birth.evidence())
+  @found.push(unrecorded(:mating, when, [birth.evidence()]))
+
+  // A mating that misses the range by less than a heat cycle is likelier to be a wrong date, or an
+  // early or late birth, so the manager is shown it.
+  typical_day = birth.day - @ranges.pregnancy.typical()
+  nearest = events
+      .filter(event => event.kind is :mating)
+      .min_by(event => (event.day - typical_day).abs())
+    else return
+  if (nearest.day - typical_day).abs() < @ranges.return_to_heat.min {
+    problem: findings.Problem = :no_mating_in_range(birth.day - nearest.day)
+    @found.push(Finding { day: birth.day, problem, lines: [birth.evidence().line, nearest.line] })
+  }
+}
+
+// Reports each mating that fits the birth, but is from another heat than the linked one.
+fn Walk.report_rivals(edit self) {
+  birth = @setting.birth else return
+  linked = birth.mating else return
+  heat_start = @current().day
+  for service in @services {
+    for event in service.events {
+      if @fits_birth(event) and not (heat_start <= event.day <= heat_start + @ranges.heat.max) {
+        lines: List<Int> = [event.line, linked.line]
+        @found.push(Finding { day: birth.day, problem: :two_matings_fit(event), lines })
+      }
+    }
+  }
+}
+
+fn Walk.settle_last(edit self) {
+  edit last = @services.last() else return
+  if last.outcome is not :pending { return }
+  if @setting.last_day - last.last_mating_day() > @ranges.pregnancy.max {
+    last.outcome = :no_birth
+  } else if @setting.has_left {
+    last.outcome = :sow_left
+  }
+}
+
+// `events` are those from her last birth to the day before her next, in order.
+pub fn find(
+  events: [Event],
+  setting: Setting,
+  ranges: Ranges,
+  edit found: List<Finding>,
+) -> List<Service> {
+  var walk = Walk { setting, ranges }, rest = events
+  if setting.birth is some(birth) and birth.mating is none {
+    when = conception(birth, events, setting.free_from, ranges)
+    at = events.partition_point(event => event.day < when.day)
+    walk.add_all(events[..at])
+    walk.begin_unlinked(birth, when, events)
+    rest = events[at..]
+  }
+
+  walk.add_all(rest)
+  walk.report_rivals()
+  walk.settle_last()
+  found += walk.found
+  walk.services
+}
+
+fn Walk.add_all(edit self, events: [Event]) {
+  for event in events {
+    if event.kind is :mating {
+      @add_mating(event)
+    } else if event.is_breeding() {
+      @add_result(event)
+    }
+  }
+}

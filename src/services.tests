@@ -1,0 +1,80 @@
+import ./helpers { brief, events }
+
+// Returns each service's day, outcome and lines, and then the findings. ~ marks an estimate.
+fn outcome(
+  script: Str,
+  free_from: Day? = none,
+  last_day: Day = 100,
+  has_left: Bool = false,
+) -> List<Text> {
+  all = events(script)
+  var found = List<Finding>()
+  birth = births.find(all, none, Ranges {}, edit found).first()
+  setting = Setting { free_from, birth, last_day, has_left }
+  described = find(all, setting, Ranges {}, edit found).map(service => {
+    mark = if service.estimate is none { "" } else { "~" }
+    "{mark}{service.day} {service.outcome} {findings.lines_of(service.events)}"
+  })
+
+  described + brief(found)
+}
+
+test "the matings of one heat are one service" {
+  expect outcome("0 mating; 1 mating; 3 mating; 28 check_pregnant; 116 birth")
+    == ["0 birth [1, 2, 3, 4]"]
+  expect outcome("0 mating; 3 mating; 4 mating") == ["0 returned(4) [1, 2]", "4 pending [3]"]
+}
+
+test "each way in which a mating fails" {
+  expect outcome("0 mating; 21 mating; 136 birth") == ["0 returned(21) [1]", "21 birth [2]"]
+  expect outcome("0 mating; 28 check_open; 30 check_open") == ["0 checked_open(28) [1, 2, 3]"]
+  expect outcome("0 mating; 28 check_pregnant; 60 abortion") == ["0 aborted(60) [1, 2, 3]"]
+  expect outcome("0 mating; 28 check_pregnant; 63 mating")
+    == ["0 lost [1, 2]", "63 pending [3]", "unrecorded pregnancy_loss 63 [2, 3]"]
+  expect outcome("0 mating", last_day: 120) == ["0 pending [1]"]
+  expect outcome("0 mating", last_day: 121) == ["0 no_birth [1]"]
+  expect outcome("0 mating; 121 mating", last_day: 121) == ["0 no_birth [1]", "121 pending [2]"]
+  expect outcome("0 mating", has_left: true) == ["0 sow_left [1]"]
+}
+
+test "a birth overrules what was recorded during its pregnancy" {
+  expect outcome("0 mating; 21 mating; 28 check_open; 115 birth")
+    == ["0 birth [1]", "while_pregnant [2]", "disproved_by_birth [3]"]
+}
+
+test "two heats that both fit a birth are flagged" {
+  expect outcome("0 mating; 6 mating; 116 birth") == ["0 birth [1, 2]", "two matings [2, 1]"]
+  expect outcome("0 mating; 6 mating; 120 birth")
+    == ["0 returned(6) [1]", "6 birth [2]", "two matings [1, 2]"]
+}
+
+test "a birth with no mating in range gets an estimated one" {
+  expect outcome("30 check_pregnant; 115 birth") == ["~0 birth [1]", "unrecorded mating 0 [2]"]
+  expect outcome("0 mating; 136 birth")
+    == ["0 returned(21) [1]", "~21 birth []", "unrecorded mating 21 [2]"]
+  expect outcome("0 mating; 108 birth") == [
+    "~-7 birth []",
+    "unrecorded mating -7 [2]",
+    "nearest mating 108 [2, 1]",
+    "while_pregnant [1]",
+  ]
+  expect outcome("115 birth", free_from: 3)[0] == "~3 birth []"
+}
+
+test "a check with no mating shows one, if there was time for it" {
+  expect outcome("33 check_pregnant", free_from: 0) == ["~5 pending [1]", "unrecorded mating 5 [1]"]
+  expect outcome("20 check_pregnant", free_from: 0) == ["no_time_for_mating [1]"]
+  expect outcome("0 mating; 28 check_open; 70 check_pregnant")
+    == ["0 checked_open(28) [1, 2]", "~42 pending [3]", "unrecorded mating 42 [3]"]
+}
+
+test "a second check may overrule the first, and one that's too soon counts for nothing" {
+  expect outcome("0 mating; 24 check_open; 31 check_pregnant") == ["0 pending [1, 2, 3]"]
+  expect outcome("0 mating; 20 check_open") == ["0 pending [1]", "too_soon_to_check [2, 1]"]
+}
+
+test "a mating while she's nursing is set aside, unless a birth bears it out" {
+  expect outcome("5 mating; 6 check_pregnant", free_from: 21)
+    == ["while_nursing [1]", "while_nursing [2]"]
+  expect outcome("5 mating; 120 birth", free_from: 21) == ["5 birth [1]"]
+}
