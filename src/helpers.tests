@@ -1,5 +1,7 @@
 // Short ways for tests to write a sow's records.
+import ./cycles { Farm }
 import ./findings { Finding }
+import ./ranges { Range, Ranges }
 import ./records { Event, Kind }
 
 // Reads events such as "0 mating; 115 birth 12; 116 moved_out 2": a day, a kind and a count of
@@ -36,4 +38,55 @@ pub fn brief(found: [Finding]) -> List<Text> {
 
     "{words} {finding.lines}"
   })
+}
+
+// A generated sow, whose events fall in any order. The gaps are those that matter to the rules.
+pub table Gap | days: Int {
+  same_day    | 0
+  next_day    | 1
+  week        | 6
+  heat        | 21
+  check       | 28
+  long        | 87
+  term        | 115
+}
+
+pub data Step { gap: Gap, kind: Kind, piglets: u8 }
+
+pub fn events_of(steps: [Step]) -> List<Event> {
+  var found = List<Event>(), day = 0
+  for at, step in steps {
+    day += step.gap.days
+    piglets = if step.kind.counts_piglets { step.piglets % 4 } else { 0 }
+    found.push(Event { line: at + 1, day, kind: step.kind, piglets })
+  }
+
+  records.sort_events(edit found)
+  found
+}
+
+// The ranges that a farm might have: the defaults, or any that a file can give.
+pub type AnyRanges = usual | short(Days, Days, Days, Days) | other(Ranges)
+pub type Days = Int where 0 <= it <= 30
+
+pub fn AnyRanges.ranges(self) -> Ranges {
+  match self {
+    :usual => Ranges {}
+    :short(a, b, c, d) => Ranges {
+      heat: Range { min: 0, max: a },
+      pregnancy_check: Range { min: b, max: b + a },
+      pregnancy: Range { min: c + 1, max: c + 1 + d * 4 },
+      nursing: Range { min: d, max: d + b },
+    }
+    :other(ranges) => if ranges.pregnancy.min == 0 {
+      Ranges { ..ranges, pregnancy: Range { min: 1, max: 1 } }
+    } else {
+      ranges
+    }
+  }
+}
+
+// A farm whose records began long ago.
+pub fn farm_on(today: Int, ranges: Ranges = Ranges {}) -> Farm {
+  Farm { ranges, first_day: -1000, today }
 }

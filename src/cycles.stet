@@ -1,0 +1,141 @@
+// Assembles one tag's events into breeding cycles.
+import ./births { Birth }
+import ./findings { Finding, Interval, set_aside }
+import ./litters { Litter, Stretch }
+import ./lives { Life }
+import ./ranges { Ranges }
+import ./records { Day, Event }
+import ./services { Service, Setting }
+
+// `first_day` is the date of the herd's earliest record, and `today` that of the report.
+pub data Farm { ranges: Ranges, first_day: Day, today: Day }
+
+// A cycle runs from her entry or her last weaning, through her matings and a birth, to the next
+// weaning. Only her last can be without a birth.
+pub data Cycle { services: List<Service>, birth: Birth?, litters: List<Litter> }
+
+pub data Animal { life: Life, cycles: List<Cycle> }
+
+// All that's known of one tag. It has several animals only if the tag was used again.
+pub data History { animals: List<Animal>, findings: List<Finding> }
+
+// Returns the events from the day of one birth to the day before the next.
+fn between_births(events: [Event], earlier: Birth?, later: Birth?) -> [Event] {
+  first = earlier?.day else Int.min_value()
+  last = if later is some(birth) { birth.day - 1 } else { Int.max_value() }
+  records.between(events, first, last)
+}
+
+fn early_mating(
+  first: Service,
+  since: Day?,
+  interval: Interval,
+  allowed: ranges.Range,
+) -> Finding? {
+  days = first.day - (try since)
+  if first.estimate is not none or days >= allowed.min { return none }
+  matings = first.events.filter(event => event.kind is :mating)
+  Finding {
+    day: first.day,
+    problem: :out_of_range(interval, days, allowed),
+    lines: findings.lines_of(matings),
+  }
+}
+
+// Flags a first mating that's sooner than the farm allows. A late one shows as idle days.
+fn check_first_mating(first: Service, previous: Cycle?, life: Life, ranges: Ranges) -> Finding? {
+  if previous is some(cycle) {
+    :weaned(day) = (try cycle.litters.last()).end else return none
+    return early_mating(first, day, :weaning_to_mating, ranges.weaning_to_mating)
+  }
+
+  entered = try life.entry?.day
+  if first.day < entered { return none }  // She arrived pregnant.
+  early_mating(first, entered, :entry_to_mating, ranges.entry_to_mating)
+}
+
+// Returns the services that follow the cycle `previous`, and lead up to `birth`.
+fn services_after(
+  previous: Cycle?,
+  birth: Birth?,
+  life: Life,
+  farm: Farm,
+  edit found: List<Finding>,
+) -> List<Service> {
+  free_from = previous?.litters.last().map(litter => litter.end_day() else (farm.today + 1))
+  last_day = life.left else farm.today
+  setting = Setting { free_from, birth, last_day, has_left: life.left is not none }
+  events = between_births(life.events, previous?.birth, birth)
+  served = services.find(events, setting, farm.ranges, edit found)
+  if served.first() is some(first)
+      and check_first_mating(first, previous, life, farm.ranges) is some(finding) {
+    found.push(finding)
+  }
+
+  served
+}
+
+fn cycles_of(life: Life, farm: Farm, edit found: List<Finding>) -> List<Cycle> {
+  all_births = births.find(life.events, life.left, farm.ranges, edit found)
+  for event in between_births(life.events, none, all_births.first()) {
+    if event.changes_litter() { found.push(set_aside(event, :no_litter)) }
+  }
+
+  var cycles = List<Cycle>()
+  for at, birth in all_births {
+    if birth.source is :inferred(when, evidence) {
+      found.push(findings.unrecorded(:birth, when, [evidence]))
+    }
+
+    served = services_after(cycles.last(), birth, life, farm, edit found)
+    next_birth = all_births.get(at + 1)
+    events = between_births(life.events, birth, next_birth)
+    stretch = Stretch { birth, events, next_birth, left: life.left }
+    cycles.push(Cycle {
+      services: served,
+      birth,
+      litters: litters.follow(stretch, farm.ranges, edit found),
+    })
+  }
+
+  served = services_after(cycles.last(), none, life, farm, edit found)
+  if not served.is_empty() {
+    cycles.push(Cycle { services: served, birth: none, litters: [] })
+  }
+
+  cycles
+}
+
+// Nobody is to blame for an event that may have come before the records began.
+fn predates_records(finding: Finding, farm: Farm) -> Bool {
+  finding.problem is :unrecorded(:mating | :birth, when) and when.earliest < farm.first_day
+}
+
+// A tag with a single record is often a slip of the pen. Early in the records, every tag has one.
+fn lone_record(events: [Event], farm: Farm) -> Finding? {
+  [event] = events else return none
+  if event.kind is :entry or event.day - farm.first_day <= farm.ranges.pregnancy.max { return none }
+  Finding { day: event.day, problem: :lone_record(event), lines: [event.line] }
+}
+
+fn differences(animals: [Animal]) -> List<Finding> {
+  animals.flat_map(
+    animal => animal.cycles.flat_map(
+      cycle => cycle.litters.filter_map(litter => litter.difference())
+    )
+  )
+}
+
+// `events` are one tag's, in order, and none is after `farm.today`.
+pub fn assemble(events: [Event], farm: Farm) -> History {
+  var found = List<Finding>(), animals = List<Animal>()
+  for life in lives.split(events, farm.ranges, edit found) {
+    animals.push(Animal { life, cycles: cycles_of(life, farm, edit found) })
+  }
+
+  found.retain(finding => not predates_records(finding, farm))
+  if lone_record(events, farm) is some(finding) { found.push(finding) }
+  found += differences(animals)
+  found.sort_by_int(finding => finding.day)
+  History { animals, findings: found }
+}

@@ -1,0 +1,83 @@
+import ./helpers { AnyRanges, Step, brief, events, events_of, farm_on }
+
+test "two cycles, the first with a failed mating" {
+  history = assemble(
+    events("0 entry; 20 mating; 41 mating; 156 birth 11; 180 weaning 11; 185 mating"),
+    farm_on(200),
+  )
+  cycles = history.animals[0].cycles
+  expect cycles.map(cycle => cycle.services.map(service => service.outcome))
+    == [[:returned(21), :birth], [:pending]]
+  expect cycles[0].birth?.mating?.day == 41
+  expect history.findings.is_empty()
+}
+
+fn findings_of(script: Str, farm: Farm = farm_on(400)) -> List<Text> {
+  brief(assemble(events(script), farm).findings)
+}
+
+test "a cycle with only its matings and its check recorded" {
+  expect findings_of("0 mating; 28 check_pregnant; 145 mating")
+    == ["unrecorded birth 115 [3]", "unrecorded weaning 139 [3]"]
+}
+
+test "a birth with no weaning and no mating after it, before the next birth" {
+  expect findings_of("0 mating; 115 birth 9; 260 birth 8", farm_on(261))
+    == ["unrecorded weaning 141 [3, 2]", "missing 9 [2]", "unrecorded mating 145 [3]"]
+}
+
+test "what came before the first record isn't missed" {
+  farm = Farm { ..farm_on(400), first_day: 0 }
+  expect findings_of("10 weaning 9", farm).is_empty()
+  expect findings_of("119 birth 9; 140 weaning 9", farm).is_empty()
+  expect findings_of("120 birth 9; 140 weaning 9", farm) == ["unrecorded mating 5 [1]"]
+}
+
+test "a tag's only record is flagged, unless it's an entry" {
+  expect findings_of("0 mating") == ["lone [1]"]
+  expect findings_of("0 entry").is_empty()
+}
+
+test "a mating too soon after weaning is flagged" {
+  expect findings_of("0 mating; 115 birth 9; 140 weaning 9; 142 mating")
+    == ["weaning_to_mating 2 [4]"]
+  expect findings_of("0 mating; 115 birth 9; 140 weaning 9; 143 mating").is_empty()
+}
+
+fn placed_lines(history: History) -> List<Int> {
+  var placed = List<Event>()
+  for animal in history.animals {
+    if animal.life.entry is some(entry) { placed.push(entry) }
+    if animal.life.removal is some(removal) { placed.push(removal) }
+    for cycle in animal.cycles {
+      for service in cycle.services { placed += service.events }
+      if cycle.birth?.record() is some(birth) { placed.push(birth) }
+      for litter in cycle.litters { placed += litter.events }
+    }
+  }
+
+  for finding in history.findings {
+    if finding.problem is :set_aside(event, _) { placed.push(event) }
+  }
+
+  findings.lines_of(placed).sorted()
+}
+
+test "every record is in one cycle or is reported, and each birth has one service" (
+  steps: List<Step>,
+  chosen: AnyRanges,
+  wait: u8,
+) {
+  all = events_of(steps)
+  history = assemble(all, farm_on((all.last()?.day else 0) + wait, chosen.ranges()))
+  expect placed_lines(history) == findings.lines_of(all).sorted()
+  var linked = Set<Int>()
+  for cycle in history.animals.flat_map(animal => animal.cycles) {
+    fruitful = cycle.services.filter(service => service.outcome is :birth)
+    expect fruitful.size == if cycle.birth is none { 0 } else { 1 }
+    if cycle.birth?.mating is some(mating) {
+      expect fruitful[0].events.has(mating) and not linked.has(mating.line)
+      linked.add(mating.line)
+    }
+  }
+}
