@@ -76,6 +76,8 @@ fn services_after(
 }
 
 fn cycles_of(life: Life, farm: Farm, edit found: List<Finding>) -> List<Cycle> {
+  claim every cycle in result { is_rightly_linked(cycle, life.events, farm.ranges) }
+
   all_births = births.find(life.events, life.left, farm.ranges, edit found)
   for event in between_births(life.events, none, all_births.first()) {
     if event.changes_litter() { found.push(set_aside(event, :no_litter)) }
@@ -119,6 +121,12 @@ fn lone_record(events: [Event], farm: Farm) -> Finding? {
 }
 
 fn differences(animals: [Animal]) -> List<Finding> {
+  claim every animal in animals {
+    every cycle in animal.cycles {
+      every litter in cycle.litters { is_balanced_or_flagged(litter, result) }
+    }
+  }
+
   animals.flat_map(
     animal => animal.cycles.flat_map(
       cycle => cycle.litters.filter_map(litter => litter.difference())
@@ -126,8 +134,30 @@ fn differences(animals: [Animal]) -> List<Finding> {
   )
 }
 
+spec fn is_rightly_linked(cycle: Cycle, events: [Event], ranges: Ranges) -> Bool {
+  if cycle.birth is some(birth) {
+    births.is_rightly_linked(birth, events, ranges.pregnancy)
+  } else {
+    true
+  }
+}
+
+spec fn is_balanced_or_flagged(litter: Litter, found: [Finding]) -> Bool {
+  litters.unaccounted(litter) == 0 or any finding in found { litters.flags(finding, litter) }
+}
+
 // `events` are one tag's, in order, and none is after `farm.today`.
 pub fn assemble(events: [Event], farm: Farm) -> History {
+  claim every animal in result.animals {
+    every cycle in animal.cycles { is_rightly_linked(cycle, events, farm.ranges) }
+  }
+
+  claim every animal in result.animals {
+    every cycle in animal.cycles {
+      every litter in cycle.litters { is_balanced_or_flagged(litter, result.findings) }
+    }
+  }
+
   var found = List<Finding>(), animals = List<Animal>()
   for life in lives.split(events, farm.ranges, edit found) {
     animals.push(Animal { life, cycles: cycles_of(life, farm, edit found) })

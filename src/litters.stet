@@ -110,12 +110,18 @@ fn Litter.lines(self) -> List<Int> {
   lines
 }
 
+// The finding gives the litter's difference, and names each of the litter's records.
+pub spec fn flags(finding: Finding, litter: Litter) -> Bool {
+  finding.problem is :piglet_difference(missing)
+    and missing == unaccounted(litter)
+    and (every event in litter.events { finding.lines.has(event.line) })
+    and if litter.origin is :born(birth) { finding.lines.has(birth.line) } else { true }
+}
+
 // Returns the finding for a litter whose numbers don't add up.
 pub fn Litter.difference(self) -> Finding? {
   claim (result is none) == (unaccounted(self) == 0)
-  claim if result is some(finding) {
-    finding.problem is :piglet_difference(missing) and missing == unaccounted(self)
-  }
+  claim if result is some(finding) { flags(finding, self) }
 
   missing = (try @balance()).missing
   if missing == 0 { return none }

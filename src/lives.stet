@@ -35,6 +35,10 @@ fn may_follow_removal(event: Event, removal: Event, ranges: Ranges) -> Bool {
 
 // `events` are one tag's, in order.
 pub fn split(events: [Event], ranges: Ranges, edit found: List<Finding>) -> List<Life> {
+  claim every animal in result {
+    every event in animal.events { events.has(event) }
+  }
+
   var lives = List<Life>(), life = Life {}
   for event in events {
     if life.removal is some(removal) {
