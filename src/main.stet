@@ -2,19 +2,29 @@
 import cli
 import io
 import system
+import time
+import zone
+import ./herd { Herd }
+import ./history_report
 import ./ranges { Ranges }
+import ./records { Day }
 import ./sheet
+import ./wording
 
 // Rebuilds each sow's breeding cycles from barn records.
 data Options {
   ranges: cli.File?,  // a CSV file of the farm's own days for each stage
+  on: time.Date?,     // report as of this day, and not today
   command: Command,
 }
 
 type Command =
+  | history(records: cli.File, sows: List<Text>)  // each sow's cycles, or just those of some sows
   | ranges  // print the ranges in use, as a file to edit and pass to --ranges
 
-Options is cli.Cli { ranges as "--ranges FILE", command as "COMMAND" }
+Options is cli.Cli {
+  ranges as "--ranges FILE", on as "--on DATE", command as "COMMAND"
+}
 
 // The input can't be used. Each message is one line for the user.
 data Refusal { messages: List<Text> }
@@ -31,13 +41,44 @@ fn load_ranges(options: Options) -> Ranges {
   load(file, text => ranges.parse(text))
 }
 
+fn report_day(options: Options) -> Day {
+  if options.on is some(date) { return date.day_number() }
+  local = zone.local(system.time_zone()) catch e {
+    fail Refusal { messages: ["can't tell today's date, so pass --on: {e}"] }
+  }
+
+  local.to_local(Clock.now()).date.day_number()
+}
+
+fn load_herd(file: cli.File, options: Options) -> Herd {
+  Herd(load(file, text => records.parse(text)), load_ranges(options), report_day(options))
+}
+
+fn histories(herd: Herd, tags: [Text]) -> Text {
+  var parts = List<Text>()
+  if tags.is_empty() {
+    parts = herd.sows.map(sow => history_report.of_sow(sow, herd.farm))
+  }
+
+  for tag in tags {
+    sow = herd.find(tag) else fail Refusal { messages: ["there are no records of the sow {tag}"] }
+    parts.push(history_report.of_sow(sow, herd.farm))
+  }
+
+  wording.heading("Cycle histories", herd) + parts.join("\n")
+}
+
 fn run(options: Options) -> Text {
   match options.command {
+    :history(file, tags) => histories(load_herd(file, options), tags)
     :ranges => load_ranges(options).to_csv()
   }
 }
 
 fn main() -> u8 {
+  // The farm's files are only ever read.
+  claim never uses files except [files.read]
+
   options = cli.read<Options>("sowcycles") catch e { return cli.report(e) }
   report = run(options) catch refusal {
     for message in refusal.messages { Log.line("sowcycles: {system.unquoted_line(message)}") }

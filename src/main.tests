@@ -1,7 +1,14 @@
 // These tests run the real main on a simulated machine.
 import server/scenarios { CommandResult, run_command, start_command, write_file }
 
-fn with_tool(scene: fn()) { scenarios.run(main, autostart: false, scene) }
+const barn: [u8] = embed "../example/barn.csv"
+const expected_history: [u8] = embed "../test/expected/history.txt"
+
+fn with_tool(scene: fn()) {
+  scenarios.run(main, autostart: false, files: [("barn.csv", barn)], scene)
+}
+
+fn printed(stdout: [u8]) -> CommandResult { CommandResult { stdout: stdout.utf8_lossy() } }
 
 fn refused(stderr: Str) -> CommandResult { CommandResult { exit_code: 2, stderr } }
 
@@ -9,8 +16,8 @@ test "ranges prints the farm's ranges over the defaults" with scenarios {
   with_tool(() => {
     expect run_command("ranges").stdout.contains("\npregnancy,110,120,")
     write_file("farm.csv", "stage,min,max\npregnancy,112,118\n")
-    printed = run_command("ranges --ranges farm.csv").stdout
-    expect printed.contains("\npregnancy,112,118,") and printed.contains("\nnursing,18,35,")
+    text = run_command("ranges --ranges farm.csv").stdout
+    expect text.contains("\npregnancy,112,118,") and text.contains("\nnursing,18,35,")
   })
 }
 
@@ -27,5 +34,50 @@ test "a reader that goes away ends the tool with 141" with scenarios {
     process = start_command("ranges")
     process.close_output()
     expect process.wait_for_exit(1m) == 141
+  })
+}
+
+test "the example's histories" with scenarios {
+  with_tool(() => {
+    expect run_command("history barn.csv --on 2026-10-01") == printed(expected_history)
+  })
+}
+
+test "history shows just the sows that are named" with scenarios {
+  with_tool(() => {
+    text = run_command("history barn.csv 687 421 --on 2026-10-01").stdout
+    expect text.lines().filter(line => line.starts_with("Sow")) == ["Sow 687", "Sow 421"]
+    expect run_command("history barn.csv 9 --on 2026-10-01")
+      == refused("sowcycles: there are no records of the sow 9\n")
+  })
+}
+
+test "records after the report's day are left out, and the report says so" with scenarios {
+  with_tool(() => {
+    text = run_command("history barn.csv 530 --on 2026-08-08").stdout
+    expect text.contains("Left out: 7 records with a later date, the first on line 21\n")
+    expect text.contains("15 born, 0 received; 0 weaned, 0 moved, 0 dead, 15 nursing")
+
+    write_file("far.csv", "date,sow,event\n1969-01-01,1,entry\n9999-01-01,1,mating\n")
+    expect run_command("history far.csv").stdout.contains("Left out: 1 record with a later date")
+  })
+}
+
+test "the farm's pregnancy range decides the link" with scenarios {
+  with_tool(() => {
+    write_file("farm.csv", "stage,min,max\npregnancy,110,114\n")
+    text = run_command("history barn.csv 412 687 --on 2026-10-01 --ranges farm.csv").stdout
+    expect text.contains("13 piglets born alive, 114 days after the mating of 2026-03-24")
+    expect text.contains("11 piglets born alive, linked to no mating")
+    expect text.contains("born 115 days after the nearest mating, outside 110 to 114 days")
+  })
+}
+
+test "no report is made from a file with bad lines, and all of them are listed" with scenarios {
+  with_tool(() => {
+    write_file("x", "date,sow,event\n2026-01-01,,entry\n2026-01-01,1,entry\n2026-01-01,2,birth\n")
+    expect run_command("history x") == refused(
+      "sowcycles: x:2: the column 'sow' is blank\nsowcycles: x:4: the column 'piglets' is blank\n"
+    )
   })
 }

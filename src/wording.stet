@@ -1,0 +1,96 @@
+// Words that several reports share.
+import ./findings { Estimate, Finding, Interval, Missing }
+import ./herd { Herd }
+import ./ranges { Ranges }
+import ./records { Event, date_text }
+
+pub fn days(count: Int) -> Text { count.with_noun("day", "days") }
+
+pub fn piglets(count: Int) -> Text { count.with_noun("piglet", "piglets") }
+
+pub fn lines(numbers: [Int]) -> Text {
+  noun = if numbers.size == 1 { "line" } else { "lines" }
+  "{noun} {numbers.sorted().map(number => "{number}").join(", ")}"
+}
+
+pub fn event(what: Event) -> Text {
+  count = piglets(what.piglets)
+  match what.kind {
+    :entry => "entered the herd"
+    :mating => if what.other.is_empty() { "mated" } else { "mated to {what.other}" }
+    :check_pregnant => "checked pregnant"
+    :check_open => "checked not pregnant"
+    :abortion => "aborted"
+    :birth => "{count} born alive"
+    :piglet_death => "{count} died"
+    :moved_out => "{count} moved to {what.other}"
+    :moved_in => "{count} received from {what.other}"
+    :part_weaning => "{count} weaned ahead of the rest"
+    :weaning => "{count} weaned"
+    :removal => "left the herd"
+  }
+}
+
+pub fn difference(missing: Int) -> Text {
+  if missing > 0 {
+    "{piglets(missing)} unaccounted for"
+  } else {
+    "{piglets(-missing)} more than she had"
+  }
+}
+
+table missing_event(missing: Missing) -> Str {
+  :mating         => "mating"
+  :pregnancy_loss => "loss of a checked pregnancy"
+  :birth          => "birth"
+  :weaning        => "weaning"
+  :removal        => "removal before the tag was used again"
+}
+
+fn span(when: Estimate) -> Text {
+  if when.earliest == when.latest { return "on {date_text(when.day)}" }
+  "between {date_text(when.earliest)} and {date_text(when.latest)}"
+}
+
+fn interval(which: Interval, count: Int) -> Text {
+  match which {
+    :entry_to_mating => "mated {days(count)} after her entry"
+    :nursing => "weaned {days(count)} after the birth"
+    :weaning_to_mating if count < 0 => "mated {days(-count)} before the weaning"
+    :weaning_to_mating => "mated {days(count)} after the weaning"
+  }
+}
+
+pub fn finding(found: Finding, ranges: Ranges) -> Text {
+  words = match found.problem {
+    :set_aside(what, misfit) => "'{event(what)}' was set aside: {misfit.reason}"
+    :unrecorded(missing, when) => "unrecorded {missing_event(missing)}, {span(when)}"
+    :no_mating_in_range(nearest) =>
+      "born {days(nearest)} after the nearest mating, outside {ranges.pregnancy.describe()}"
+    :two_matings_fit(rival) => "the mating of {date_text(rival.day)} fits this birth too"
+    :out_of_range(which, count, allowed) => "{interval(which, count)}, outside {allowed.describe()}"
+    :piglet_difference(missing) => difference(missing)
+    :lone_record(what) => "'{event(what)}' is the only record under this tag"
+  }
+
+  if found.lines.is_empty() { words } else { "{words} ({lines(found.lines)})" }
+}
+
+// An estimated date is marked with ~.
+pub fn finding_date(found: Finding) -> Text {
+  mark = if found.problem is :unrecorded(_, _) { "~" } else { "" }
+  "{mark}{date_text(found.day)}"
+}
+
+// Opens a report with what it rests on.
+pub fn heading(title: Str, herd: Herd) -> Text {
+  source = if herd.farm.ranges == Ranges {} { "the default" } else { "the farm's" }
+  var text = "{title}, as of {date_text(herd.farm.today)}, by {source} ranges\n"
+  if herd.later.first() is some(first) {
+    count = herd.later.count(record => record.event.kind is not :moved_in)
+    left_out = count.with_noun("record", "records")
+    text.add("Left out: {left_out} with a later date, the first on line {first.event.line}\n")
+  }
+
+  text + "\n"
+}
