@@ -9,6 +9,7 @@ import ./history_report
 import ./ranges { Ranges }
 import ./records { Day }
 import ./sheet
+import ./tables
 import ./wording
 
 // Rebuilds each sow's breeding cycles from barn records.
@@ -20,11 +21,19 @@ data Options {
 
 type Command =
   | history(records: cli.File, sows: List<Text>)  // each sow's cycles, or just those of some sows
+  | litters(records: cli.File, Period)  // each litter's piglets, and where they went
+  | problems(records: cli.File, Period)  // records that are missing or don't fit
   | ranges  // print the ranges in use, as a file to edit and pass to --ranges
 
 Options is cli.Cli {
   ranges as "--ranges FILE", on as "--on DATE", command as "COMMAND"
 }
+
+data Period {
+  from: time.Date?,  // leave out what came before this day
+}
+
+Period is cli.Cli { from as "--from DATE" }
 
 // The input can't be used. Each message is one line for the user.
 data Refusal { messages: List<Text> }
@@ -68,9 +77,26 @@ fn histories(herd: Herd, tags: [Text]) -> Text {
   wording.heading("Cycle histories", herd) + parts.join("\n")
 }
 
+fn period_report(
+  file: cli.File,
+  period: Period,
+  options: Options,
+  report: fn(Herd, Day?) -> Text,
+) -> Text {
+  herd = load_herd(file, options)
+  from: Day? = period.from?.day_number()
+  if from is some(day) and day > herd.farm.today {
+    fail Refusal { messages: ["--from is after the day of the report"] }
+  }
+
+  report(herd, from)
+}
+
 fn run(options: Options) -> Text {
   match options.command {
     :history(file, tags) => histories(load_herd(file, options), tags)
+    :litters(file, period) => period_report(file, period, options, tables.of_litters)
+    :problems(file, period) => period_report(file, period, options, tables.of_problems)
     :ranges => load_ranges(options).to_csv()
   }
 }

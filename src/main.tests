@@ -3,6 +3,8 @@ import server/scenarios { CommandResult, run_command, start_command, write_file 
 
 const barn: [u8] = embed "../example/barn.csv"
 const expected_history: [u8] = embed "../test/expected/history.txt"
+const expected_litters: [u8] = embed "../test/expected/litters.txt"
+const expected_problems: [u8] = embed "../test/expected/problems.txt"
 
 fn with_tool(scene: fn()) {
   scenarios.run(main, autostart: false, files: [("barn.csv", barn)], scene)
@@ -37,9 +39,11 @@ test "a reader that goes away ends the tool with 141" with scenarios {
   })
 }
 
-test "the example's histories" with scenarios {
+test "the example's reports" with scenarios {
   with_tool(() => {
     expect run_command("history barn.csv --on 2026-10-01") == printed(expected_history)
+    expect run_command("litters barn.csv --on 2026-10-01") == printed(expected_litters)
+    expect run_command("problems barn.csv --on 2026-10-01") == printed(expected_problems)
   })
 }
 
@@ -79,5 +83,18 @@ test "no report is made from a file with bad lines, and all of them are listed" 
     expect run_command("history x") == refused(
       "sowcycles: x:2: the column 'sow' is blank\nsowcycles: x:4: the column 'piglets' is blank\n"
     )
+  })
+}
+
+test "--from leaves out earlier litters and problems" with scenarios {
+  with_tool(() => {
+    expect run_command("litters barn.csv --on 2026-10-01 --from 2026-09-10").stdout.lines().size
+      == 4
+    expect run_command("litters barn.csv --on 2026-10-01 --from 2026-09-11").stdout
+      .ends_with("There are no litters.\n")
+    expect run_command("problems barn.csv --on 2026-10-01 --from 2026-09-02").stdout
+      .ends_with("There are no problems.\n")
+    expect run_command("litters barn.csv --on 2026-10-01 --from 2026-10-02")
+      == refused("sowcycles: --from is after the day of the report\n")
   })
 }

@@ -1,0 +1,80 @@
+// The reports that are tables of the whole herd. Each covers the days from `from` on.
+import unicode
+import ./findings { Finding }
+import ./herd { Herd }
+import ./litters { Litter }
+import ./records { Day, Kind, date_text }
+import ./wording
+
+fn is_since(day: Day, from: Day?) -> Bool { day >= (from else return true) }
+
+fn heading(title: Str, herd: Herd, from: Day?) -> Text {
+  period = from.map(day => " from {date_text(day)}") else ""
+  wording.heading("{title}{period}", herd)
+}
+
+// Says where a litter's piglets came from or went, as in "3 to 421".
+fn transfers(litter: Litter, kind: Kind, direction: Str) -> List<Text> {
+  litter.events
+    .filter(event => event.kind == kind)
+    .map(event => "{event.piglets} {direction} {event.other}")
+}
+
+fn litter_row(tag: Str, litter: Litter) -> List<Text> {
+  balance = litter.balance()
+  var notes = transfers(litter, :moved_in, "from") + transfers(litter, :moved_out, "to")
+  if litter.origin is :fostered { notes.push("nurse sow") }
+  if litter.origin is :unrecorded_birth { notes.push("birth not recorded") }
+  if litter.end is :unrecorded_weaning(_) { notes.push("weaning not recorded") }
+  if balance is some(known) and known.missing != 0 {
+    notes.push("! {wording.difference(known.missing)}")
+  }
+
+  mark = if litter.origin is :unrecorded_birth { "~" } else { "" }
+  [
+    tag,
+    "{mark}{date_text(litter.start)}",
+    litter.born_alive().map(born => "{born}") else "?",
+    "{litter.received()}",
+    "{litter.weaned()}",
+    "{litter.moved()}",
+    "{litter.dead()}",
+    balance.map(known => "{known.nursing}") else "?",
+    notes.join("; "),
+  ]
+}
+
+pub fn of_litters(herd: Herd, from: Day?) -> Text {
+  var rows: List<List<Text>> = [
+    ["Sow", "Began", "Born", "Received", "Weaned", "Moved", "Dead", "Nursing", "Notes"],
+  ]
+  for sow in herd.sows {
+    for cycle in sow.history.animals.flat_map(animal => animal.cycles) {
+      for litter in cycle.litters {
+        if is_since(litter.start, from) { rows.push(litter_row(sow.tag, litter)) }
+      }
+    }
+  }
+
+  title = heading("Litters", herd, from)
+  if rows.size == 1 { return "{title}There are no litters.\n" }
+  title
+    + unicode.format_table(rows, [:left, :right, :right, :right, :right, :right, :right, :right])
+}
+
+fn problem_row(tag: Str, finding: Finding, herd: Herd) -> List<Text> {
+  [tag, wording.finding_date(finding), wording.finding(finding, herd.farm.ranges)]
+}
+
+pub fn of_problems(herd: Herd, from: Day?) -> Text {
+  var rows: List<List<Text>> = [["Sow", "Date", "Problem"]]
+  for sow in herd.sows {
+    for finding in sow.history.findings {
+      if is_since(finding.day, from) { rows.push(problem_row(sow.tag, finding, herd)) }
+    }
+  }
+
+  title = heading("Problems in the records", herd, from)
+  if rows.size == 1 { return "{title}There are no problems.\n" }
+  title + unicode.format_table(rows, [:left, :right])
+}
