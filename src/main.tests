@@ -4,6 +4,7 @@ import server/scenarios { CommandResult, run_command, start_command, write_file 
 const barn: [u8] = embed "../example/barn.csv"
 const expected_history: [u8] = embed "../test/expected/history.txt"
 const expected_litters: [u8] = embed "../test/expected/litters.txt"
+const expected_overdue: [u8] = embed "../test/expected/overdue.txt"
 const expected_problems: [u8] = embed "../test/expected/problems.txt"
 
 fn with_tool(scene: fn()) {
@@ -43,6 +44,7 @@ test "the example's reports" with scenarios {
   with_tool(() => {
     expect run_command("history barn.csv --on 2026-10-01") == printed(expected_history)
     expect run_command("litters barn.csv --on 2026-10-01") == printed(expected_litters)
+    expect run_command("overdue barn.csv --on 2026-10-01") == printed(expected_overdue)
     expect run_command("problems barn.csv --on 2026-10-01") == printed(expected_problems)
   })
 }

@@ -1,8 +1,9 @@
-// The reports that are tables of the whole herd. Each covers the days from `from` on.
+// The reports that are tables of the whole herd.
 import unicode
 import ./findings { Finding }
 import ./herd { Herd }
 import ./litters { Litter }
+import ./overdue
 import ./records { Day, Kind, date_text }
 import ./wording
 
@@ -77,4 +78,24 @@ pub fn of_problems(herd: Herd, from: Day?) -> Text {
   title = heading("Problems in the records", herd, from)
   if rows.size == 1 { return "{title}There are no problems.\n" }
   title + unicode.format_table(rows, [:left, :right])
+}
+
+// The longest overdue come first.
+pub fn of_overdue(herd: Herd) -> Text {
+  var late = List<(Text, overdue.Step)>()
+  for sow in herd.sows {
+    for animal in sow.history.animals {
+      if overdue.find(animal, herd.farm) is some(step) { late.push((sow.tag, step)) }
+    }
+  }
+
+  title = wording.heading("Overdue", herd)
+  if late.is_empty() { return "{title}No sow is overdue.\n" }
+  var rows: List<List<Text>> = [["Sow", "Overdue for", "Days late", "Due by", "Since"]]
+  for (tag, step) in late.sorted_by(((_, step)) => step.due) {
+    since = "{step.task.since} {date_text(step.since)}"
+    rows.push([tag, step.task.words, "{herd.farm.today - step.due}", date_text(step.due), since])
+  }
+
+  title + unicode.format_table(rows, [:left, :left, :right])
 }
