@@ -2,6 +2,7 @@
 import ./births { Birth }
 import ./cycles { Animal, Cycle, Farm }
 import ./herd { Sow }
+import ./idle
 import ./litters { Litter }
 import ./records { Day, Event, date_text }
 import ./services { Service }
@@ -80,6 +81,12 @@ fn add_animal(edit text: Text, animal: Animal, farm: Farm) {
     text.add(recorded(removal))
   } else if animal.life.left is some(day) {
     text.add(estimated(day, "left the herd"))
+  }
+
+  spells = idle.spells(animal, farm, none)
+  causes = idle.by_cause(spells).map(cause => "{cause.days} {cause.activity.words}")
+  if not causes.is_empty() {
+    text.add("  Idle for {wording.days(idle.idle_days(spells))}: {causes.join("; ")}\n")
   }
 }
 

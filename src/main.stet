@@ -23,6 +23,7 @@ type Command =
   | history(records: cli.File, sows: List<Text>)  // each sow's cycles, or just those of some sows
   | litters(records: cli.File, Period)  // each litter's piglets, and where they went
   | overdue(records: cli.File)  // sows that are late for a check, a birth, a weaning or a mating
+  | idle(records: cli.File, Period)  // idle days by cause
   | problems(records: cli.File, Period)  // records that are missing or don't fit
   | ranges  // print the ranges in use, as a file to edit and pass to --ranges
 
@@ -98,6 +99,7 @@ fn run(options: Options) -> Text {
     :history(file, tags) => histories(load_herd(file, options), tags)
     :litters(file, period) => period_report(file, period, options, tables.of_litters)
     :overdue(file) => tables.of_overdue(load_herd(file, options))
+    :idle(file, period) => period_report(file, period, options, tables.of_idle_days)
     :problems(file, period) => period_report(file, period, options, tables.of_problems)
     :ranges => load_ranges(options).to_csv()
   }

@@ -5,6 +5,7 @@ const barn: [u8] = embed "../example/barn.csv"
 const expected_history: [u8] = embed "../test/expected/history.txt"
 const expected_litters: [u8] = embed "../test/expected/litters.txt"
 const expected_overdue: [u8] = embed "../test/expected/overdue.txt"
+const expected_idle: [u8] = embed "../test/expected/idle.txt"
 const expected_problems: [u8] = embed "../test/expected/problems.txt"
 
 fn with_tool(scene: fn()) {
@@ -45,6 +46,7 @@ test "the example's reports" with scenarios {
     expect run_command("history barn.csv --on 2026-10-01") == printed(expected_history)
     expect run_command("litters barn.csv --on 2026-10-01") == printed(expected_litters)
     expect run_command("overdue barn.csv --on 2026-10-01") == printed(expected_overdue)
+    expect run_command("idle barn.csv --on 2026-10-01") == printed(expected_idle)
     expect run_command("problems barn.csv --on 2026-10-01") == printed(expected_problems)
   })
 }

@@ -2,6 +2,7 @@
 import unicode
 import ./findings { Finding }
 import ./herd { Herd }
+import ./idle { Activity }
 import ./litters { Litter }
 import ./overdue
 import ./records { Day, Kind, date_text }
@@ -98,4 +99,39 @@ pub fn of_overdue(herd: Herd) -> Text {
   }
 
   title + unicode.format_table(rows, [:left, :left, :right])
+}
+
+fn days_row(words: Str, days: Int, total: Int) -> List<Text> {
+  [words, days.with_commas(), "{(F64(days) * 100.0 / F64(total)).to_fixed(1)}%"]
+}
+
+pub fn of_idle_days(herd: Herd, from: Day?) -> Text {
+  var all = List<idle.Spell>(), sows = List<Int>.filled(Activity.all.size, 0)
+  for sow in herd.sows {
+    for animal in sow.history.animals {
+      hers = idle.spells(animal, herd.farm, from)
+      for cause in idle.by_cause(hers) { sows[Int(cause.activity)] += 1 }
+      all += hers
+    }
+  }
+
+  title = heading("Idle days", herd, from)
+  total = all.sum(spell => spell.days)
+  if total == 0 { return "{title}There are no days to count.\n" }
+  var rows: List<List<Text>> = [["Cause", "Days", "Share", "Sows"]]
+  for cause in idle.by_cause(all) {
+    row = days_row(cause.activity.words, cause.days, total)
+    rows.push(row + [sows[Int(cause.activity)].with_commas()])
+  }
+
+  rows.push([])
+  rows.push(days_row("idle in all", idle.idle_days(all), total))
+  for activity in Activity.all {
+    if not activity.is_idle {
+      rows.push(days_row(activity.words, idle.days_of(all, activity), total))
+    }
+  }
+
+  rows.push(days_row("in the herd", total, total))
+  title + unicode.format_table(rows, [:left, :right, :right, :right])
 }

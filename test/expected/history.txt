@@ -13,6 +13,7 @@ Sow 412
   Cycle 2
      2026-08-15  mated to Earl (line 23)
                  = not checked yet, 47 days after mating
+  Idle for 26 days: 21 entry to first mating; 5 weaning to mating
   Problems
      2026-08-08  '9 piglets born alive' was set aside: she has another birth less than a pregnancy away (lines 18, 20)
 
@@ -25,6 +26,7 @@ Sow 421
      2026-08-09  3 piglets received from 530 (line 21)
      2026-09-01  12 piglets weaned (line 25)
                  = can't be balanced without the number born: 3 received; 12 weaned, 0 moved, 0 dead
+  Idle for 74 days: 44 entry to first mating; 30 weaning to mating
   Problems
     ~2026-08-08  unrecorded birth, between 2026-08-03 and 2026-08-09 (line 21)
 
@@ -43,6 +45,7 @@ Sow 530
     ~2026-09-01  mated, not recorded
      2026-09-29  checked pregnant (line 28)
                  = pregnant, 30 days after mating
+  Idle for 43 days: 22 entry to first mating; 21 returned to heat
   Problems
     ~2026-09-01  unrecorded mating, between 2026-09-01 and 2026-09-08 (line 28)
      2026-09-01  2 piglets unaccounted for (lines 19, 21, 24)
@@ -57,3 +60,4 @@ Sow 687
      2026-06-15  checked pregnant (line 17)
      2026-09-10  11 piglets born alive, 115 days after the mating of 2026-05-18 (line 26)
                  = 11 born, 0 received; 0 weaned, 0 moved, 0 dead, 11 nursing
+  Idle for 77 days: 42 checked not pregnant; 35 entry to first mating

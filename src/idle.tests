@@ -1,0 +1,50 @@
+import ./helpers { events, farm_on }
+
+fn spent(script: Str, today: Day, from: Day? = none) -> Text {
+  farm = farm_on(today)
+  spells(cycles.assemble(events(script), farm).animals[0], farm, from)
+    .map(spell => "{spell.days} {spell.activity.name}")
+    .join(", ")
+}
+
+const two_cycles = "0 entry; 20 mating; 41 mating; 156 birth 9; 180 weaning 9; 185 mating"
+
+test "the days of an ordinary life" {
+  expect spent(two_cycles, 200)
+    == "20 after_entry, 21 returned, 115 pregnant, 24 nursing, 5 after_weaning, 15 pregnant"
+}
+
+test "a period counts only its own days" {
+  expect spent(two_cycles, 200, from: 170) == "10 nursing, 5 after_weaning, 15 pregnant"
+  expect spent(two_cycles, 200, from: -50) == spent(two_cycles, 200)
+  expect spent("0 entry; 9 removal", 200, from: 10) == ""
+}
+
+test "a failed mating is charged with every day until the next one" {
+  expect spent("0 mating; 28 check_open; 42 mating", 50) == "42 checked_open, 8 pregnant"
+  expect spent("0 mating; 60 abortion; 70 removal", 99) == "70 lost"
+  expect spent("0 mating; 28 check_pregnant; 63 mating", 63) == "63 lost"
+  expect spent("0 mating", 130) == "130 no_birth"
+  expect spent("0 mating; 50 removal", 130) == "50 left_mated"
+}
+
+test "the days before an unmated sow leaves have their own cause" {
+  expect spent("0 entry; 30 removal", 99) == "30 before_removal"
+  expect spent("0 birth 9; 21 weaning 9; 30 removal", 99) == "21 nursing, 9 before_removal"
+  expect spent("0 birth 9; 2 removal; 3 moved_out 9", 99) == "2 nursing"
+}
+
+test "a nurse sow isn't idle, and a forgotten litter doesn't nurse for ever" {
+  expect spent("0 birth 9; 21 weaning 9; 22 moved_in 8; 40 weaning 8", 44)
+    == "21 nursing, 1 after_weaning, 18 nursing, 4 after_weaning"
+  expect spent("0 birth 9", 50) == "35 nursing, 15 weaning_overdue"
+}
+
+test "days before her entry, or her first record, aren't counted" {
+  expect spent("0 mating; 40 entry", 50) == "10 pregnant"
+  expect spent("21 weaning 9; 26 mating", 30) == "5 after_weaning, 4 pregnant"
+}
+
+test "a day on which she's both nursing and mated is counted once" {
+  expect spent("0 birth 9; 15 mating; 25 weaning 9; 130 birth 9", 130) == "25 nursing, 105 pregnant"
+}
