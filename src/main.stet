@@ -24,7 +24,7 @@ type Command =
   | litters(records: cli.File, Period)  // each litter's piglets, and where they went
   | overdue(records: cli.File)  // sows that are late for a check, a birth, a weaning or a mating
   | idle(records: cli.File, Period)  // idle days by cause
-  | problems(records: cli.File, Period)  // records that are missing or don't fit
+  | problems(records: cli.File, Period)  // missing and doubtful records, and likely tag mix-ups
   | ranges  // print the ranges in use, as a file to edit and pass to --ranges
 
 Options is cli.Cli {

@@ -1,5 +1,5 @@
 // These tests run the real main on a simulated machine.
-import server/scenarios { CommandResult, run_command, start_command, write_file }
+import server/scenarios { CommandResult, read_file_bytes, run_command, start_command, write_file }
 
 const barn: [u8] = embed "../example/barn.csv"
 const expected_history: [u8] = embed "../test/expected/history.txt"
@@ -100,5 +100,17 @@ test "--from leaves out earlier litters and problems" with scenarios {
       .ends_with("There are no problems.\n")
     expect run_command("litters barn.csv --on 2026-10-01 --from 2026-10-02")
       == refused("sowcycles: --from is after the day of the report\n")
+  })
+}
+
+test "a suggestion changes nothing until the manager edits the line" with scenarios {
+  with_tool(() => {
+    expect run_command("problems barn.csv --on 2026-10-01").stdout.contains("412      421")
+    expect read_file_bytes("barn.csv") == copy barn
+    expect run_command("history barn.csv --on 2026-10-01") == printed(expected_history)
+
+    write_file("barn.csv", barn.utf8_lossy().replace("2026-08-08,412", "2026-08-08,421"))
+    text = run_command("problems barn.csv --on 2026-10-01").stdout
+    expect not (text.contains("412") or text.contains("421") or text.contains("Suggested"))
   })
 }

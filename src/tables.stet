@@ -4,6 +4,7 @@ import ./findings { Finding }
 import ./herd { Herd }
 import ./idle { Activity }
 import ./litters { Litter }
+import ./mix_ups { Suggestion }
 import ./overdue
 import ./records { Day, Kind, date_text }
 import ./wording
@@ -68,6 +69,26 @@ fn problem_row(tag: Str, finding: Finding, herd: Herd) -> List<Text> {
   [tag, wording.finding_date(finding), wording.finding(finding, herd.farm.ranges)]
 }
 
+fn suggestion_row(suggestion: Suggestion) -> List<Text> {
+  event = suggestion.event
+  [
+    "{event.line}",
+    if event.kind is :moved_in { "to" } else { "sow" },
+    suggestion.written,
+    suggestion.suggested,
+    suggestion.strength.name,
+    "{date_text(event.day)}, {wording.event(event)}",
+  ]
+}
+
+fn of_mix_ups(herd: Herd, from: Day?) -> Text {
+  suggestions = mix_ups.suggest(herd).filter(suggestion => is_since(suggestion.event.day, from))
+  if suggestions.is_empty() { return "" }
+  header: List<Text> = ["Line", "Column", "Written", "Suggested", "Fit", "Record"]
+  "\nSuggested tag corrections. None has been applied: to accept one, change its line.\n\n"
+    + unicode.format_table([header] + suggestions.map(each => suggestion_row(each)), [:right])
+}
+
 pub fn of_problems(herd: Herd, from: Day?) -> Text {
   var rows: List<List<Text>> = [["Sow", "Date", "Problem"]]
   for sow in herd.sows {
@@ -77,8 +98,13 @@ pub fn of_problems(herd: Herd, from: Day?) -> Text {
   }
 
   title = heading("Problems in the records", herd, from)
-  if rows.size == 1 { return "{title}There are no problems.\n" }
-  title + unicode.format_table(rows, [:left, :right])
+  problems = if rows.size == 1 {
+    "There are no problems.\n"
+  } else {
+    unicode.format_table(rows, [:left, :right])
+  }
+
+  title + problems + of_mix_ups(herd, from)
 }
 
 // The longest overdue come first.

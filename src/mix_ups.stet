@@ -1,0 +1,158 @@
+// Suggests records that may be under the wrong ear tag. Each doubtful record is tried under every
+// similar tag, on copies of the two sows' events, to see whether both histories make more sense.
+import ./cycles { Farm, History }
+import ./findings { Problem }
+import ./herd { Herd, Sow }
+import ./overdue
+import ./records { Day, Event }
+import ./services { Service }
+import ./similar
+
+// `likely` fills a gap in the other sow's history. `possible` only fits her, and no similar tag
+// else.
+pub type Strength = likely | possible
+
+pub data Suggestion { event: Event, written: Text, suggested: Text, strength: Strength }
+
+// The weights only have to put the signs of a wrong record in order. A missing or misplaced event
+// says more than a piglet or two, which says more than the ordinary mishaps of a herd.
+const problem_weight = 4
+const mishap_weight = 1
+
+fn weight(problem: Problem) -> Int {
+  match problem {
+    :piglet_difference(missing) => min(mishap_weight + missing.abs(), problem_weight)
+    :lone_record(_) => 0  // Any second record would end it, which shows nothing.
+    else => problem_weight
+  }
+}
+
+fn mishaps(service: Service, farm: Farm) -> Int {
+  is_unchecked = service.outcome is :birth | :no_birth and not service.is_checked_pregnant()
+  has_failed = service.outcome is not :birth | :pending | :sow_left
+  [is_unchecked, has_failed, is_odd_return(service, farm)].count(it_is => it_is)
+}
+
+fn is_odd_return(service: Service, farm: Farm) -> Bool {
+  service.outcome is :returned(days) and not farm.ranges.return_to_heat.allows(days)
+}
+
+// Measures how much is amiss in a history.
+fn doubt(history: History, farm: Farm) -> Int {
+  var count = 0
+  for animal in history.animals {
+    if overdue.find(animal, farm) is not none { count += 1 }
+    for cycle in animal.cycles {
+      count += cycle.services.sum(service => mishaps(service, farm))
+    }
+  }
+
+  count * mishap_weight + history.findings.sum(finding => weight(finding.problem))
+}
+
+// Returns the records that a finding rests on, and the matings on each side of a return to heat
+// that's out of range.
+fn suspects(sow: Sow, farm: Farm) -> List<Event> {
+  var lines = Set.of(sow.history.findings.flat_map(finding => finding.lines))
+  for animal in sow.history.animals {
+    for cycle in animal.cycles {
+      for at, service in cycle.services {
+        if not is_odd_return(service, farm) { continue }
+        for each in cycle.services[at..at + 2] { lines.extend(findings.lines_of(each.events)) }
+      }
+    }
+  }
+
+  sow.events.filter(event => lines.has(event.line))
+}
+
+// Identifies a finding among those of the whole herd.
+data FindingKey { tag: Text, day: Day, lines: List<Int> }
+
+// How much less is amiss with a sow after a change, and which of her findings it would explain.
+data Effect { gain: Int, explained: List<FindingKey> }
+
+fn effect(sow: Sow, changed: History, farm: Farm) -> Effect {
+  explained = sow.history.findings
+    .filter(finding => not changed.findings.has(finding))
+    .map(finding => FindingKey { tag: sow.tag, day: finding.day, lines: finding.lines })
+  Effect { gain: doubt(sow.history, farm) - doubt(changed, farm), explained }
+}
+
+// Returns none unless a sow's history is better without the event.
+fn try_without(sow: Sow, event: Event, farm: Farm) -> Effect? {
+  rest = sow.events.filter(each => each.line != event.line)
+  removed = effect(sow, cycles.assemble(rest, farm), farm)
+  if rest.is_empty() { return Effect { ..removed, gain: problem_weight } }
+  if removed.gain > 0 { removed } else { none }
+}
+
+// Returns none unless the event fits into a sow's history.
+fn try_with(sow: Sow, event: Event, farm: Farm) -> Effect? {
+  // She's the other sow of this transfer.
+  if event.changes_litter() and event.other == sow.tag { return none }
+
+  var events = sow.events + [event]
+  records.sort_events(edit events)
+  history = cycles.assemble(events, farm)
+  doubts = history.findings.filter(finding => finding.lines.has(event.line))
+  if doubts.any(finding => finding.problem is :set_aside(it, _) and it.line == event.line) {
+    return none
+  }
+
+  added = effect(sow, history, farm)
+  if added.gain > 0 or (added.gain == 0 and doubts.is_empty()) { added } else { none }
+}
+
+data Candidate { suggestion: Suggestion, effect: Effect }
+
+// Returns the neighbors that an event fits best.
+fn candidates(sow: Sow, event: Event, neighbors: [Int], herd: Herd) -> List<Candidate> {
+  removed = try_without(sow, event, herd.farm) else return []
+  var fits = List<Candidate>()
+  for at in neighbors {
+    other = herd.sows[at]
+    added = try_with(other, event, herd.farm) else continue
+    strength: Strength = if added.gain > 0 { :likely } else { :possible }
+    fits.push(Candidate {
+      suggestion: Suggestion { event, written: sow.tag, suggested: other.tag, strength },
+      effect: Effect {
+        gain: removed.gain + added.gain,
+        explained: removed.explained + added.explained,
+      },
+    })
+  }
+
+  best = fits.map(fit => fit.effect.gain).max() else return []
+  if best == removed.gain and fits.size > 1 { return [] }
+  fits.filter(fit => fit.effect.gain == best)
+}
+
+// Where several corrections would explain the same finding, keeps only the best.
+fn best_explanations(all: [Candidate]) -> List<Suggestion> {
+  var best_gain = Map<FindingKey, Int>(), kept = List<Suggestion>()
+  for candidate in all.sorted_by(each => -each.effect.gain) {
+    gain = candidate.effect.gain
+    if candidate.effect.explained.any(key => best_gain.get(key) is some(best) and best > gain) {
+      continue
+    }
+
+    for key in candidate.effect.explained { best_gain[key] = gain }
+    kept.push(candidate.suggestion)
+  }
+
+  kept
+}
+
+// Returns the suggestions in the order of their lines.
+pub fn suggest(herd: Herd) -> List<Suggestion> {
+  index = similar.Index(herd.sows.map(sow => sow.tag))
+  var all = List<Candidate>()
+  for sow in herd.sows {
+    neighbors = index.near(sow.tag)
+    if neighbors.is_empty() { continue }
+    for event in suspects(sow, herd.farm) { all += candidates(sow, event, neighbors, herd) }
+  }
+
+  best_explanations(all).sorted_by(suggestion => suggestion.event.line)
+}
