@@ -14,7 +14,7 @@ pub fn estimate(likely: Day, earliest: Day, latest: Day) -> Estimate? {
 // Why an event has no place in any cycle.
 pub table Misfit     | reason: Str {
   already_in_herd    | "she was already in the herd"
-  still_in_herd      | "her breeding records go on after it"
+  still_in_herd      | "her records go on after it"
   after_removal      | "she had left the herd (if her tag was used again, add an entry)"
   near_another_birth | "she has another birth less than a pregnancy away"
   no_litter          | "she had no litter then"

@@ -22,10 +22,10 @@ fn Life.may_enter(self, day: Day, ranges: Ranges) -> Bool {
 }
 
 // One record after a removal is taken to be a stray, but two show that she's still there.
-fn goes_on_breeding(removal: Event, events: [Event], ranges: Ranges) -> Bool {
+fn has_later_records(removal: Event, events: [Event], ranges: Ranges) -> Bool {
   soon = between(events, removal.day + 1, removal.day + ranges.pregnancy.max)
   hers = soon[..soon.find_where(event => event.kind is :entry) else soon.size]
-  hers.count(event => event.is_breeding() or event.kind is :birth) >= 2
+  hers.count(event => not may_follow_removal(event, removal, ranges)) >= 2
 }
 
 // The piglets of a sow that has died still have to be moved or weaned.
@@ -46,11 +46,13 @@ pub fn split(events: [Event], ranges: Ranges, edit found: List<Finding>) -> List
         lives.push(replace(edit life, Life { entry: event }))
       } else if may_follow_removal(event, removal, ranges) {
         life.events.push(event)
+      } else if event.kind is :removal {
+        found.push(set_aside(event, :after_removal, [removal]))
       } else {
         found.push(set_aside(event, :after_removal))
       }
     } else if event.kind is :removal {
-      if goes_on_breeding(event, events, ranges) {
+      if has_later_records(event, events, ranges) {
         found.push(set_aside(event, :still_in_herd))
       } else {
         life.removal = event

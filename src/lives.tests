@@ -18,11 +18,13 @@ test "an entry after a removal is a new animal" {
 }
 
 test "only her piglets have records after a sow has left" {
-  expect outcome("0 birth 9; 2 removal; 3 moved_out 9; 20 mating; 38 weaning 9; 40 removal")
-    == ["0 [1, 3] 2", "after_removal [4]", "after_removal [5]", "after_removal [6]"]
+  expect outcome("0 birth 9; 2 removal; 37 moved_out 9; 38 weaning 9; 123 mating; 140 removal")
+    == ["0 [1, 3] 2", "after_removal [4]", "after_removal [5]", "after_removal [6, 2]"]
 }
 
-test "a removal is set aside if she goes on breeding" {
+test "a removal is set aside if her records go on" {
+  expect outcome("0 mating; 90 removal; 115 birth 9; 136 weaning 9")
+    == ["0 [1, 3, 4] 0", "still_in_herd [2]"]
   expect outcome("0 mating; 9 removal; 28 check_pregnant; 115 birth 9")
     == ["0 [1, 3, 4] 0", "still_in_herd [2]"]
 }
