@@ -16,8 +16,14 @@ pub data Cycle { services: List<Service>, birth: Birth?, litters: List<Litter> }
 
 pub data Animal { life: Life, cycles: List<Cycle> }
 
-// All that's known of one tag. It has several animals only if the tag was used again.
+// All that's known of one tag. It has several animals only if the tag was used again. The findings
+// are in order of their days.
 pub data History { animals: List<Animal>, findings: List<Finding> }
+
+pub fn History.has(self, finding: Finding) -> Bool {
+  later = @findings[@findings.partition_point(each => each.day < finding.day)..]
+  later[..later.partition_point(each => each.day == finding.day)].has(finding)
+}
 
 // Returns the events from the day of one birth to the day before the next.
 fn between_births(events: [Event], earlier: Birth?, later: Birth?) -> [Event] {

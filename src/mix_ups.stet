@@ -74,7 +74,7 @@ data Effect { gain: Int, explained: List<FindingKey> }
 
 fn effect(sow: Sow, changed: History, farm: Farm) -> Effect {
   explained = sow.history.findings
-    .filter(finding => not changed.findings.has(finding))
+    .filter(finding => not changed.has(finding))
     .map(finding => FindingKey { tag: sow.tag, day: finding.day, lines: finding.lines })
   Effect { gain: doubt(sow.history, farm) - doubt(changed, farm), explained }
 }
