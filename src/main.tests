@@ -96,7 +96,7 @@ test "--from leaves out earlier litters and problems" with scenarios {
       == 4
     expect run_command("litters barn.csv --on 2026-10-01 --from 2026-09-11").stdout
       .ends_with("There are no litters.\n")
-    expect run_command("problems barn.csv --on 2026-10-01 --from 2026-09-02").stdout
+    expect run_command("problems barn.csv --on 2026-10-01 --from 2026-09-05").stdout
       .ends_with("There are no problems.\n")
     expect run_command("litters barn.csv --on 2026-10-01 --from 2026-10-02")
       == refused("sowcycles: --from is after the day of the report\n")

@@ -152,11 +152,15 @@ fn Service.add_result(edit self, event: Event) {
 // Estimates the mating behind a check or an abortion that has none.
 fn Walk.unrecorded_mating(self, event: Event) -> Estimate? {
   check = @ranges.pregnancy_check
-  var earliest = event.day - @ranges.pregnancy.max
-  if @setting.free_from is some(free) { earliest = max(earliest, free) }
+  var earliest = event.day - @ranges.pregnancy.max, likely = event.day - check.typical()
+  if @setting.free_from is some(free) {
+    earliest = max(earliest, free)
+    likely = max(likely, free + @ranges.weaning_to_mating.min)
+  }
+
   if @services.last()?.events.last() is some(last) { earliest = max(earliest, last.day) }
   latest = if event.kind is :abortion { event.day } else { event.day - check.min }
-  estimate(event.day - check.typical(), earliest, latest)
+  estimate(likely, earliest, latest)
 }
 
 // Estimates the mating behind a birth that has none. It's after her weaning and her losses, as far

@@ -63,6 +63,7 @@ test "a birth with no mating in range gets an estimated one" {
 
 test "a check with no mating shows one, if there was time for it" {
   expect outcome("33 check_pregnant", free_from: 0) == ["~5 pending [1]", "unrecorded mating 5 [1]"]
+  expect outcome("28 check_pregnant", free_from: 0)[0] == "~3 pending [1]"
   expect outcome("20 check_pregnant", free_from: 0) == ["no_time_for_mating [1]"]
   expect outcome("0 mating; 28 check_open; 70 check_pregnant")
     == ["0 checked_open(28) [1, 2]", "~42 pending [3]", "unrecorded mating 42 [3]"]

@@ -42,13 +42,13 @@ Sow 530
      2026-09-01  10 piglets weaned (line 24)
                  = 15 born, 0 received; 10 weaned, 3 moved, 0 dead, 0 nursing; 2 piglets unaccounted for
   Cycle 2
-    ~2026-09-01  mated, not recorded
+    ~2026-09-04  mated, not recorded
      2026-09-29  checked pregnant (line 28)
-                 = pregnant, 30 days after mating
-  Idle for 43 days: 22 entry to first mating; 21 returned to heat
+                 = pregnant, 27 days after mating
+  Idle for 46 days: 22 entry to first mating; 21 returned to heat; 3 weaning to mating
   Problems
-    ~2026-09-01  unrecorded mating, between 2026-09-01 and 2026-09-08 (line 28)
      2026-09-01  2 piglets unaccounted for (lines 19, 21, 24)
+    ~2026-09-04  unrecorded mating, between 2026-09-01 and 2026-09-08 (line 28)
 
 Sow 687
      2026-03-02  entered the herd (line 5)
