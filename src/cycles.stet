@@ -152,20 +152,27 @@ spec fn is_balanced_or_flagged(litter: Litter, found: [Finding]) -> Bool {
   litters.unaccounted(litter) == 0 or any finding in found { litters.flags(finding, litter) }
 }
 
-// `events` are one tag's, in order, and none is after `farm.today`.
-pub fn assemble(events: [Event], farm: Farm) -> History {
-  claim every animal in result.animals {
-    every cycle in animal.cycles { is_rightly_linked(cycle, events, farm.ranges) }
-  }
-
-  claim every animal in result.animals {
+// Every birth is rightly linked, and every litter adds up or is flagged.
+pub spec fn is_sound(history: History, events: [Event], ranges: Ranges) -> Bool {
+  every animal in history.animals {
     every cycle in animal.cycles {
-      every litter in cycle.litters { is_balanced_or_flagged(litter, result.findings) }
+      is_rightly_linked(cycle, events, ranges)
+        and every litter in cycle.litters { is_balanced_or_flagged(litter, history.findings) }
     }
   }
+}
+
+// `events` are one tag's, in order, and none is after `farm.today`.
+pub fn assemble(events: [Event], farm: Farm) -> History {
+  claim is_sound(result, events, farm.ranges)
 
   var found = List<Finding>(), animals = List<Animal>()
   for life in lives.split(events, farm.ranges, edit found) {
+    invariant every animal in animals {
+      every cycle in animal.cycles { is_rightly_linked(cycle, events, farm.ranges) }
+    }
+
+    prove every event in life.events { events.has(event) }
     animals.push(Animal { life, cycles: cycles_of(life, farm, edit found) })
   }
 

@@ -25,6 +25,7 @@ spec fn is_as_written(sow: Sow, all: [Record]) -> Bool {
 fn Sow.new(tag: Str, hers: [Record], farm: Farm) -> Sow {
   proved require every record in hers { record.sow == tag }
   claim is_as_written(result, hers)
+  claim cycles.is_sound(result.history, result.events, farm.ranges)
 
   var events = hers.map(record => record.event)
   records.sort_events(edit events)
@@ -34,6 +35,7 @@ fn Sow.new(tag: Str, hers: [Record], farm: Farm) -> Sow {
 pub fn Herd.new(all: [Record], take ranges: Ranges, today: Day) -> Herd {
   // Each event is under the tag that was written for it.
   claim every sow in result.sows { is_as_written(sow, all) }
+  claim every sow in result.sows { cycles.is_sound(sow.history, sow.events, old ranges) }
 
   first_day = all.map(record => record.event.day).min() else today
   farm = Farm { ranges, first_day, today }
