@@ -21,3 +21,48 @@
 5. A record that's entered late gives the same result as one that's entered on time.
 6. Each of a sow's days in the herd is counted once: as pregnant, as nursing, or as idle for one cause.
 7. A sow in the herd who is past the farm's limit for her next step is on the overdue list.
+
+## Other rules
+Reading
+- Tags ignore the case of A to Z, but not leading zeros. Unknown columns, and cells that an event
+  doesn't use, are ignored. Commas, semicolons, tabs or bars may separate the cells.
+- Counts of piglets and days in a range go up to 65,535.
+- Records dated after the report's day are left out, and the report's heading counts them.
+- One day's events are taken in the order of a cycle. Piglets received on the day of a weaning come
+  after it.
+
+Animals
+- An entry after a removal, or more than a pregnancy after the tag's last record, is a new animal.
+  A sow may have matings and checks before her entry, if she was bought pregnant.
+- After a removal, only her piglets' deaths, transfers and weaning are taken, for up to the longest
+  nursing. If two other records follow within a pregnancy, the removal is set aside instead.
+- A tag with one record is flagged, unless that's an entry or is in the first pregnancy's length of
+  the records. A mating or a birth that may be from before the first record isn't flagged as missing.
+
+Matings and births
+- If several matings fit a birth, one that no open check or abortion follows wins, then the one
+  nearest the middle of the range, then the earliest. It's flagged if they're from different heats.
+- Of two births less than a pregnancy apart, the one with a fitting mating stands, then the one
+  with a fitting weaning, then the earlier.
+- A birth overrules an open check, an abortion or a later mating during its pregnancy.
+- A check sooner than the farm's range counts for nothing. A pregnant check overrules an open one
+  if there wasn't time for a new pregnancy between them.
+- A birth is inferred from piglet records, or from a mating a whole cycle after a checked pregnancy.
+  A mating is inferred from a check, an abortion or a birth, and a weaning from later breeding.
+- A mating sooner than the range after an entry or a weaning is flagged. A later one is idle days.
+- Only the `max` of `heat` is used.
+
+Litters
+- Piglets received within `weaning-to-mating` of a weaning, before she's mated, are a nurse sow's
+  litter, which is balanced apart. Weanings on one day add up, and a later one is set aside.
+- Receiving piglets restarts the time until weaning is due.
+- If a weaning wasn't recorded, or the sow left with piglets, those that remain are unaccounted for.
+
+Reports
+- A sow is overdue for one thing at a time. The check and the birth are timed from the last mating
+  of the heat. After an open check or an abortion, she has `return-to-heat` to be mated again.
+- Days count from her entry, or else her first record in a cycle, and the last day isn't counted.
+  Estimated dates count like recorded ones. A mating counts as pregnant until it's known to have
+  failed, and nursing past the limit with no weaning recorded is idle.
+- Tags are similar if one character differs, is dropped or added, or two neighbors are swapped.
+  Only a record that's doubtful where it stands is suggested for another tag.

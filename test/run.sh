@@ -23,6 +23,21 @@ cp out ranges.csv
 expect_exit 0 "$PROGRAM" ranges --ranges ranges.csv
 diff ranges.csv out
 
+cat > barn.csv <<'CSV'
+date,sow,event,piglets
+2020-04-25,7,birth,12
+2020-05-20,7,weaning,11
+2020-01-01,7,mating,
+CSV
+expect_exit 0 "$PROGRAM" history barn.csv --ranges ranges.csv
+expect_text out '115 days after the mating of 2020-01-01'
+expect_text out '1 piglet unaccounted for'
+
+# With no --on, the report is as of today in the user's time zone.
+before=$(TZ=UTC-14 date +%F)
+expect_exit 0 env TZ=UTC-14 "$PROGRAM" overdue barn.csv
+grep -qe "as of $before" -e "as of $(TZ=UTC-14 date +%F)" out
+
 expect_exit 2 "$PROGRAM" ranges --ranges missing
 expect_text err 'no such file or folder'
 
