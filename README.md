@@ -71,7 +71,8 @@ Proved, for any records and ranges, of the histories that the reports are printe
 - A sow's pregnant, nursing and idle days add up to her days in the herd, from the first to the
   last as the program finds them.
 - A sow that has left is never overdue. One whose latest mating is undecided and unchecked is
-  overdue for a check exactly when the farm's last day for one has passed.
+  overdue for a check exactly when the farm's last day for one has passed. Finding that mating is
+  only tested.
 
 Only tested: reading the files and printing the reports; which mating wins when several fit; which
 litter or mating a record belongs to, and that none is dropped; failed matings and unrecorded

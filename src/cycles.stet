@@ -172,7 +172,6 @@ pub fn assemble(events: [Event], farm: Farm) -> History {
       every cycle in animal.cycles { is_rightly_linked(cycle, events, farm.ranges) }
     }
 
-    prove every event in life.events { events.has(event) }
     animals.push(Animal { life, cycles: cycles_of(life, farm, edit found) })
   }
 

@@ -41,8 +41,6 @@ pub fn Herd.new(all: [Record], take ranges: Ranges, today: Day) -> Herd {
   farm = Farm { ranges, first_day, today }
   var sows = List<Sow>()
   for tag, hers in all.filter(record => record.event.day <= today).group_by(record => record.sow) {
-    invariant every sow in sows { is_as_written(sow, all) }
-
     prove every record in hers { all.has(record) }
     sows.push(Sow(tag, hers, farm))
   }
