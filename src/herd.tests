@@ -1,127 +1,89 @@
-// Runs a made-up farm whose true story is known, and compares what is rebuilt from its records.
-import random
+// Compares what is rebuilt from the made-up farm's records with its true story.
+import ./barn { Barn, TrueLitter, line_of, long_after }
 import ./idle { Activity }
 import ./mix_ups
-import ./records { Kind }
+import ./records { date_text }
 import ./similar
 import ./tables
 
-const last_day = 600
-
-type Barn {
-  rng: random.Rng,
-  records: List<Record> = [],
-  links: List<(Text, Day, Day)> = [],  // each birth's sow, mating day and birth day
-  days: Map<Activity, Int> = Map(),
-}
-
-fn Barn.roll(edit self, low: Int, high: Int) -> Int { low + @rng.below(high - low + 1) }
-
-fn Barn.write(edit self, sow: Str, day: Day, kind: Kind, piglets: Int = 0) {
-  @records.push(Record {
-    sow,
-    event: Event { line: @records.size + 1, day, kind, piglets: u16(piglets) },
-  })
-}
-
-// Returns the day on which the spell ends.
-fn Barn.spend(edit self, activity: Activity, from: Day, days: Int) -> Day {
-  @days.get_or_insert(activity, 0) += days
-  from + days
-}
-
-// Mates her until she's pregnant, and returns the day of that mating.
-fn Barn.breed(edit self, sow: Str, first: Day) -> Day {
-  var day = first
-  loop {
-    @write(sow, day, :mating)
-    luck = @roll(1, 20)
-    if luck <= 2 {
-      day = @spend(:returned, day, @roll(18, 24))
-    } else if luck == 3 {
-      @write(sow, day + @roll(21, 35), :check_open)
-      day = @spend(:checked_open, day, @roll(38, 45))
-    } else {
-      @write(sow, day + @roll(21, 35), :check_pregnant)
-      if luck > 4 { return day }
-      @write(sow, day + @roll(40, 60), :abortion)
-      day = @spend(:lost, day, @roll(65, 80))
-    }
-  }
-}
-
-// Returns the day of the weaning.
-fn Barn.nurse(edit self, sow: Str, born: Day) -> Day {
-  var piglets = @roll(8, 16)
-  @write(sow, born, :birth, piglets)
-  for (kind, sign) in [(Kind.piglet_death, -1), (Kind.moved_out, -1), (Kind.moved_in, 1)] {
-    if @roll(1, 3) > 1 { continue }
-    count = @roll(1, 3)
-    @write(sow, born + @roll(0, 3), kind, count)
-    piglets += sign * count
-  }
-
-  weaned = @spend(:nursing, born, @roll(18, 35))
-  @write(sow, weaned, :weaning, piglets)
-  weaned
-}
-
-fn Barn.live(edit self, sow: Str) {
-  var day = @roll(0, 150), waiting = Activity.after_entry
-  @write(sow, day, :entry)
-  while day < last_day {
-    mated = @breed(sow, @spend(waiting, day, @roll(3, 10)))
-    born = @spend(:pregnant, mated, @roll(110, 120))
-    @links.push((sow, mated, born))
-    day = @nurse(sow, born)
-    waiting = :after_weaning
-  }
-
-  @write(sow, @spend(:before_removal, day, @roll(1, 9)), :removal)
-}
-
-// The tags are consecutive, so each is similar to many others.
-fn barn_of(seed: u64, sows: Int) -> Barn {
-  var barn = Barn { rng: random.new(seed) }
-  for number in 0..sows { barn.live("{100 + number}") }
+fn barn_on(today: Day, seed: u64, sows: Int = 6) -> Barn {
+  var barn = Barn(seed, sows)
+  barn.run_until(today)
   barn
 }
 
-fn herd_of(all: [Record]) -> Herd { Herd(all, Ranges {}, 5000) }
+// Any day from the first entry until most sows have left.
+fn some_day(pick: u16) -> Day { Int(pick) * 37 % 800 }
+
+// Returns the rows below a table's heading, with single spaces between their words.
+fn rows_of(report: Str) -> List<Text> {
+  (_, table) = report.cut_text("\n\n")
+  (table else panic("a report has a heading")).lines()[1..].map(row => row.words().list().join(" "))
+}
 
 test "complete records give back the true story, with nothing flagged" (seed: u64) {
-  barn = barn_of(seed, 4)
-  herd = herd_of(barn.records)
-  var links = List<(Text, Day, Day)>(), spells = List<idle.Spell>()
-  for sow in herd.sows {
+  barn = barn_on(long_after, seed)
+  herd = barn.herd()
+  expect herd.sows.map(sow => sow.tag) == barn.sows.map(sow => sow.tag)
+  var spells = List<idle.Spell>()
+  for at, sow in herd.sows {
     expect sow.history.findings.is_empty()
     [animal] = sow.history.animals else panic("no tag is used twice")
     spells += idle.spells(animal, herd.farm, none)
-    for cycle in animal.cycles {
+    links = animal.cycles.map(cycle => {
       birth = cycle.birth else panic("every cycle has a birth")
-      links.push((sow.tag, birth.mating?.day else -1, birth.day))
-    }
+      (birth.mating?.day else -1, birth.day)
+    })
+
+    expect links == barn.sows[at].links
   }
 
-  expect links == barn.links
   for activity in Activity.all {
-    expect idle.days_of(spells, activity) == (barn.days.get(activity) else 0)
+    expect idle.days_of(spells, activity) == barn.days_of(activity)
   }
 
   expect mix_ups.suggest(herd).is_empty()
 }
 
-test "complete records have nothing flagged on any day along the way" (seed: u64, today: u8) {
-  herd = Herd(barn_of(seed, 4).records, Ranges {}, Int(today) * 3)
-  expect herd.sows.all(sow => sow.history.findings.is_empty())
+test "complete records have nothing flagged on any day along the way" (seed: u64, pick: u16) {
+  var barn = barn_on(long_after, seed)
+  barn.today = some_day(pick)
+  expect barn.herd().sows.all(sow => sow.history.findings.is_empty())
+}
+
+// One day's transfers are listed by their size, and the story has them in any order.
+fn with_sorted_notes(row: Str) -> Text {
+  words = row.replace(";", "").words().list().map(word => "{word}")
+  (words[..8] + words[8..].chunks(3).map(note => note.join(" ")).sorted()).join(" ")
+}
+
+fn true_row(tag: Str, litter: TrueLitter) -> Text {
+  received = litter.received.sum(((count, _)) => count)
+  moved = litter.moved.sum(((count, _)) => count)
+  notes = litter.received.map(((count, other)) => "{count} from {other}")
+    + litter.moved.map(((count, other)) => "{count} to {other}")
+  gone = "{litter.weaned} {moved} {litter.dead}"
+  "{tag} {date_text(litter.start)} {litter.born} {received} {gone} {litter.nursing} {notes.join("; ")}"
+}
+
+test "the litters report follows each transfer from one litter into the other" (
+  seed: u64,
+  pick: u16,
+) {
+  barn = barn_on(some_day(pick), seed)
+  truth = barn.sows.flat_map(sow => sow.litters.map(litter => true_row(sow.tag, litter)))
+  expect rows_of(tables.of_litters(barn.herd(), none)).map(row => with_sorted_notes(row))
+    == truth.map(row => with_sorted_notes(row))
 }
 
 test "a birth or a weaning that's left out is noticed" (seed: u64, pick: u16) {
-  var all = barn_of(seed, 1).records
-  lines = all.filter(record => record.event.kind is :birth).map(record => record.event.line)
-    + all.filter(record => record.event.kind is :weaning).map(record => record.event.line)
-  dropped = all.remove(lines[pick % lines.size] - 1).event
-  expect herd_of(all).sows[0].history.findings.any(finding => match finding.problem {
+  var barn = barn_on(long_after, seed, sows: 3)
+  choices = barn.rows.filter(row => row.kind is :birth | :weaning)
+  dropped = choices[pick % choices.size]
+  barn.rows.retain(row => row != dropped)
+  herd = barn.herd()
+  sow = herd.find(dropped.sow) else panic("she has other records")
+  expect sow.history.findings.any(finding => match finding.problem {
     :unrecorded(:birth, when) =>
       dropped.kind is :birth and when.earliest <= dropped.day <= when.latest
     :unrecorded(:weaning, when) =>
@@ -132,27 +94,26 @@ test "a birth or a weaning that's left out is noticed" (seed: u64, pick: u16) {
 }
 
 // Writes about one record in `odds` under a similar tag, and returns the true tag of each by line.
-fn Barn.mix_up(edit self, odds: Int) -> Map<Int, Text> {
-  tags = Set.of(@records.map(record => record.sow)).keys()
+fn mix_up(edit barn: Barn, odds: Int) -> Map<Int, Text> {
+  tags = barn.sows.map(sow => sow.tag)
   var truth = Map<Int, Text>()
-  for at in 0..@records.size {
-    if @roll(1, odds) > 1 { continue }
-    right = @records[at].sow
-    truth[at + 1] = right
-    @records[at].sow = @rng.choice(tags.filter(tag => similar.is_similar(tag, right)))
-      else panic("the tags are consecutive")
+  for at in 0..barn.rows.size {
+    if barn.roll(1, odds) > 1 { continue }
+    row = barn.rows[at]
+    truth[line_of(at)] = row.sow
+    wrong = tags.filter(tag => similar.is_similar(tag, row.sow) and tag != row.to)
+    barn.rows[at].sow = barn.rng.choice(wrong) else panic("the tags are consecutive")
   }
 
   truth
 }
 
 test "the order in which records were entered changes no report" (seed: u64) {
-  var barn = barn_of(seed, 4)
-  _ = barn.mix_up(5)
-  in_order = herd_of(barn.records)
-  barn.rng.shuffle(edit barn.records)
-  for at, edit record in barn.records { record.event.line = at + 1 }
-  late = herd_of(barn.records)
+  var barn = barn_on(long_after, seed, sows: 4)
+  _ = mix_up(edit barn, 5)
+  in_order = barn.herd()
+  barn.rng.shuffle(edit barn.rows)
+  late = barn.herd()
   expect tables.of_litters(late, none) == tables.of_litters(in_order, none)
   expect tables.of_idle_days(late, none) == tables.of_idle_days(in_order, none)
   expect tables.of_overdue(late) == tables.of_overdue(in_order)
@@ -169,9 +130,9 @@ fn without_lines(herd: Herd) -> List<Text> {
 // Some can't be found: a stray check of a sow that is pregnant too looks like a second check, and
 // nothing tells which of two entries in the same month is hers.
 test "with one tag in a hundred wrong, most are found, and most suggestions are right" {
-  var barn = barn_of(1, 400)
-  truth = barn.mix_up(100)
-  suggestions = mix_ups.suggest(herd_of(barn.records))
+  var barn = barn_on(long_after, 1, sows: 400)
+  truth = mix_up(edit barn, 100)
+  suggestions = mix_ups.suggest(barn.herd())
   right = suggestions.count(it => truth.get(it.event.line) == it.suggested)
   expect right * 100 >= truth.size * 75
   expect right * 100 >= suggestions.size * 85

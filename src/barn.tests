@@ -1,0 +1,232 @@
+// A made-up farm that's run a day at a time. It writes the records that its workers would, and
+// keeps the true story beside them, for tests to compare with what is rebuilt.
+import random
+import ./herd { Herd }
+import ./idle { Activity }
+import ./ranges { Range, Ranges }
+import ./records { Day, Kind, date_text }
+
+// A sow whose litter ends on this day or later is sold.
+const last_breeding_day = 600
+
+// Every sow has left by this day.
+pub const long_after = 5000
+
+// One line of the records.
+pub data Row { day: Day, sow: Text, kind: Kind, piglets: Int = 0, to: Text = "" }
+
+// The line on which `to_csv` puts the row at an index.
+pub fn line_of(at: Int) -> Int { at + 2 }
+
+pub fn to_csv(rows: [Row]) -> Text {
+  var text = "date,sow,event,piglets,to\n"
+  for row in rows {
+    text.add("{date_text(row.day)},{row.sow},{row.kind.word},{row.piglets},{row.to}\n")
+  }
+
+  text
+}
+
+pub data TrueLitter {
+  start: Day,
+  born: Int,
+  nursing: Int,
+  weaned: Int = 0,
+  dead: Int = 0,
+  received: List<(Int, Text)> = [],  // how many piglets, and the other sow
+  moved: List<(Int, Text)> = [],
+}
+
+// From this day on, she was doing this.
+pub data TrueSpell { start: Day, activity: Activity }
+
+pub type Step = enter | mate | check | abort | give_birth | wean | leave | gone
+
+pub data TrueSow {
+  tag: Text,
+  next: Step = :enter,
+  next_day: Day,
+  mated: Day = 0,
+  links: List<(Day, Day)> = [],  // each birth's mating day and birth day
+  litters: List<TrueLitter> = [],
+  spells: List<TrueSpell> = [],
+  left: Day? = none,
+}
+
+fn TrueSow.plan(edit self, step: Step, day: Day) {
+  @next = step
+  @next_day = day
+}
+
+fn TrueSow.litter(self) -> edit TrueLitter { @litters[@litters.size - 1] }
+
+fn TrueSow.begin(edit self, activity: Activity, day: Day) {
+  @spells.push(TrueSpell { start: day, activity })
+}
+
+// What she has been doing turns out to have been something else.
+fn TrueSow.turn_out(edit self, activity: Activity) { @spells[@spells.size - 1].activity = activity }
+
+pub data Barn {
+  rng: random.Rng,
+  ranges: Ranges = Ranges {},
+  today: Day = -1,
+  sows: List<TrueSow> = [],
+  rows: List<Row> = [],
+}
+
+// The tags are consecutive, so each is similar to many others.
+pub fn Barn.new(seed: u64, sows: Int) -> Barn {
+  var barn = Barn { rng: random.new(seed) }
+  for number in 0..sows {
+    next_day = barn.roll(0, 40)
+    barn.sows.push(TrueSow { tag: "{100 + number}", next_day })
+  }
+
+  barn
+}
+
+pub fn Barn.roll(edit self, low: Int, high: Int) -> Int { low + @rng.below(high - low + 1) }
+
+fn Barn.one_in(edit self, odds: Int) -> Bool { @roll(1, odds) == 1 }
+
+fn Barn.days_in(edit self, range: Range) -> Int { @roll(range.min, range.max) }
+
+fn Barn.write(edit self, at: Int, kind: Kind, piglets: Int = 0, to: Str = "") {
+  @rows.push(Row { day: @today, sow: @sows[at].tag, kind, piglets, to })
+}
+
+fn Barn.plan_in(edit self, at: Int, step: Step, days: Int) { @sows[at].plan(step, @today + days) }
+
+fn Barn.enter(edit self, at: Int) {
+  @write(at, :entry)
+  @sows[at].begin(:after_entry, @today)
+  @plan_in(at, :mate, @days_in(@ranges.entry_to_mating))
+}
+
+fn Barn.mate(edit self, at: Int) {
+  @write(at, :mating)
+  if @sows[at].spells.last()?.activity == :pregnant { @sows[at].turn_out(:returned) }
+  @sows[at].begin(:pregnant, @today)
+  @sows[at].mated = @today
+  if @one_in(10) {
+    @plan_in(at, :mate, @days_in(@ranges.return_to_heat))
+  } else {
+    @plan_in(at, :check, @days_in(@ranges.pregnancy_check))
+  }
+}
+
+fn Barn.lose(edit self, at: Int, kind: Kind, activity: Activity) {
+  @write(at, kind)
+  @sows[at].turn_out(activity)
+  @plan_in(at, :mate, @roll(1, @ranges.return_to_heat.max))
+}
+
+fn Barn.check(edit self, at: Int) {
+  if @one_in(18) { return @lose(at, :check_open, :checked_open) }
+  @write(at, :check_pregnant)
+  if @one_in(17) { return @plan_in(at, :abort, @roll(1, 30)) }
+  days = @days_in(@ranges.pregnancy)
+  @sows[at].plan(:give_birth, @sows[at].mated + days)
+}
+
+fn Barn.give_birth(edit self, at: Int) {
+  born = @roll(8, 16)
+  @write(at, :birth, born)
+  edit sow = @sows[at]
+  sow.links.push((sow.mated, @today))
+  sow.litters.push(TrueLitter { start: @today, born, nursing: born })
+  sow.begin(:nursing, @today)
+  @plan_in(at, :wean, @days_in(@ranges.nursing))
+}
+
+fn Barn.wean(edit self, at: Int) {
+  @write(at, :weaning, @sows[at].litter().nursing)
+  edit litter = @sows[at].litter()
+  litter.weaned += replace(edit litter.nursing, 0)
+  @sows[at].begin(:after_weaning, @today)
+  step: Step = if @today < last_breeding_day { :mate } else { :leave }
+  @plan_in(at, step, @days_in(@ranges.weaning_to_mating))
+}
+
+fn Barn.leave(edit self, at: Int) {
+  @write(at, :removal)
+  edit sow = @sows[at]
+  sow.turn_out(:before_removal)
+  sow.left = @today
+  sow.next = :gone
+}
+
+fn Barn.take_step(edit self, at: Int) {
+  match @sows[at].next {
+    :enter => @enter(at)
+    :mate => @mate(at)
+    :check => @check(at)
+    :abort => @lose(at, :abortion, :lost)
+    :give_birth => @give_birth(at)
+    :wean => @wean(at)
+    :leave => @leave(at)
+    :gone => panic("a sow that has left takes no steps")
+  }
+}
+
+fn Barn.transfer(edit self, from: Int, to: Int, count: Int) {
+  giver = @sows[from].tag
+  taker = @sows[to].tag
+  @write(from, :moved_out, count, taker)
+  @sows[from].litter().nursing -= count
+  @sows[from].litter().moved.push((count, taker))
+  @sows[to].litter().nursing += count
+  @sows[to].litter().received.push((count, giver))
+}
+
+// Now and then, a few piglets die or are moved to another litter.
+fn Barn.tend_litters(edit self) {
+  var nursing = List<Int>()
+  for at, sow in @sows {
+    if sow.next is :wean { nursing.push(at) }
+  }
+
+  for at in nursing {
+    luck = @roll(1, 70)
+    count = @roll(1, 3)
+    if count >= @sows[at].litter().nursing { continue }
+    if luck == 1 {
+      @write(at, :piglet_death, count)
+      @sows[at].litter().nursing -= count
+      @sows[at].litter().dead += count
+    } else if luck == 2 and @rng.choice(nursing.filter(other => other != at)) is some(to) {
+      @transfer(at, to, count)
+    }
+  }
+}
+
+// Runs the farm to the end of a day.
+pub fn Barn.run_until(edit self, last: Day) {
+  while @today < last and @sows.any(sow => sow.left is none) {
+    @today += 1
+    for at in 0..@sows.size {
+      while @sows[at].left is none and @sows[at].next_day == @today { @take_step(at) }
+    }
+
+    @tend_litters()
+  }
+
+  @today = last
+}
+
+// Reads the records, as the command does.
+pub fn Barn.herd(self) -> Herd { Herd(records.parse(to_csv(@rows)), @ranges, @today) }
+
+// The days that all the sows really spent on an activity.
+pub fn Barn.days_of(self, activity: Activity) -> Int {
+  var days = 0
+  for sow in @sows {
+    for at, spell in sow.spells {
+      end = sow.spells.get(at + 1)?.start else sow.left else @today
+      if spell.activity == activity { days += end - spell.start }
+    }
+  }
+
+  days
+}
