@@ -92,6 +92,7 @@ fn try_with(sow: Sow, event: Event, farm: Farm) -> Effect? {
   // She's the other sow of this transfer.
   if event.changes_litter() and event.other == sow.tag { return none }
 
+  // It comes after any of her own that are just like it, whatever their lines.
   var events = sow.events + [event]
   records.sort_events(edit events)
   history = cycles.assemble(events, farm)

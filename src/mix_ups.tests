@@ -66,3 +66,10 @@ test "the receiving sow of a transfer may be the wrong one" {
     ("18", "{mated}; 114 birth 8; 136 weaning 10"),
   ]) == ["116 moved_in: 13 to 18, likely"]
 }
+
+test "a stray that's just like one of her own records is judged the same, whichever came first" {
+  stray = ("13", "0 mating; 28 check_pregnant; 60 mating; 115 birth 9; 136 weaning 9")
+  twice_mated = ("18", "60 mating; 66 mating; 90 check_pregnant; 176 birth 9")
+  expect suggested(177, [stray, twice_mated]) == ["60 mating: 13 to 18, possible"]
+  expect suggested(177, [twice_mated, stray]) == ["60 mating: 13 to 18, possible"]
+}

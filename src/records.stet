@@ -97,10 +97,10 @@ pub fn parse(text: Str) -> List<Record> {
   records
 }
 
-// The line only decides between events that are otherwise the same, so the order in which they
-// were entered changes nothing.
+// The line has no say, so the order in which events were entered changes nothing. Those that are
+// otherwise the same stay in the order given.
 pub fn sort_events(edit events: List<Event>) {
-  events.sort_by(event => (event.day, Int(event.kind), event.piglets, event.other[..], event.line))
+  events.sort_by(event => (event.day, Int(event.kind), event.piglets, event.other[..]))
 }
 
 // Returns the sorted events that are dated from `first` to `last`, both included.
