@@ -27,6 +27,9 @@ pub fn to_csv(rows: [Row]) -> Text {
   text
 }
 
+// Nobody can tell which mating of a heat took.
+pub data TrueBirth { day: Day, heat: List<Day> }
+
 pub data TrueLitter {
   start: Day,
   born: Int,
@@ -40,14 +43,14 @@ pub data TrueLitter {
 // From this day on, she was doing this.
 pub data TrueSpell { start: Day, activity: Activity }
 
-pub type Step = enter | mate | check | abort | give_birth | wean | leave | gone
+pub type Step = enter | mate | mate_again | check | abort | give_birth | wean | leave | gone
 
 pub data TrueSow {
   tag: Text,
   next: Step = :enter,
   next_day: Day,
-  mated: Day = 0,
-  links: List<(Day, Day)> = [],  // each birth's mating day and birth day
+  heat: List<Day> = [],  // the days of the matings in her latest heat
+  births: List<TrueBirth> = [],
   litters: List<TrueLitter> = [],
   spells: List<TrueSpell> = [],
   left: Day? = none,
@@ -76,8 +79,9 @@ pub data Barn {
 }
 
 // The tags are consecutive, so each is similar to many others.
-pub fn Barn.new(seed: u64, sows: Int) -> Barn {
+pub fn Barn.new(seed: u64, sows: Int, has_own_ranges: Bool) -> Barn {
   var barn = Barn { rng: random.new(seed) }
+  if has_own_ranges { barn.ranges = barn.own_ranges() }
   for number in 0..sows {
     next_day = barn.roll(0, 40)
     barn.sows.push(TrueSow { tag: "{100 + number}", next_day })
@@ -91,6 +95,24 @@ pub fn Barn.roll(edit self, low: Int, high: Int) -> Int { low + @rng.below(high 
 fn Barn.one_in(edit self, odds: Int) -> Bool { @roll(1, odds) == 1 }
 
 fn Barn.days_in(edit self, range: Range) -> Int { @roll(range.min, range.max) }
+
+fn Barn.range(edit self, low: Int, high: Int, widest: Int) -> Range {
+  shortest = @roll(low, high)
+  Range { min: shortest, max: shortest + @roll(0, widest) }
+}
+
+// These go from the early weaning of an intensive farm to the eight weeks of an organic one.
+fn Barn.own_ranges(edit self) -> Ranges {
+  Ranges {
+    entry_to_mating: @range(0, 20, widest: 60),
+    heat: @range(0, 0, widest: 4),
+    return_to_heat: @range(17, 20, widest: 8),
+    pregnancy_check: @range(18, 30, widest: 20),
+    pregnancy: @range(105, 114, widest: 12),
+    nursing: @range(10, 42, widest: 14),
+    weaning_to_mating: @range(0, 5, widest: 10),
+  }
+}
 
 fn Barn.write(edit self, at: Int, kind: Kind, piglets: Int = 0, to: Str = "") {
   @rows.push(Row { day: @today, sow: @sows[at].tag, kind, piglets, to })
@@ -108,9 +130,22 @@ fn Barn.mate(edit self, at: Int) {
   @write(at, :mating)
   if @sows[at].spells.last()?.activity == :pregnant { @sows[at].turn_out(:returned) }
   @sows[at].begin(:pregnant, @today)
-  @sows[at].mated = @today
-  if @one_in(10) {
-    @plan_in(at, :mate, @days_in(@ranges.return_to_heat))
+  @sows[at].heat = [@today]
+  @after_mating(at)
+}
+
+fn Barn.mate_again(edit self, at: Int) {
+  @write(at, :mating)
+  @sows[at].heat.push(@today)
+  @after_mating(at)
+}
+
+fn Barn.after_mating(edit self, at: Int) {
+  so_far = @today - @sows[at].heat[0]
+  if so_far < @ranges.heat.max and @one_in(2) {
+    @plan_in(at, :mate_again, @roll(1, @ranges.heat.max - so_far))
+  } else if @one_in(10) {
+    @plan_in(at, :mate, @days_in(@ranges.return_to_heat) - so_far)
   } else {
     @plan_in(at, :check, @days_in(@ranges.pregnancy_check))
   }
@@ -127,14 +162,15 @@ fn Barn.check(edit self, at: Int) {
   @write(at, :check_pregnant)
   if @one_in(17) { return @plan_in(at, :abort, @roll(1, 30)) }
   days = @days_in(@ranges.pregnancy)
-  @sows[at].plan(:give_birth, @sows[at].mated + days)
+  conceived = @rng.choice(@sows[at].heat) else panic("she was mated")
+  @sows[at].plan(:give_birth, conceived + days)
 }
 
 fn Barn.give_birth(edit self, at: Int) {
   born = @roll(8, 16)
   @write(at, :birth, born)
   edit sow = @sows[at]
-  sow.links.push((sow.mated, @today))
+  sow.births.push(TrueBirth { day: @today, heat: sow.heat })
   sow.litters.push(TrueLitter { start: @today, born, nursing: born })
   sow.begin(:nursing, @today)
   @plan_in(at, :wean, @days_in(@ranges.nursing))
@@ -161,6 +197,7 @@ fn Barn.take_step(edit self, at: Int) {
   match @sows[at].next {
     :enter => @enter(at)
     :mate => @mate(at)
+    :mate_again => @mate_again(at)
     :check => @check(at)
     :abort => @lose(at, :abortion, :lost)
     :give_birth => @give_birth(at)
@@ -215,8 +252,10 @@ pub fn Barn.run_until(edit self, last: Day) {
   @today = last
 }
 
-// Reads the records, as the command does.
-pub fn Barn.herd(self) -> Herd { Herd(records.parse(to_csv(@rows)), @ranges, @today) }
+// Reads the records and the ranges, as the command does.
+pub fn Barn.herd(self) -> Herd {
+  Herd(records.parse(to_csv(@rows)), ranges.parse(@ranges.to_csv()), @today)
+}
 
 // The days that all the sows really spent on an activity.
 pub fn Barn.days_of(self, activity: Activity) -> Int {

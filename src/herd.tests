@@ -6,8 +6,10 @@ import ./records { date_text }
 import ./similar
 import ./tables
 
-fn barn_on(today: Day, seed: u64, sows: Int = 6) -> Barn {
-  var barn = Barn(seed, sows)
+data Draw { seed: u64, has_own_ranges: Bool }
+
+fn barn_on(today: Day, draw: Draw, sows: Int = 6) -> Barn {
+  var barn = Barn(draw.seed, sows, draw.has_own_ranges)
   barn.run_until(today)
   barn
 }
@@ -21,8 +23,8 @@ fn rows_of(report: Str) -> List<Text> {
   (table else panic("a report has a heading")).lines()[1..].map(row => row.words().list().join(" "))
 }
 
-test "complete records give back the true story, with nothing flagged" (seed: u64) {
-  barn = barn_on(long_after, seed)
+test "complete records give back the true story, with nothing flagged" (draw: Draw) {
+  barn = barn_on(long_after, draw)
   herd = barn.herd()
   expect herd.sows.map(sow => sow.tag) == barn.sows.map(sow => sow.tag)
   var spells = List<idle.Spell>()
@@ -30,12 +32,12 @@ test "complete records give back the true story, with nothing flagged" (seed: u6
     expect sow.history.findings.is_empty()
     [animal] = sow.history.animals else panic("no tag is used twice")
     spells += idle.spells(animal, herd.farm, none)
-    links = animal.cycles.map(cycle => {
-      birth = cycle.birth else panic("every cycle has a birth")
-      (birth.mating?.day else -1, birth.day)
-    })
-
-    expect links == barn.sows[at].links
+    expect animal.cycles.size == barn.sows[at].births.size
+    for number, truth in barn.sows[at].births {
+      birth = animal.cycles[number].birth else panic("every cycle has a birth")
+      expect birth.day == truth.day
+      expect birth.mating is some(mating) and truth.heat.has(mating.day)
+    }
   }
 
   for activity in Activity.all {
@@ -45,8 +47,8 @@ test "complete records give back the true story, with nothing flagged" (seed: u6
   expect mix_ups.suggest(herd).is_empty()
 }
 
-test "complete records have nothing flagged on any day along the way" (seed: u64, pick: u16) {
-  var barn = barn_on(long_after, seed)
+test "complete records have nothing flagged on any day along the way" (draw: Draw, pick: u16) {
+  var barn = barn_on(long_after, draw)
   barn.today = some_day(pick)
   expect barn.herd().sows.all(sow => sow.history.findings.is_empty())
 }
@@ -67,17 +69,17 @@ fn true_row(tag: Str, litter: TrueLitter) -> Text {
 }
 
 test "the litters report follows each transfer from one litter into the other" (
-  seed: u64,
+  draw: Draw,
   pick: u16,
 ) {
-  barn = barn_on(some_day(pick), seed)
+  barn = barn_on(some_day(pick), draw)
   truth = barn.sows.flat_map(sow => sow.litters.map(litter => true_row(sow.tag, litter)))
   expect rows_of(tables.of_litters(barn.herd(), none)).map(row => with_sorted_notes(row))
     == truth.map(row => with_sorted_notes(row))
 }
 
-test "a birth or a weaning that's left out is noticed" (seed: u64, pick: u16) {
-  var barn = barn_on(long_after, seed, sows: 3)
+test "a birth or a weaning that's left out is noticed" (draw: Draw, pick: u16) {
+  var barn = barn_on(long_after, draw, sows: 3)
   choices = barn.rows.filter(row => row.kind is :birth | :weaning)
   dropped = choices[pick % choices.size]
   barn.rows.retain(row => row != dropped)
@@ -108,8 +110,8 @@ fn mix_up(edit barn: Barn, odds: Int) -> Map<Int, Text> {
   truth
 }
 
-test "the order in which records were entered changes no report" (seed: u64) {
-  var barn = barn_on(long_after, seed, sows: 4)
+test "the order in which records were entered changes no report" (draw: Draw) {
+  var barn = barn_on(long_after, draw, sows: 4)
   _ = mix_up(edit barn, 5)
   in_order = barn.herd()
   barn.rng.shuffle(edit barn.rows)
@@ -130,7 +132,7 @@ fn without_lines(herd: Herd) -> List<Text> {
 // Some can't be found: a stray check of a sow that is pregnant too looks like a second check, and
 // nothing tells which of two entries in the same month is hers.
 test "with one tag in a hundred wrong, most are found, and most suggestions are right" {
-  var barn = barn_on(long_after, 1, sows: 400)
+  var barn = barn_on(long_after, Draw { seed: 1, has_own_ranges: false }, sows: 400)
   truth = mix_up(edit barn, 100)
   suggestions = mix_ups.suggest(barn.herd())
   right = suggestions.count(it => truth.get(it.event.line) == it.suggested)
