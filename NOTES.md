@@ -49,6 +49,8 @@ Matings and births
   if there wasn't time for a new pregnancy between them.
 - A birth is inferred from piglet records, or from a mating a whole cycle after a checked pregnancy.
   A mating is inferred from a check, an abortion or a birth, and a weaning from later breeding.
+- Piglet records show no new birth while they follow on from her last one, with no breeding and no
+  gap over the longest nursing or `weaning-to-mating`. So a nurse sow may nurse for any time.
 - A mating sooner than the range after an entry or a weaning is flagged. A later one is idle days.
 - Only the `max` of `heat` is used.
 

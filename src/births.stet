@@ -102,6 +102,38 @@ fn birth_before_mating(event: Event, events: [Event], ranges: Ranges) -> Estimat
   )
 }
 
+// Adds the births that other records show. Piglets show none while she has been nursing without a
+// break since her last birth, which a nurse sow may do for longer than a pregnancy.
+fn add_inferred(edit births: List<Birth>, events: [Event], left: Day?, ranges: Ranges) {
+  longest_gap = max(ranges.nursing.max, ranges.weaning_to_mating.max)
+  var last_nursed: Day? = none
+  for event in events {
+    if event.is_breeding() { last_nursed = none }
+    if event.kind is :birth and births.any(birth => birth.day == event.day) {
+      last_nursed = event.day
+    }
+
+    if event.changes_litter() and last_nursed is some(day) and event.day - day <= longest_gap {
+      last_nursed = event.day
+      continue
+    }
+
+    when = if event.changes_litter() {
+      birth_before_piglets(event, events, ranges) else continue
+    } else if event.kind is :mating {
+      birth_before_mating(event, events, ranges) else continue
+    } else {
+      continue
+    }
+
+    in_herd =
+      estimate(when.day, when.earliest, min(when.latest, left else when.latest)) else continue
+    birth = Birth { day: in_herd.day, source: :inferred(in_herd, event) }
+    is_added = add_unless_near(edit births, birth, ranges.pregnancy) is none
+    if is_added and event.changes_litter() { last_nursed = event.day }
+  }
+}
+
 // Returns the days of her births in order, with no matings yet. Of two that are too close
 // together, the one with more support stands, and a recorded one always beats an inferred one.
 fn choose(events: [Event], left: Day?, ranges: Ranges, edit found: List<Finding>) -> List<Birth> {
@@ -114,21 +146,7 @@ fn choose(events: [Event], left: Day?, ranges: Ranges, edit found: List<Finding>
     }
   }
 
-  for event in events {
-    when = if event.changes_litter() {
-      birth_before_piglets(event, events, ranges) else continue
-    } else if event.kind is :mating {
-      birth_before_mating(event, events, ranges) else continue
-    } else {
-      continue
-    }
-
-    in_herd =
-      estimate(when.day, when.earliest, min(when.latest, left else when.latest)) else continue
-    birth = Birth { day: in_herd.day, source: :inferred(in_herd, event) }
-    _ = add_unless_near(edit births, birth, ranges.pregnancy)
-  }
-
+  add_inferred(edit births, events, left, ranges)
   births
 }
 

@@ -57,6 +57,22 @@ test "piglets under the tag of a pregnant or an empty sow show no birth" {
   expect outcome("0 mating; 60 abortion; 140 weaning 9").is_empty()
 }
 
+test "a nurse sow's piglets show no birth, however long she goes on nursing" {
+  nursed = "35 weaning 9; 45 moved_in 8; 80 weaning 8; 85 moved_in 7"
+  expect outcome("0 birth 9; {nursed}; 111 piglet_death 1") == ["0 from none"]
+  expect outcome("{nursed}; 120 weaning 7; 125 moved_in 6") == ["~9 from none"]
+  expect outcome("0 birth 9; {nursed}; 121 piglet_death 1") == ["0 from none", "~121 from none"]
+
+  organic = Ranges { nursing: Range { min: 42, max: 56 } }
+  expect outcome("0 birth 9; 56 weaning 9; 57 moved_in 8; 110 piglet_death 1", organic)
+    == ["0 from none"]
+}
+
+test "a stray birth doesn't hide the piglets that show a real one" {
+  expect outcome("-115 mating; 0 birth; 25 weaning; 30 mating; 109 birth; 141 piglet_death 1")
+    == ["0 from -115", "~141 from 30", "near_another_birth [5, 2]"]
+}
+
 test "a mating a whole cycle after a checked pregnancy shows a birth" {
   expect outcome("0 mating; 28 check_pregnant; 145 mating") == ["~115 from 0"]
   expect outcome("0 mating; 145 mating").is_empty()
