@@ -27,8 +27,12 @@ pub fn is_mating_for(event: Event, birth_day: Day, pregnancy: Range) -> Bool {
 // Of the matings that fit, prefers one that no loss follows, and then the most typical length.
 fn best_mating(events: [Event], day: Day, previous_birth: Day?, pregnancy: Range) -> Event? {
   lost = between(events, day - pregnancy.max, day - 1).last_where(event => event.is_loss())?.day
+
+  // A mating on the day of a birth comes after it.
   events
-    .filter(event => is_mating_for(event, day, pregnancy) and is_after(event, previous_birth))
+    .filter(
+      event => is_mating_for(event, day, pregnancy) and event.day >= (previous_birth else event.day)
+    )
     .min_by(event => (not is_after(event, lost), (day - event.day - pregnancy.typical()).abs()))
 }
 
@@ -172,14 +176,14 @@ pub fn find(events: [Event], left: Day?, ranges: Ranges, edit found: List<Findin
   claim every i, birth in result {
     if birth.mating is none {
       every event in events {
-        not fits(event, birth.day, ranges.pregnancy) or (i > 0 and event.day <= result[i - 1].day)
+        not fits(event, birth.day, ranges.pregnancy) or (i > 0 and event.day < result[i - 1].day)
       }
     }
   }
 
   // A mating is never from before her previous birth.
   claim every i in 1..result.size {
-    if result[i].mating is some(mating) { mating.day > result[i - 1].day }
+    if result[i].mating is some(mating) { mating.day >= result[i - 1].day }
   }
 
   var births = List<Birth>()

@@ -38,6 +38,10 @@ test "a mating has one birth, however wide the range" {
     == ["50 from 0", "150 from none"]
 }
 
+test "a mating on the day of one birth may lead to the next" {
+  expect outcome("0 birth 9; 0 moved_out 9; 0 mating; 115 birth") == ["0 from none", "115 from 0"]
+}
+
 test "a stray birth doesn't displace the real one" {
   expect outcome("0 mating; 60 birth; 115 birth") == ["115 from 0", "near_another_birth [2, 3]"]
   expect outcome("60 birth; 115 birth; 136 weaning")

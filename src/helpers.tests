@@ -78,11 +78,7 @@ pub fn AnyRanges.ranges(self) -> Ranges {
       pregnancy: Range { min: c + 1, max: c + 1 + d * 4 },
       nursing: Range { min: d, max: d + b },
     }
-    :other(ranges) => if ranges.pregnancy.min == 0 {
-      Ranges { ..ranges, pregnancy: Range { min: 1, max: 1 } }
-    } else {
-      ranges
-    }
+    :other(ranges) => ranges
   }
 }
 

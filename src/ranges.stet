@@ -21,7 +21,7 @@ pub data Ranges {
   pregnancy: Range = Range { min: 110, max: 120 },
   nursing: Range = Range { min: 18, max: 35 },
   weaning_to_mating: Range = Range { min: 3, max: 10 },
-}
+} where pregnancy.min >= 1
 
 table Stage         | word: Str           | meaning: Str {
   entry_to_mating   | "entry-to-mating"   | "from joining the herd to the first mating"

@@ -1,5 +1,3 @@
-import ./sheet { BadLine, Unreadable }
-
 test "a file changes the stages that it names, and no others" {
   expect parse("\u{feff}Max;Stage;Min\r\n118; Pregnancy ;112\r\n;;\r\n7;weaning to mating;4\r\n")
     == Ranges {
@@ -9,11 +7,11 @@ test "a file changes the stages that it names, and no others" {
 }
 
 test "what is written reads back the same" (ranges: Ranges) {
-  if ranges.pregnancy.min == 0 {
-    expect parse(ranges.to_csv()) fails Unreadable { .. }
-  } else {
-    expect parse(ranges.to_csv()) == ranges
-  }
+  expect parse(ranges.to_csv()) == ranges
+}
+
+test "a pregnancy of no days is refused" (longest: u16) {
+  expect faults("stage,min,max\npregnancy,0,{longest}") == ["2: a pregnancy takes at least a day"]
 }
 
 fn faults(text: Str) -> List<Text> {
