@@ -32,8 +32,9 @@ pub data TrueBirth { day: Day, heat: List<Day> }
 
 pub data TrueLitter {
   start: Day,
-  born: Int,
-  nursing: Int,
+  is_fostered: Bool = false,
+  born: Int = 0,
+  nursing: Int = 0,
   weaned: Int = 0,
   dead: Int = 0,
   received: List<(Int, Text)> = [],  // how many piglets, and the other sow
@@ -43,7 +44,17 @@ pub data TrueLitter {
 // From this day on, she was doing this.
 pub data TrueSpell { start: Day, activity: Activity }
 
-pub type Step = enter | mate | mate_again | check | abort | give_birth | wean | leave | gone
+pub type Step =
+  | enter
+  | mate
+  | mate_again
+  | check
+  | abort
+  | give_birth
+  | wean
+  | foster
+  | leave
+  | gone
 
 pub data TrueSow {
   tag: Text,
@@ -176,13 +187,40 @@ fn Barn.give_birth(edit self, at: Int) {
   @plan_in(at, :wean, @days_in(@ranges.nursing))
 }
 
-fn Barn.wean(edit self, at: Int) {
-  @write(at, :weaning, @sows[at].litter().nursing)
-  edit litter = @sows[at].litter()
-  litter.weaned += replace(edit litter.nursing, 0)
-  @sows[at].begin(:after_weaning, @today)
+fn Barn.wean_some(edit self, at: Int, kind: Kind, count: Int) {
+  @write(at, kind, count)
+  @sows[at].litter().nursing -= count
+  @sows[at].litter().weaned += count
+}
+
+fn Barn.rest(edit self, at: Int) {
   step: Step = if @today < last_breeding_day { :mate } else { :leave }
   @plan_in(at, step, @days_in(@ranges.weaning_to_mating))
+}
+
+fn Barn.wean(edit self, at: Int) {
+  @wean_some(at, :weaning, @sows[at].litter().nursing)
+  @sows[at].begin(:after_weaning, @today)
+  if @one_in(6) {
+    @plan_in(at, :foster, @roll(0, @ranges.weaning_to_mating.max))
+  } else {
+    @rest(at)
+  }
+}
+
+// She becomes a nurse sow, if another has a litter to give her all or part of.
+fn Barn.foster(edit self, at: Int) {
+  from = @rng.choice(@settled_litters()) else return @rest(at)
+  all = @sows[from].litter().nursing
+  count = if @one_in(2) { all } else { @roll(1, all) }
+  @sows[at].litters.push(TrueLitter { start: @today, is_fostered: true })
+  @sows[at].begin(:nursing, @today)
+  @plan_in(at, :wean, @days_in(@ranges.nursing))
+  @transfer(from, at, count)
+  if count == all {
+    @sows[from].begin(:after_weaning, @today)
+    @rest(from)
+  }
 }
 
 fn Barn.leave(edit self, at: Int) {
@@ -202,6 +240,7 @@ fn Barn.take_step(edit self, at: Int) {
     :abort => @lose(at, :abortion, :lost)
     :give_birth => @give_birth(at)
     :wean => @wean(at)
+    :foster => @foster(at)
     :leave => @leave(at)
     :gone => panic("a sow that has left takes no steps")
   }
@@ -217,13 +256,22 @@ fn Barn.transfer(edit self, from: Int, to: Int, count: Int) {
   @sows[to].litter().received.push((count, giver))
 }
 
-// Now and then, a few piglets die or are moved to another litter.
-fn Barn.tend_litters(edit self) {
+// Returns the sows that are nursing. It leaves out one that became a nurse sow today, since the
+// records of one day are taken to have piglets leave before any arrive.
+fn Barn.settled_litters(self) -> List<Int> {
   var nursing = List<Int>()
   for at, sow in @sows {
-    if sow.next is :wean { nursing.push(at) }
+    if sow.next is :wean and not (sow.litter().is_fostered and sow.litter().start == @today) {
+      nursing.push(at)
+    }
   }
 
+  nursing
+}
+
+// Now and then, a few piglets die, are weaned early or are moved to another litter.
+fn Barn.tend_litters(edit self) {
+  nursing = @settled_litters()
   for at in nursing {
     luck = @roll(1, 70)
     count = @roll(1, 3)
@@ -232,7 +280,9 @@ fn Barn.tend_litters(edit self) {
       @write(at, :piglet_death, count)
       @sows[at].litter().nursing -= count
       @sows[at].litter().dead += count
-    } else if luck == 2 and @rng.choice(nursing.filter(other => other != at)) is some(to) {
+    } else if luck == 2 {
+      @wean_some(at, :part_weaning, count)
+    } else if luck == 3 and @rng.choice(nursing.filter(other => other != at)) is some(to) {
       @transfer(at, to, count)
     }
   }
@@ -242,8 +292,8 @@ fn Barn.tend_litters(edit self) {
 pub fn Barn.run_until(edit self, last: Day) {
   while @today < last and @sows.any(sow => sow.left is none) {
     @today += 1
-    for at in 0..@sows.size {
-      while @sows[at].left is none and @sows[at].next_day == @today { @take_step(at) }
+    while @sows.find_where(sow => sow.left is none and sow.next_day == @today) is some(at) {
+      @take_step(at)
     }
 
     @tend_litters()

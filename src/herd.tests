@@ -62,8 +62,9 @@ fn with_sorted_notes(row: Str) -> Text {
 fn true_row(tag: Str, litter: TrueLitter) -> Text {
   received = litter.received.sum(((count, _)) => count)
   moved = litter.moved.sum(((count, _)) => count)
-  notes = litter.received.map(((count, other)) => "{count} from {other}")
+  var notes = litter.received.map(((count, other)) => "{count} from {other}")
     + litter.moved.map(((count, other)) => "{count} to {other}")
+  if litter.is_fostered { notes.push("nurse sow") }
   gone = "{litter.weaned} {moved} {litter.dead}"
   "{tag} {date_text(litter.start)} {litter.born} {received} {gone} {litter.nursing} {notes.join("; ")}"
 }
