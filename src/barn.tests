@@ -3,6 +3,7 @@
 import random
 import ./herd { Herd }
 import ./idle { Activity }
+import ./overdue { Task }
 import ./ranges { Range, Ranges }
 import ./records { Day, Kind, date_text }
 
@@ -44,6 +45,9 @@ pub data TrueLitter {
 // From this day on, she was doing this.
 pub data TrueSpell { start: Day, activity: Activity }
 
+// What the manager would expect of her next, counted from one day and due by another.
+pub data TrueWait { task: Task, since: Day, due: Day }
+
 pub type Step =
   | enter
   | mate
@@ -64,6 +68,7 @@ pub data TrueSow {
   births: List<TrueBirth> = [],
   litters: List<TrueLitter> = [],
   spells: List<TrueSpell> = [],
+  wait: TrueWait? = none,
   left: Day? = none,
 }
 
@@ -81,8 +86,15 @@ fn TrueSow.begin(edit self, activity: Activity, day: Day) {
 // What she has been doing turns out to have been something else.
 fn TrueSow.turn_out(edit self, activity: Activity) { @spells[@spells.size - 1].activity = activity }
 
+pub data Draw {
+  seed: u64,
+  has_own_ranges: Bool = false,
+  is_simple: Bool = false,  // each heat has one mating, and no worker is late
+}
+
 pub data Barn {
   rng: random.Rng,
+  is_simple: Bool,
   ranges: Ranges = Ranges {},
   today: Day = -1,
   sows: List<TrueSow> = [],
@@ -90,9 +102,9 @@ pub data Barn {
 }
 
 // The tags are consecutive, so each is similar to many others.
-pub fn Barn.new(seed: u64, sows: Int, has_own_ranges: Bool) -> Barn {
-  var barn = Barn { rng: random.new(seed) }
-  if has_own_ranges { barn.ranges = barn.own_ranges() }
+pub fn Barn.new(draw: Draw, sows: Int) -> Barn {
+  var barn = Barn { rng: random.new(draw.seed), is_simple: draw.is_simple }
+  if draw.has_own_ranges { barn.ranges = barn.own_ranges() }
   for number in 0..sows {
     next_day = barn.roll(0, 40)
     barn.sows.push(TrueSow { tag: "{100 + number}", next_day })
@@ -125,6 +137,15 @@ fn Barn.own_ranges(edit self) -> Ranges {
   }
 }
 
+// The workers don't always keep to the farm's ranges.
+fn Barn.days_or_late(edit self, range: Range) -> Int {
+  if not @is_simple and @one_in(4) { range.max + @roll(1, 15) } else { @days_in(range) }
+}
+
+fn Barn.expect_within(edit self, at: Int, task: Task, range: Range) {
+  @sows[at].wait = TrueWait { task, since: @today, due: @today + range.max }
+}
+
 fn Barn.write(edit self, at: Int, kind: Kind, piglets: Int = 0, to: Str = "") {
   @rows.push(Row { day: @today, sow: @sows[at].tag, kind, piglets, to })
 }
@@ -134,7 +155,8 @@ fn Barn.plan_in(edit self, at: Int, step: Step, days: Int) { @sows[at].plan(step
 fn Barn.enter(edit self, at: Int) {
   @write(at, :entry)
   @sows[at].begin(:after_entry, @today)
-  @plan_in(at, :mate, @days_in(@ranges.entry_to_mating))
+  @expect_within(at, :first_mating, @ranges.entry_to_mating)
+  @plan_in(at, :mate, @days_or_late(@ranges.entry_to_mating))
 }
 
 fn Barn.mate(edit self, at: Int) {
@@ -152,29 +174,49 @@ fn Barn.mate_again(edit self, at: Int) {
 }
 
 fn Barn.after_mating(edit self, at: Int) {
+  @expect_within(at, :check, @ranges.pregnancy_check)
   so_far = @today - @sows[at].heat[0]
-  if so_far < @ranges.heat.max and @one_in(2) {
+  if not @is_simple and so_far < @ranges.heat.max and @one_in(2) {
     @plan_in(at, :mate_again, @roll(1, @ranges.heat.max - so_far))
   } else if @one_in(10) {
     @plan_in(at, :mate, @days_in(@ranges.return_to_heat) - so_far)
   } else {
-    @plan_in(at, :check, @days_in(@ranges.pregnancy_check))
+    @plan_in(at, :check, @days_or_late(@ranges.pregnancy_check))
   }
 }
 
 fn Barn.lose(edit self, at: Int, kind: Kind, activity: Activity) {
   @write(at, kind)
   @sows[at].turn_out(activity)
-  @plan_in(at, :mate, @roll(1, @ranges.return_to_heat.max))
+  @expect_within(at, :mating_after_loss, @ranges.return_to_heat)
+  @plan_in(at, :mate, @days_or_late(Range { min: 1, max: @ranges.return_to_heat.max }))
+}
+
+fn Barn.wait_for_birth(self, sow: TrueSow) -> TrueWait {
+  mated = sow.heat.last() else panic("she was mated")
+  TrueWait { task: :birth, since: mated, due: mated + @ranges.pregnancy.max }
 }
 
 fn Barn.check(edit self, at: Int) {
   if @one_in(18) { return @lose(at, :check_open, :checked_open) }
   @write(at, :check_pregnant)
+  @sows[at].wait = @wait_for_birth(@sows[at])
   if @one_in(17) { return @plan_in(at, :abort, @roll(1, 30)) }
   days = @days_in(@ranges.pregnancy)
   conceived = @rng.choice(@sows[at].heat) else panic("she was mated")
   @sows[at].plan(:give_birth, conceived + days)
+}
+
+fn Barn.begin_litter(edit self, at: Int, take litter: TrueLitter) {
+  @sows[at].litters.push(litter)
+  @sows[at].begin(:nursing, @today)
+  @expect_within(at, :weaning, @ranges.nursing)
+  @plan_in(at, :wean, @days_in(@ranges.nursing))
+}
+
+fn Barn.end_litter(edit self, at: Int) {
+  @sows[at].begin(:after_weaning, @today)
+  @expect_within(at, :mating, @ranges.weaning_to_mating)
 }
 
 fn Barn.give_birth(edit self, at: Int) {
@@ -182,9 +224,7 @@ fn Barn.give_birth(edit self, at: Int) {
   @write(at, :birth, born)
   edit sow = @sows[at]
   sow.births.push(TrueBirth { day: @today, heat: sow.heat })
-  sow.litters.push(TrueLitter { start: @today, born, nursing: born })
-  sow.begin(:nursing, @today)
-  @plan_in(at, :wean, @days_in(@ranges.nursing))
+  @begin_litter(at, TrueLitter { start: @today, born, nursing: born })
 }
 
 fn Barn.wean_some(edit self, at: Int, kind: Kind, count: Int) {
@@ -195,12 +235,12 @@ fn Barn.wean_some(edit self, at: Int, kind: Kind, count: Int) {
 
 fn Barn.rest(edit self, at: Int) {
   step: Step = if @today < last_breeding_day { :mate } else { :leave }
-  @plan_in(at, step, @days_in(@ranges.weaning_to_mating))
+  @plan_in(at, step, @days_or_late(@ranges.weaning_to_mating))
 }
 
 fn Barn.wean(edit self, at: Int) {
   @wean_some(at, :weaning, @sows[at].litter().nursing)
-  @sows[at].begin(:after_weaning, @today)
+  @end_litter(at)
   if @one_in(6) {
     @plan_in(at, :foster, @roll(0, @ranges.weaning_to_mating.max))
   } else {
@@ -213,12 +253,10 @@ fn Barn.foster(edit self, at: Int) {
   from = @rng.choice(@settled_litters()) else return @rest(at)
   all = @sows[from].litter().nursing
   count = if @one_in(2) { all } else { @roll(1, all) }
-  @sows[at].litters.push(TrueLitter { start: @today, is_fostered: true })
-  @sows[at].begin(:nursing, @today)
-  @plan_in(at, :wean, @days_in(@ranges.nursing))
+  @begin_litter(at, TrueLitter { start: @today, is_fostered: true })
   @transfer(from, at, count)
   if count == all {
-    @sows[from].begin(:after_weaning, @today)
+    @end_litter(from)
     @rest(from)
   }
 }
@@ -227,6 +265,7 @@ fn Barn.leave(edit self, at: Int) {
   @write(at, :removal)
   edit sow = @sows[at]
   sow.turn_out(:before_removal)
+  sow.wait = none
   sow.left = @today
   sow.next = :gone
 }
@@ -254,6 +293,7 @@ fn Barn.transfer(edit self, from: Int, to: Int, count: Int) {
   @sows[from].litter().moved.push((count, taker))
   @sows[to].litter().nursing += count
   @sows[to].litter().received.push((count, giver))
+  if edit @sows[to].wait is some(wait) { wait.due = @today + @ranges.nursing.max }
 }
 
 // Returns the sows that are nursing. It leaves out one that became a nurse sow today, since the
@@ -307,15 +347,25 @@ pub fn Barn.herd(self) -> Herd {
   Herd(records.parse(to_csv(@rows)), ranges.parse(@ranges.to_csv()), @today)
 }
 
-// The days that all the sows really spent on an activity.
-pub fn Barn.days_of(self, activity: Activity) -> Int {
+// The days that a sow really spent on an activity, from a day until today.
+pub fn Barn.days_of(self, sow: TrueSow, activity: Activity, from: Day = 0) -> Int {
   var days = 0
-  for sow in @sows {
-    for at, spell in sow.spells {
-      end = sow.spells.get(at + 1)?.start else sow.left else @today
-      if spell.activity == activity { days += end - spell.start }
-    }
+  for at, spell in sow.spells {
+    end = sow.spells.get(at + 1)?.start else sow.left else @today
+    if spell.activity == activity { days += max(end - max(spell.start, from), 0) }
   }
 
   days
+}
+
+// Who is late on a day, if nothing more is done until then. Those who are latest come first.
+pub fn Barn.late_on(self, day: Day) -> List<(Text, TrueWait)> {
+  var late = List<(Text, TrueWait)>()
+  for sow in @sows {
+    var wait = sow.wait else continue
+    if wait.task is :check and @wait_for_birth(sow).due < day { wait = @wait_for_birth(sow) }
+    if wait.due < day { late.push((sow.tag, wait)) }
+  }
+
+  late.sorted_by(((_, wait)) => wait.due)
 }

@@ -1,15 +1,13 @@
 // Compares what is rebuilt from the made-up farm's records with its true story.
-import ./barn { Barn, TrueLitter, line_of, long_after }
+import ./barn { Barn, Draw, TrueLitter, line_of, long_after, to_csv }
 import ./idle { Activity }
 import ./mix_ups
 import ./records { date_text }
 import ./similar
 import ./tables
 
-data Draw { seed: u64, has_own_ranges: Bool }
-
 fn barn_on(today: Day, draw: Draw, sows: Int = 6) -> Barn {
-  var barn = Barn(draw.seed, sows, draw.has_own_ranges)
+  var barn = Barn(draw, sows)
   barn.run_until(today)
   barn
 }
@@ -27,21 +25,20 @@ test "complete records give back the true story, with nothing flagged" (draw: Dr
   barn = barn_on(long_after, draw)
   herd = barn.herd()
   expect herd.sows.map(sow => sow.tag) == barn.sows.map(sow => sow.tag)
-  var spells = List<idle.Spell>()
   for at, sow in herd.sows {
     expect sow.history.findings.is_empty()
     [animal] = sow.history.animals else panic("no tag is used twice")
-    spells += idle.spells(animal, herd.farm, none)
+    spells = idle.spells(animal, herd.farm, none)
+    for activity in Activity.all {
+      expect idle.days_of(spells, activity) == barn.days_of(barn.sows[at], activity)
+    }
+
     expect animal.cycles.size == barn.sows[at].births.size
     for number, truth in barn.sows[at].births {
       birth = animal.cycles[number].birth else panic("every cycle has a birth")
       expect birth.day == truth.day
       expect birth.mating is some(mating) and truth.heat.has(mating.day)
     }
-  }
-
-  for activity in Activity.all {
-    expect idle.days_of(spells, activity) == barn.days_of(activity)
   }
 
   expect mix_ups.suggest(herd).is_empty()
@@ -77,6 +74,65 @@ test "the litters report follows each transfer from one litter into the other" (
   truth = barn.sows.flat_map(sow => sow.litters.map(litter => true_row(sow.tag, litter)))
   expect rows_of(tables.of_litters(barn.herd(), none)).map(row => with_sorted_notes(row))
     == truth.map(row => with_sorted_notes(row))
+}
+
+fn true_overdue(barn: Barn, day: Day) -> List<Text> {
+  barn.late_on(day).map(((tag, wait)) => {
+    since = "{wait.task.since} {date_text(wait.since)}"
+    "{tag} {wait.task.words} {day - wait.due} {date_text(wait.due)} {since}"
+  })
+}
+
+test "the overdue list is the true one, day after day, whatever is recorded later" (
+  draw: Draw,
+  pick: u16,
+) {
+  all = records.parse(to_csv(barn_on(long_after, draw).rows))
+  var barn = barn_on(some_day(pick), draw)
+  for _ in 0..20 {
+    expect rows_of(tables.of_overdue(Herd(all, barn.ranges, barn.today)))
+      == true_overdue(barn, barn.today)
+    barn.run_until(barn.today + 1)
+  }
+}
+
+test "if the work stops, each sow is listed from the day after her limit" (draw: Draw, pick: u16) {
+  barn = barn_on(some_day(pick), draw)
+  all = records.parse(to_csv(barn.rows))
+  for (_, wait) in barn.late_on(barn.today + 60) + barn.late_on(long_after) {
+    for day in max(wait.due, barn.today)..=wait.due + 1 {
+      expect rows_of(tables.of_overdue(Herd(all, barn.ranges, day))) == true_overdue(barn, day)
+    }
+  }
+}
+
+fn without_share(row: Str) -> Text {
+  row.words().filter(word => not word.ends_with("%")).join(" ")
+}
+
+fn true_idle_rows(barn: Barn, from: Day) -> List<Text> {
+  var rows: List<Text> = [""], idle_days = 0, all_days = 0
+  for activity in Activity.all {
+    each_sow = barn.sows.map(sow => barn.days_of(sow, activity, from))
+    days = each_sow.sum()
+    all_days += days
+    if activity is :pregnant | :nursing {
+      rows.push("{activity.words} {days.with_commas()}")
+    } else if days > 0 {
+      rows.push("{activity.words} {days.with_commas()} {each_sow.count(hers => hers > 0)}")
+      idle_days += days
+    }
+  }
+
+  if all_days == 0 { return [] }
+  rows + ["idle in all {idle_days.with_commas()}", "in the herd {all_days.with_commas()}"]
+}
+
+test "the idle report has the true days of any period" (draw: Draw, pick: u16, from_pick: u16) {
+  barn = barn_on(some_day(pick), draw)
+  from = some_day(from_pick) % (barn.today + 1)
+  printed = rows_of(tables.of_idle_days(barn.herd(), from)).map(row => without_share(row))
+  expect printed.sorted() == true_idle_rows(barn, from).sorted()
 }
 
 test "a birth or a weaning that's left out is noticed" (draw: Draw, pick: u16) {
@@ -133,10 +189,23 @@ fn without_lines(herd: Herd) -> List<Text> {
 // Some can't be found: a stray check of a sow that is pregnant too looks like a second check, and
 // nothing tells which of two entries in the same month is hers.
 test "with one tag in a hundred wrong, most are found, and most suggestions are right" {
-  var barn = barn_on(long_after, Draw { seed: 1, has_own_ranges: false }, sows: 400)
+  var barn = barn_on(long_after, Draw { seed: 1, is_simple: true }, sows: 400)
   truth = mix_up(edit barn, 100)
   suggestions = mix_ups.suggest(barn.herd())
   right = suggestions.count(it => truth.get(it.event.line) == it.suggested)
   expect right * 100 >= truth.size * 75
   expect right * 100 >= suggestions.size * 85
+}
+
+// One of a heat's several matings leaves no gap where it belongs, so fewer matings are found here.
+test "on a less simple farm, two in three are found, and nine in ten of those that count piglets" {
+  var barn = barn_on(long_after, Draw { seed: 1 }, sows: 400)
+  truth = mix_up(edit barn, 100)
+  suggestions = mix_ups.suggest(barn.herd())
+  right = suggestions.filter(it => truth.get(it.event.line) == it.suggested)
+  expect right.size * 3 >= truth.size * 2
+  expect right.size * 100 >= suggestions.size * 85
+
+  with_piglets = truth.count((line, _) => barn.rows[line - line_of(0)].kind.counts_piglets)
+  expect right.count(it => it.event.kind.counts_piglets) * 10 >= with_piglets * 9
 }
