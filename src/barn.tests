@@ -40,6 +40,7 @@ pub data TrueLitter {
   dead: Int = 0,
   received: List<(Int, Text)> = [],  // how many piglets, and the other sow
   moved: List<(Int, Text)> = [],
+  rows: List<Int> = [],  // the indexes of the rows that are about it
 }
 
 // From this day on, she was doing this.
@@ -150,6 +151,9 @@ fn Barn.write(edit self, at: Int, kind: Kind, piglets: Int = 0, to: Str = "") {
   @rows.push(Row { day: @today, sow: @sows[at].tag, kind, piglets, to })
 }
 
+// Notes that the last row is about a sow's present litter.
+fn Barn.note_row(edit self, at: Int) { @sows[at].litter().rows.push(@rows.size - 1) }
+
 fn Barn.plan_in(edit self, at: Int, step: Step, days: Int) { @sows[at].plan(step, @today + days) }
 
 fn Barn.enter(edit self, at: Int) {
@@ -225,10 +229,12 @@ fn Barn.give_birth(edit self, at: Int) {
   edit sow = @sows[at]
   sow.births.push(TrueBirth { day: @today, heat: sow.heat })
   @begin_litter(at, TrueLitter { start: @today, born, nursing: born })
+  @note_row(at)
 }
 
 fn Barn.wean_some(edit self, at: Int, kind: Kind, count: Int) {
   @write(at, kind, count)
+  @note_row(at)
   @sows[at].litter().nursing -= count
   @sows[at].litter().weaned += count
 }
@@ -289,6 +295,8 @@ fn Barn.transfer(edit self, from: Int, to: Int, count: Int) {
   giver = @sows[from].tag
   taker = @sows[to].tag
   @write(from, :moved_out, count, taker)
+  @note_row(from)
+  @note_row(to)
   @sows[from].litter().nursing -= count
   @sows[from].litter().moved.push((count, taker))
   @sows[to].litter().nursing += count
@@ -318,6 +326,7 @@ fn Barn.tend_litters(edit self) {
     if count >= @sows[at].litter().nursing { continue }
     if luck == 1 {
       @write(at, :piglet_death, count)
+      @note_row(at)
       @sows[at].litter().nursing -= count
       @sows[at].litter().dead += count
     } else if luck == 2 {

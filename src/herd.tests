@@ -1,10 +1,12 @@
 // Compares what is rebuilt from the made-up farm's records with its true story.
 import ./barn { Barn, Draw, TrueLitter, line_of, long_after, to_csv }
+import ./history_report
 import ./idle { Activity }
 import ./mix_ups
 import ./records { date_text }
 import ./similar
 import ./tables
+import ./wording
 
 fn barn_on(today: Day, draw: Draw, sows: Int = 6) -> Barn {
   var barn = Barn(draw, sows)
@@ -74,6 +76,76 @@ test "the litters report follows each transfer from one litter into the other" (
   truth = barn.sows.flat_map(sow => sow.litters.map(litter => true_row(sow.tag, litter)))
   expect rows_of(tables.of_litters(barn.herd(), none)).map(row => with_sorted_notes(row))
     == truth.map(row => with_sorted_notes(row))
+}
+
+// A litter whose rows don't add up, with the words for its difference and its rows' lines.
+data Difference { tag: Text, words: Text, lines: List<Int> }
+
+// Adds up the rows of each true litter.
+fn true_differences(barn: Barn) -> List<Difference> {
+  var found = List<Difference>()
+  for sow in barn.sows {
+    for litter in sow.litters {
+      left_over = litter.rows.sum(at => {
+        row = barn.rows[at]
+        if row.kind is :birth or row.to == sow.tag { row.piglets } else { -row.piglets }
+      })
+
+      if left_over == 0 or (left_over > 0 and litter.nursing > 0) { continue }
+      count = left_over.abs().with_noun("piglet", "piglets")
+      words = if left_over > 0 { "{count} unaccounted for" } else { "{count} more than she had" }
+      found.push(Difference { tag: sow.tag, words, lines: litter.rows.map(at => line_of(at)) })
+    }
+  }
+
+  found
+}
+
+fn is_flagged(row: Str) -> Bool {
+  row.contains("unaccounted for") or row.contains("than she had")
+}
+
+// Each of the three reports has to show these differences, and no others.
+fn expect_differences(herd: Herd, truth: [Difference]) {
+  litters = rows_of(tables.of_litters(herd, none)).filter(row => is_flagged(row))
+  problems = rows_of(tables.of_problems(herd, none)).filter(row => is_flagged(row))
+  var sums = List<Text>()
+  for sow in herd.sows {
+    for row in history_report.of_sow(sow, herd.farm).lines() {
+      if row.trim().starts_with("= ") and is_flagged(row) { sums.push("{sow.tag} {row}") }
+    }
+  }
+
+  expect [litters.size, problems.size, sums.size] == [truth.size; 3]
+  for at, wrong in truth {
+    expect [litters[at], problems[at], sums[at]].all(row => row.starts_with("{wrong.tag} "))
+    expect litters[at].ends_with("! {wrong.words}")
+    expect sums[at].ends_with("; {wrong.words}")
+    expect problems[at].ends_with(" {wrong.words} ({wording.lines(wrong.lines)})")
+  }
+}
+
+test "each miscount shows in the reports, and a miscounted transfer in both litters" (draw: Draw) {
+  var barn = barn_on(long_after, draw)
+  for at in 0..barn.rows.size {
+    if barn.rows[at].kind.counts_piglets and barn.roll(1, 8) == 1 {
+      barn.rows[at].piglets = barn.roll(0, 16)
+    }
+  }
+
+  expect_differences(barn.herd(), true_differences(barn))
+}
+
+test "more deaths than she had piglets show at once, though she's still nursing" (
+  draw: Draw,
+  pick: u16,
+) {
+  var barn = barn_on(some_day(pick), draw)
+  for edit row in barn.rows {
+    if row.kind is :piglet_death { row.piglets += 10 }
+  }
+
+  expect_differences(barn.herd(), true_differences(barn))
 }
 
 fn true_overdue(barn: Barn, day: Day) -> List<Text> {
