@@ -1,8 +1,9 @@
 // Works out what each sow is waiting for, and whether it's late.
 import ./cycles { Animal, Farm }
+import ./herd { Herd }
 import ./litters { Litter }
 import ./ranges { Ranges }
-import ./records { Day }
+import ./records { Day, Event, Kind }
 import ./services { Service }
 
 pub table Task      | words: Str        | since: Str {
@@ -46,23 +47,93 @@ fn next_step(animal: Animal, ranges: Ranges) -> Step? {
   after_service(cycle.services.last() else panic("a cycle has a litter or a service"), ranges)
 }
 
+// She's listed for this task from the day after `due`, and until then for nothing.
+spec fn falls_due(listed: Step?, task: Task, due: Int, today: Day) -> Bool {
+  if today <= due {
+    listed is none
+  } else {
+    listed is some(step) and step.task == task and step.due == due
+  }
+}
+
+spec fn last_day_of(events: [Event], kind: Kind) -> Day? {
+  events[try events.find_last_where(event => event.kind == kind)].day
+}
+
+spec fn is_right_after_litter(listed: Step?, litter: Litter, farm: Farm) -> Bool {
+  rest = farm.ranges.weaning_to_mating.max
+  match litter.end {
+    :still_nursing => {
+      youngest = last_day_of(litter.events, :moved_in) else litter.start
+      falls_due(listed, :weaning, youngest + farm.ranges.nursing.max, farm.today)
+    }
+    :weaned(day) | :emptied(day) | :sow_left(day) =>
+      falls_due(listed, :mating, day + rest, farm.today)
+    :unrecorded_weaning(when) => falls_due(listed, :mating, when.day + rest, farm.today)
+  }
+}
+
+spec fn is_right_after_service(listed: Step?, service: Service, farm: Farm) -> Bool {
+  mated = last_day_of(service.events, :mating) else service.day
+  is_unchecked = every event in service.events { event.kind is not :check_pregnant }
+  match service.outcome {
+    :checked_open(day) | :aborted(day) =>
+      falls_due(listed, :mating_after_loss, day + farm.ranges.return_to_heat.max, farm.today)
+    :pending if is_unchecked =>
+      falls_due(listed, :check, mated + farm.ranges.pregnancy_check.max, farm.today)
+    else => falls_due(listed, :birth, mated + farm.ranges.pregnancy.max, farm.today)
+  }
+}
+
 // Returns her next step, if it's late.
 pub fn find(animal: Animal, farm: Farm) -> Step? {
   // Nobody is sent to a sow that has left, or before her time is up.
   claim if result is some(step) { animal.life.left is none and step.due < farm.today }
 
-  // A sow in the herd whose latest mating is undecided and unchecked is listed for a check exactly
-  // when the farm's last day for one has passed.
+  // A sow in the herd that has no cycle yet is due for her first mating.
   claim if animal.life.left is none
-      and animal.cycles.last() is some(cycle)
-      and cycle.litters.is_empty()
-      and cycle.services.last() is some(service)
-      and service.outcome is :pending
-      and (every event in service.events { event.kind is not :check_pregnant }) {
-    (result is some(step) and step.task is :check)
-      == (farm.today - service.last_mating_day() > farm.ranges.pregnancy_check.max)
+      and animal.cycles.is_empty()
+      and animal.life.entry is some(entry) {
+    falls_due(result, :first_mating, entry.day + farm.ranges.entry_to_mating.max, farm.today)
+  }
+
+  // Otherwise her latest litter or mating decides.
+  claim if animal.life.left is none and animal.cycles.last() is some(cycle) {
+    if cycle.litters.last() is some(litter) {
+      is_right_after_litter(result, litter, farm)
+    } else {
+      cycle.services.last() is some(service) and is_right_after_service(result, service, farm)
+    }
   }
 
   step = try next_step(animal, farm.ranges)
   if step.due < farm.today { step } else { none }
+}
+
+pub data Late { tag: Text, step: Step }
+
+// Returns the whole herd's late steps, with the longest overdue first.
+pub fn of_herd(herd: Herd) -> List<Late> {
+  claim every sow in herd.sows {
+    every animal in sow.history.animals {
+      if find(animal, herd.farm) is some(step) { result.has(Late { tag: sow.tag, step }) }
+    }
+  }
+
+  claim every late in result {
+    any sow in herd.sows {
+      sow.tag == late.tag
+        and any animal in sow.history.animals { find(animal, herd.farm) == late.step }
+    }
+  }
+
+  var all = List<Late>()
+  for sow in herd.sows {
+    for animal in sow.history.animals {
+      if find(animal, herd.farm) is some(step) { all.push(Late { tag: sow.tag, step }) }
+    }
+  }
+
+  all.sort_by(late => late.step.due)
+  all
 }

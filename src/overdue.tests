@@ -37,3 +37,25 @@ test "no sow in the herd is forgotten for ever, and none that has left is listed
     expect (find(animal, farm) is not none) == (is_known and animal.life.left is none)
   }
 }
+
+test "a sow in the herd is listed once her last record is older than the farm's longest limit" (
+  steps: List<helpers.Step>,
+  chosen: AnyRanges,
+) {
+  all = events_of(steps)
+  ranges = chosen.ranges()
+  limits = [
+    ranges.entry_to_mating,
+    ranges.return_to_heat,
+    ranges.pregnancy_check,
+    ranges.pregnancy,
+    ranges.nursing,
+    ranges.weaning_to_mating,
+  ]
+  longest = limits.map(range => range.max).max() else panic("there are limits")
+  farm = farm_on((all.last()?.day else 0) + longest + 1, ranges)
+  for animal in cycles.assemble(all, farm).animals {
+    is_known = animal.life.entry is not none or not animal.cycles.is_empty()
+    if is_known and animal.life.left is none { expect find(animal, farm) is not none }
+  }
+}

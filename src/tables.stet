@@ -5,7 +5,7 @@ import ./herd { Herd }
 import ./idle { Activity }
 import ./litters { Litter }
 import ./mix_ups { Suggestion }
-import ./overdue
+import ./overdue { Late }
 import ./records { Day, Kind, date_text }
 import ./wording
 
@@ -107,19 +107,12 @@ pub fn of_problems(herd: Herd, from: Day?) -> Text {
   title + problems + of_mix_ups(herd, from)
 }
 
-// The longest overdue come first.
 pub fn of_overdue(herd: Herd) -> Text {
-  var late = List<(Text, overdue.Step)>()
-  for sow in herd.sows {
-    for animal in sow.history.animals {
-      if overdue.find(animal, herd.farm) is some(step) { late.push((sow.tag, step)) }
-    }
-  }
-
+  late = overdue.of_herd(herd)
   title = wording.heading("Overdue", herd)
   if late.is_empty() { return "{title}No sow is overdue.\n" }
   var rows: List<List<Text>> = [["Sow", "Overdue for", "Days late", "Due by", "Since"]]
-  for (tag, step) in late.sorted_by(((_, step)) => step.due) {
+  for Late { tag, step } in late {
     since = "{step.task.since} {date_text(step.since)}"
     rows.push([tag, step.task.words, "{herd.farm.today - step.due}", date_text(step.due), since])
   }
