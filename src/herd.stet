@@ -15,6 +15,7 @@ pub type Herd {
   pub readonly sows: List<Sow>,
   pub readonly later: List<Record>,  // those dated after the report's day
 }
+  claim every sow in @sows { cycles.is_sound(sow.history, sow.events, @farm.ranges) }
 
 spec fn is_as_written(sow: Sow, all: [Record]) -> Bool {
   every event in sow.events {
@@ -22,9 +23,18 @@ spec fn is_as_written(sow: Sow, all: [Record]) -> Bool {
   }
 }
 
+// The events that were written under a tag, up to the report's day.
+spec fn written_for(tag: Str, all: [Record], today: Day) -> [Event] {
+  all
+    .filter(record => record.event.day <= today)
+    .filter(record => record.sow == tag)
+    .map(record => record.event)
+}
+
 fn Sow.new(tag: Str, hers: [Record], farm: Farm) -> Sow {
   proved require every record in hers { record.sow == tag }
-  claim is_as_written(result, hers)
+  claim result.tag == tag and is_as_written(result, hers)
+  claim is_permutation(result.events, hers.map(record => record.event))
   claim cycles.is_sound(result.history, result.events, farm.ranges)
 
   var events = hers.map(record => record.event)
@@ -35,7 +45,23 @@ fn Sow.new(tag: Str, hers: [Record], farm: Farm) -> Sow {
 pub fn Herd.new(all: [Record], take ranges: Ranges, today: Day) -> Herd {
   // Each event is under the tag that was written for it.
   claim every sow in result.sows { is_as_written(sow, all) }
-  claim every sow in result.sows { cycles.is_sound(sow.history, sow.events, old ranges) }
+
+  // No record is lost or repeated. It's among the events of the one sow that has its tag, or it's
+  // dated after the report's day.
+  claim every record in all {
+    if record.event.day <= today {
+      any sow in result.sows { sow.tag == record.sow }
+    }
+  }
+
+  claim every sow in result.sows { is_permutation(sow.events, written_for(sow.tag, all, today)) }
+  claim every i, sow in result.sows {
+    every j in 0..i { result.sows[j].tag != sow.tag }
+  }
+
+  claim result.later == all.filter(record => record.event.day > today)
+
+  claim result.farm.ranges == old ranges and result.farm.today == today
 
   first_day = all.map(record => record.event.day).min() else today
   farm = Farm { ranges, first_day, today }
