@@ -47,9 +47,24 @@ fn support(birth: Event, events: [Event], ranges: Ranges) -> Int {
   mated + weaned
 }
 
+spec fn are_in_order(births: [Birth]) -> Bool {
+  every j in 0..births.size {
+    every i in 0..j { births[i].day <= births[j].day }
+  }
+}
+
 // Adds a birth in its place by date. If another is less than a pregnancy away, returns that one
 // instead.
 fn add_unless_near(edit births: List<Birth>, take birth: Birth, pregnancy: Range) -> Event? {
+  claim if are_in_order(old births) { are_in_order(births) }
+  claim every each in old births { births.has(each) }
+  claim every each in births { (old births).has(each) or each == old birth }
+  claim if result is none {
+    births.has(old birth)
+  } else {
+    any other in births { (other.day - old birth.day).abs() < pregnancy.min }
+  }
+
   at = births.partition_point(other => other.day < birth.day)
   for other in births[max(at - 1, 0)..].first_items(2) {
     if (other.day - birth.day).abs() < pregnancy.min { return other.evidence() }
@@ -109,6 +124,10 @@ fn birth_before_mating(event: Event, events: [Event], ranges: Ranges) -> Estimat
 // Adds the births that other records show. Piglets show none while she has been nursing without a
 // break since her last birth, which a nurse sow may do for longer than a pregnancy.
 fn add_inferred(edit births: List<Birth>, events: [Event], left: Day?, ranges: Ranges) {
+  claim if are_in_order(old births) { are_in_order(births) }
+  claim every each in old births { births.has(each) }
+  claim every each in births { (old births).has(each) or each.source is :inferred(_, _) }
+
   longest_gap = max(ranges.nursing.max, ranges.weaning_to_mating.max)
   var last_nursed: Day? = none
   for event in events {
@@ -141,9 +160,19 @@ fn add_inferred(edit births: List<Birth>, events: [Event], left: Day?, ranges: R
 // Returns the days of her births in order, with no matings yet. Of two that are too close
 // together, the one with more support stands, and a recorded one always beats an inferred one.
 fn choose(events: [Event], left: Day?, ranges: Ranges, edit found: List<Finding>) -> List<Birth> {
+  claim are_in_order(result)
+  claim every birth in result { is_as_recorded(birth, events) }
+  claim every event in events {
+    if event.kind is :birth { has_record_near(result, event.day, ranges.pregnancy) }
+  }
+
   var births = List<Birth>()
   recorded = events.filter(event => event.kind is :birth)
-  for event in recorded.sorted_by(birth => -support(birth, events, ranges)) {
+  best_first = recorded.sorted_by(birth => -support(birth, events, ranges))
+  for at, event in best_first {
+    invariant every birth in births { birth.source is :recorded(_) }
+    invariant every done in best_first[..at] { has_record_near(births, done.day, ranges.pregnancy) }
+
     birth = Birth { day: event.day, source: :recorded(event) }
     if add_unless_near(edit births, birth, ranges.pregnancy) is some(other) {
       found.push(set_aside(event, :near_another_birth, [other]))
@@ -158,36 +187,62 @@ spec fn fits(event: Event, birth_day: Day, pregnancy: Range) -> Bool {
   event.kind is :mating and event.day + pregnancy.min <= birth_day <= event.day + pregnancy.max
 }
 
-// A birth's mating, if it has one, is among her events and is an allowed pregnancy before it.
-pub spec fn is_rightly_linked(birth: Birth, events: [Event], pregnancy: Range) -> Bool {
-  if birth.mating is some(mating) {
-    events.has(mating) and fits(mating, birth.day, pregnancy)
+// A recorded birth is one of her birth records, and is dated by it.
+spec fn is_as_recorded(birth: Birth, events: [Event]) -> Bool {
+  if birth.source is :recorded(event) {
+    event.kind is :birth and event.day == birth.day and events.has(event)
   } else {
     true
   }
 }
 
+// One of the recorded births is on this day, or less than a pregnancy from it.
+spec fn has_record_near(births: [Birth], day: Day, pregnancy: Range) -> Bool {
+  any birth in births {
+    birth.source is :recorded(_) and (birth.day - day).abs() < pregnancy.min
+  }
+}
+
+// A birth's mating is among her events, and is an allowed pregnancy before it. The birth goes
+// without one only if all those that fit are from before her previous birth.
+spec fn is_rightly_linked(birth: Birth, previous: Day?, events: [Event], pregnancy: Range) -> Bool {
+  if birth.mating is some(mating) {
+    events.has(mating)
+      and fits(mating, birth.day, pregnancy)
+      and mating.day >= (previous else mating.day)
+  } else {
+    every event in events {
+      not fits(event, birth.day, pregnancy) or event.day < (previous else event.day)
+    }
+  }
+}
+
+// These are the births of an animal with these events. A birth record can be left out only in favor
+// of another that's too near it.
+pub spec fn are_hers(births: [Birth], events: [Event], pregnancy: Range) -> Bool {
+  are_in_order(births)
+    and (every birth in births { is_as_recorded(birth, events) })
+    and (every event in events {
+      event.kind is not :birth or has_record_near(births, event.day, pregnancy)
+    })
+    and every i, birth in births {
+      is_rightly_linked(birth, if i > 0 { births[i - 1].day } else { none }, events, pregnancy)
+    }
+}
+
 // Returns one animal's births in order, each with its mating if one fits. `left` is the day on
 // which she left the herd.
 pub fn find(events: [Event], left: Day?, ranges: Ranges, edit found: List<Finding>) -> List<Birth> {
-  claim every birth in result { is_rightly_linked(birth, events, ranges.pregnancy) }
-
-  // A birth goes without a mating only if none since her previous birth fits it.
-  claim every i, birth in result {
-    if birth.mating is none {
-      every event in events {
-        not fits(event, birth.day, ranges.pregnancy) or (i > 0 and event.day < result[i - 1].day)
-      }
-    }
-  }
-
-  // A mating is never from before her previous birth.
-  claim every i in 1..result.size {
-    if result[i].mating is some(mating) { mating.day >= result[i - 1].day }
-  }
+  claim are_hers(result, events, ranges.pregnancy)
 
   var births = List<Birth>()
-  for birth in choose(events, left, ranges, edit found) {
+  chosen = choose(events, left, ranges, edit found)
+  for at, birth in chosen {
+    invariant births.size == at
+    invariant every i in 0..at {
+      births[i].day == chosen[i].day and births[i].source == chosen[i].source
+    }
+
     mating = best_mating(events, birth.day, births.last()?.day, ranges.pregnancy)
     births.push(Birth { ..birth, mating })
   }

@@ -82,7 +82,7 @@ fn services_after(
 }
 
 fn cycles_of(life: Life, farm: Farm, edit found: List<Finding>) -> List<Cycle> {
-  claim every cycle in result { is_rightly_linked(cycle, life.events, farm.ranges) }
+  claim births.are_hers(births_in(result), life.events, farm.ranges.pregnancy)
 
   all_births = births.find(life.events, life.left, farm.ranges, edit found)
   for event in between_births(life.events, none, all_births.first()) {
@@ -91,6 +91,8 @@ fn cycles_of(life: Life, farm: Farm, edit found: List<Finding>) -> List<Cycle> {
 
   var cycles = List<Cycle>()
   for at, birth in all_births {
+    invariant births_in(cycles) == all_births[..at]
+
     if birth.source is :inferred(when, evidence) {
       found.push(findings.unrecorded(:birth, when, [evidence]))
     }
@@ -140,36 +142,58 @@ fn differences(animals: [Animal]) -> List<Finding> {
   )
 }
 
-spec fn is_rightly_linked(cycle: Cycle, events: [Event], ranges: Ranges) -> Bool {
-  if cycle.birth is some(birth) {
-    births.is_rightly_linked(birth, events, ranges.pregnancy)
-  } else {
-    true
-  }
-}
+spec fn births_in(cycles: [Cycle]) -> [Birth] { cycles.filter_map(cycle => cycle.birth) }
 
 spec fn is_balanced_or_flagged(litter: Litter, found: [Finding]) -> Bool {
   litters.unaccounted(litter) == 0 or any finding in found { litters.flags(finding, litter) }
 }
 
-// Every birth is rightly linked, and every litter adds up or is flagged.
+// The tag's events are divided among its animals, each has her births, rightly linked, and every
+// litter adds up or is flagged.
 pub spec fn is_sound(history: History, events: [Event], ranges: Ranges) -> Bool {
-  every animal in history.animals {
-    every cycle in animal.cycles {
-      is_rightly_linked(cycle, events, ranges)
-        and every litter in cycle.litters { is_balanced_or_flagged(litter, history.findings) }
+  lives.are_split(history.animals.map(animal => animal.life), events)
+    and every animal in history.animals {
+      births.are_hers(births_in(animal.cycles), animal.life.events, ranges.pregnancy)
+        and every cycle in animal.cycles {
+          every litter in cycle.litters { is_balanced_or_flagged(litter, history.findings) }
+        }
+    }
+}
+
+spec fn is_mated_earlier(one: Birth, other: Birth) -> Bool {
+  if one.mating is some(first) and other.mating is some(second) {
+    first.day < second.day
+  } else {
+    true
+  }
+}
+
+// Each birth under the tag has a later mating than all those before it, so no two share one.
+pub spec fn shares_no_mating(history: History) -> Bool {
+  every at, animal in history.animals {
+    every j, birth in births_in(animal.cycles) {
+      (every i in 0..j { is_mated_earlier(births_in(animal.cycles)[i], birth) })
+        and every before in 0..at {
+          every other in births_in(history.animals[before].cycles) {
+            is_mated_earlier(other, birth)
+          }
+        }
     }
   }
 }
 
-// `events` are one tag's, in order, and none is after `farm.today`.
+// `events` are one tag's, and none is after `farm.today`.
 pub fn assemble(events: [Event], farm: Farm) -> History {
+  proved require records.is_in_order(events)
   claim is_sound(result, events, farm.ranges)
+  claim shares_no_mating(result)
 
   var found = List<Finding>(), animals = List<Animal>()
-  for life in lives.split(events, farm.ranges, edit found) {
+  all_lives = lives.split(events, farm.ranges, edit found)
+  for at, life in all_lives {
+    invariant animals.map(animal => animal.life) == all_lives[..at]
     invariant every animal in animals {
-      every cycle in animal.cycles { is_rightly_linked(cycle, events, farm.ranges) }
+      births.are_hers(births_in(animal.cycles), animal.life.events, farm.ranges.pregnancy)
     }
 
     animals.push(Animal { life, cycles: cycles_of(life, farm, edit found) })

@@ -8,6 +8,7 @@ pub type Sow {
   pub readonly events: List<Event>,
   pub readonly history: History,
 }
+  claim records.is_in_order(@events)
 
 // Only this module can make or change a Herd, so no suggestion can alter one.
 pub type Herd {
@@ -16,6 +17,7 @@ pub type Herd {
   pub readonly later: List<Record>,  // those dated after the report's day
 }
   claim every sow in @sows { cycles.is_sound(sow.history, sow.events, @farm.ranges) }
+  claim every sow in @sows { cycles.shares_no_mating(sow.history) }
 
 spec fn is_as_written(sow: Sow, all: [Record]) -> Bool {
   every event in sow.events {
@@ -36,6 +38,7 @@ fn Sow.new(tag: Str, hers: [Record], farm: Farm) -> Sow {
   claim result.tag == tag and is_as_written(result, hers)
   claim is_permutation(result.events, hers.map(record => record.event))
   claim cycles.is_sound(result.history, result.events, farm.ranges)
+    and cycles.shares_no_mating(result.history)
 
   var events = hers.map(record => record.event)
   records.sort_events(edit events)

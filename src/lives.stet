@@ -33,11 +33,44 @@ fn may_follow_removal(event: Event, removal: Event, ranges: Ranges) -> Bool {
   event.takes_piglets() and event.day - removal.day <= ranges.nursing.max
 }
 
-// `events` are one tag's, in order.
-pub fn split(events: [Event], ranges: Ranges, edit found: List<Finding>) -> List<Life> {
-  claim every animal in result {
-    every event in animal.events { events.has(event) }
+// The later animal has an entry, and it divides her events from those of the earlier one.
+spec fn is_before(earlier: Life, later: Life) -> Bool {
+  later.entry is some(entry)
+    and (every event in earlier.events { event.day < entry.day })
+    and every event in later.events { entry.day <= event.day }
+}
+
+// An event that isn't an entry or a removal belongs to an animal, unless one had been removed by
+// then.
+spec fn is_taken(event: Event, lives: [Life]) -> Bool {
+  event.kind is :entry | :removal or any life in lives {
+    life.events.has(event) or (life.removal is some(removal) and removal.day <= event.day)
   }
+}
+
+spec fn is_from(life: Life, events: [Event]) -> Bool {
+  (every event in life.events { events.has(event) })
+    and (if life.entry is some(entry) { entry.kind is :entry and events.has(entry) } else { true })
+    and if life.removal is some(removal) {
+      removal.kind is :removal and events.has(removal)
+    } else {
+      true
+    }
+}
+
+// These are the animals that have had a tag with these events, one after another.
+pub spec fn are_split(lives: [Life], events: [Event]) -> Bool {
+  (every life in lives { is_from(life, events) })
+    and (every event in events { is_taken(event, lives) })
+    and every j in 0..lives.size {
+      every i in 0..j { is_before(lives[i], lives[j]) }
+    }
+}
+
+// `events` are one tag's.
+pub fn split(events: [Event], ranges: Ranges, edit found: List<Finding>) -> List<Life> {
+  proved require records.is_in_order(events)
+  claim are_split(result, events)
 
   var lives = List<Life>(), life = Life {}
   for event in events {

@@ -97,9 +97,21 @@ pub fn parse(text: Str) -> List<Record> {
   records
 }
 
+// By day, and within a day by kind.
+pub spec fn is_in_order(events: [Event]) -> Bool {
+  every j in 0..events.size {
+    every i in 0..j {
+      events[i].day < events[j].day
+        or (events[i].day == events[j].day and Int(events[i].kind) <= Int(events[j].kind))
+    }
+  }
+}
+
 // The line has no say, so the order in which events were entered changes nothing. Those that are
 // otherwise the same stay in the order given.
 pub fn sort_events(edit events: List<Event>) {
+  claim is_in_order(events) and is_permutation(events, old events)
+
   events.sort_by(event => (event.day, Int(event.kind), event.piglets, event.other[..]))
 }
 
