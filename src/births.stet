@@ -1,6 +1,6 @@
 // Decides which births a sow had, and links each to its mating. The rest of a cycle is built
 // around them.
-import ./findings { Estimate, Finding, estimate, set_aside }
+import ./findings { Estimate, Finding, estimate, is_set_aside, keeps, set_aside }
 import ./ranges { Range, Ranges }
 import ./records { Day, Event, between }
 
@@ -161,6 +161,7 @@ fn add_inferred(edit births: List<Birth>, events: [Event], left: Day?, ranges: R
 // together, the one with more support stands, and a recorded one always beats an inferred one.
 fn choose(events: [Event], left: Day?, ranges: Ranges, edit found: List<Finding>) -> List<Birth> {
   claim are_in_order(result)
+  claim are_accounted_for(events, result, found) and keeps(found, old found)
   claim every birth in result { is_as_recorded(birth, events) }
   claim every event in events {
     if event.kind is :birth { has_record_near(result, event.day, ranges.pregnancy) }
@@ -230,10 +231,20 @@ pub spec fn are_hers(births: [Birth], events: [Event], pregnancy: Range) -> Bool
     }
 }
 
+// Each birth record stands, or is set aside.
+spec fn are_accounted_for(events: [Event], births: [Birth], found: [Finding]) -> Bool {
+  every event in events {
+    event.kind is not :birth
+      or is_set_aside(event, found)
+      or any birth in births { birth.source == :recorded(event) }
+  }
+}
+
 // Returns one animal's births in order, each with its mating if one fits. `left` is the day on
 // which she left the herd.
 pub fn find(events: [Event], left: Day?, ranges: Ranges, edit found: List<Finding>) -> List<Birth> {
   claim are_hers(result, events, ranges.pregnancy)
+  claim are_accounted_for(events, result, found) and keeps(found, old found)
 
   var births = List<Birth>()
   chosen = choose(events, left, ranges, edit found)

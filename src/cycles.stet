@@ -1,6 +1,6 @@
 // Assembles one tag's events into breeding cycles.
 import ./births { Birth }
-import ./findings { Finding, Interval, set_aside }
+import ./findings { Finding, Interval, is_set_aside, keeps, set_aside }
 import ./litters { Litter, Stretch }
 import ./lives { Life }
 import ./ranges { Ranges }
@@ -25,8 +25,19 @@ pub fn History.has(self, finding: Finding) -> Bool {
   later[..later.partition_point(each => each.day == finding.day)].has(finding)
 }
 
+spec fn is_between(event: Event, earlier: Birth?, later: Birth?) -> Bool {
+  (if earlier is some(birth) { birth.day <= event.day } else { true })
+    and if later is some(birth) { event.day < birth.day } else { true }
+}
+
 // Returns the events from the day of one birth to the day before the next.
 fn between_births(events: [Event], earlier: Birth?, later: Birth?) -> [Event] {
+  claim if records.is_in_order(events) {
+    every event in events {
+      if is_between(event, earlier, later) { result.has(event) }
+    }
+  }
+
   first = earlier?.day else Int.min_value()
   last = if later is some(birth) { birth.day - 1 } else { Int.max_value() }
   records.between(events, first, last)
@@ -68,6 +79,15 @@ fn services_after(
   farm: Farm,
   edit found: List<Finding>,
 ) -> List<Service> {
+  proved require records.is_in_order(life.events)
+  claim every event in life.events {
+    if event.is_breeding() and is_between(event, previous?.birth, birth) {
+      services.is_placed(event, result, found)
+    }
+  }
+
+  claim keeps(found, old found)
+
   free_from = previous?.litters.last().map(litter => litter.end_day() else (farm.today + 1))
   last_day = life.left else farm.today
   setting = Setting { free_from, birth, last_day, has_left: life.left is not none }
@@ -81,10 +101,33 @@ fn services_after(
   served
 }
 
+spec fn has_its_litters(cycle: Cycle) -> Bool {
+  if cycle.birth is some(birth) {
+    litters.are_of_birth(cycle.litters, birth)
+  } else {
+    cycle.litters.is_empty()
+  }
+}
+
+spec fn is_in_cycle(event: Event, cycle: Cycle) -> Bool {
+  (cycle.birth is some(birth) and birth.source == :recorded(event))
+    or (any service in cycle.services { service.events.has(event) })
+    or any litter in cycle.litters { litter.events.has(event) }
+}
+
+spec fn is_placed(event: Event, cycles: [Cycle], found: [Finding]) -> Bool {
+  is_set_aside(event, found) or any cycle in cycles { is_in_cycle(event, cycle) }
+}
+
 fn cycles_of(life: Life, farm: Farm, edit found: List<Finding>) -> List<Cycle> {
+  proved require lives.is_well_formed(life)
   claim births.are_hers(births_in(result), life.events, farm.ranges.pregnancy)
+  claim every cycle in result { has_its_litters(cycle) }
+  claim every event in life.events { is_placed(event, result, found) }
+  claim keeps(found, old found)
 
   all_births = births.find(life.events, life.left, farm.ranges, edit found)
+  spec found_before = found
   for event in between_births(life.events, none, all_births.first()) {
     if event.changes_litter() { found.push(set_aside(event, :no_litter)) }
   }
@@ -92,6 +135,19 @@ fn cycles_of(life: Life, farm: Farm, edit found: List<Finding>) -> List<Cycle> {
   var cycles = List<Cycle>()
   for at, birth in all_births {
     invariant births_in(cycles) == all_births[..at]
+    invariant cycles.size == at and every i in 0..at { cycles[i].birth == all_births[i] }
+    invariant keeps(found, found_before)
+    invariant every event in life.events {
+      if event.is_breeding() and at > 0 and event.day < all_births[at - 1].day {
+        is_placed(event, cycles, found)
+      }
+    }
+
+    invariant every event in life.events {
+      if event.changes_litter() and (at == all_births.size or event.day < all_births[at].day) {
+        is_placed(event, cycles, found)
+      }
+    }
 
     if birth.source is :inferred(when, evidence) {
       found.push(findings.unrecorded(:birth, when, [evidence]))
@@ -155,7 +211,8 @@ pub spec fn is_sound(history: History, events: [Event], ranges: Ranges) -> Bool 
     and every animal in history.animals {
       births.are_hers(births_in(animal.cycles), animal.life.events, ranges.pregnancy)
         and every cycle in animal.cycles {
-          every litter in cycle.litters { is_balanced_or_flagged(litter, history.findings) }
+          has_its_litters(cycle)
+            and every litter in cycle.litters { is_balanced_or_flagged(litter, history.findings) }
         }
     }
 }
@@ -182,15 +239,41 @@ pub spec fn shares_no_mating(history: History) -> Bool {
   }
 }
 
+// Each event is an animal's entry or removal, or is in one of her cycles, or is reported as set
+// aside.
+pub spec fn drops_nothing(history: History, events: [Event]) -> Bool {
+  every event in events {
+    is_set_aside(event, history.findings)
+      or any animal in history.animals { is_hers(event, animal) }
+  }
+}
+
+spec fn is_hers(event: Event, animal: Animal) -> Bool {
+  animal.life.entry == event
+    or animal.life.removal == event
+    or any cycle in animal.cycles { is_in_cycle(event, cycle) }
+}
+
 // `events` are one tag's, and none is after `farm.today`.
 pub fn assemble(events: [Event], farm: Farm) -> History {
   proved require records.is_in_order(events)
   claim is_sound(result, events, farm.ranges)
   claim shares_no_mating(result)
+  claim drops_nothing(result, events)
 
   var found = List<Finding>(), animals = List<Animal>()
   all_lives = lives.split(events, farm.ranges, edit found)
+  spec found_before = found
   for at, life in all_lives {
+    invariant keeps(found, found_before)
+    invariant every animal in animals {
+      every cycle in animal.cycles { has_its_litters(cycle) }
+    }
+
+    invariant every animal in animals {
+      every event in animal.life.events { is_placed(event, animal.cycles, found) }
+    }
+
     invariant animals.map(animal => animal.life) == all_lives[..at]
     invariant every animal in animals {
       births.are_hers(births_in(animal.cycles), animal.life.events, farm.ranges.pregnancy)
@@ -199,9 +282,23 @@ pub fn assemble(events: [Event], farm: Farm) -> History {
     animals.push(Animal { life, cycles: cycles_of(life, farm, edit found) })
   }
 
+  prove every i, life in all_lives { animals[i].life == life }
+  prove every event in events {
+    is_set_aside(event, found) or any animal in animals { lives.has(animal.life, event) }
+  }
+
+  prove every event in events {
+    is_set_aside(event, found) or any animal in animals { is_hers(event, animal) }
+  }
+
+  spec unfiltered = found
   found.retain(finding => not predates_records(finding, farm))
   if lone_record(events, farm) is some(finding) { found.push(finding) }
   found += differences(animals)
   found.sort_by_int(finding => finding.day)
+  prove every event in events {
+    if is_set_aside(event, unfiltered) { is_set_aside(event, found) }
+  }
+
   History { animals, findings: found }
 }

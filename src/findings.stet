@@ -54,3 +54,12 @@ pub fn set_aside(event: Event, misfit: Misfit, against: [Event] = []) -> Finding
 pub fn unrecorded(missing: Missing, when: Estimate, evidence: [Event]) -> Finding {
   Finding { day: when.day, problem: :unrecorded(missing, when), lines: lines_of(evidence) }
 }
+
+pub spec fn is_set_aside(event: Event, found: [Finding]) -> Bool {
+  any finding in found { finding.problem is :set_aside(it, _) and it == event }
+}
+
+// No finding has been lost.
+pub spec fn keeps(found: [Finding], earlier: [Finding]) -> Bool {
+  every finding in earlier { found.has(finding) }
+}

@@ -17,6 +17,7 @@ pub type Herd {
   pub readonly later: List<Record>,  // those dated after the report's day
 }
   claim every sow in @sows { cycles.is_sound(sow.history, sow.events, @farm.ranges) }
+  claim every sow in @sows { cycles.drops_nothing(sow.history, sow.events) }
   claim every sow in @sows { cycles.shares_no_mating(sow.history) }
 
 spec fn is_as_written(sow: Sow, all: [Record]) -> Bool {
@@ -39,6 +40,7 @@ fn Sow.new(tag: Str, hers: [Record], farm: Farm) -> Sow {
   claim is_permutation(result.events, hers.map(record => record.event))
   claim cycles.is_sound(result.history, result.events, farm.ranges)
     and cycles.shares_no_mating(result.history)
+  claim cycles.drops_nothing(result.history, result.events)
 
   var events = hers.map(record => record.event)
   records.sort_events(edit events)

@@ -1,6 +1,6 @@
 // Follows the piglets that a sow nurses, and balances their numbers.
 import ./births { Birth }
-import ./findings { Estimate, Finding, estimate, set_aside, unrecorded }
+import ./findings { Estimate, Finding, estimate, is_set_aside, keeps, set_aside, unrecorded }
 import ./ranges { Ranges }
 import ./records { Day, Event, Kind, between }
 
@@ -166,6 +166,8 @@ fn end_unweaned(
   ranges: Ranges,
   edit found: List<Finding>,
 ) -> End {
+  claim keeps(found, old found)
+
   last = litter.last_day()
   if litter.is_empty() { return :emptied(last) }
   earliest = max(last, stretch.birth.day + ranges.nursing.min)
@@ -210,8 +212,28 @@ fn Litter.weaning_out_of_range(self, ranges: Ranges) -> Finding? {
   Finding { day, problem: :out_of_range(:nursing, days, ranges.nursing), lines: @lines() }
 }
 
+// The first litter is the birth's own, and any others were fostered. So only a birth that wasn't
+// recorded has a litter that can't be balanced.
+pub spec fn are_of_birth(litters: [Litter], birth: Birth) -> Bool {
+  litters.size > 0
+    and (every i in 1..litters.size { litters[i].origin is :fostered })
+    and match birth.source {
+      :recorded(event) => litters[0].origin == :born(event)
+      :inferred(_, _) => litters[0].origin is :unrecorded_birth
+    }
+}
+
 // Returns the litter of a birth, and then any that she fostered after weaning it.
 pub fn follow(stretch: Stretch, ranges: Ranges, edit found: List<Finding>) -> List<Litter> {
+  claim are_of_birth(result, stretch.birth)
+  claim every event in stretch.events {
+    not event.changes_litter()
+      or is_set_aside(event, found)
+      or any each in result { each.events.has(event) }
+  }
+
+  claim keeps(found, old found)
+
   origin: Origin = if stretch.birth.record() is some(birth) {
     :born(birth)
   } else {

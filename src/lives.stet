@@ -1,5 +1,5 @@
 // Splits the records of one tag by animal, since a tag may be used again after its sow has left.
-import ./findings { Estimate, Finding, set_aside, unrecorded }
+import ./findings { Estimate, Finding, is_set_aside, set_aside, unrecorded }
 import ./ranges { Ranges }
 import ./records { Day, Event, between }
 
@@ -67,10 +67,23 @@ pub spec fn are_split(lives: [Life], events: [Event]) -> Bool {
     }
 }
 
+pub spec fn is_well_formed(life: Life) -> Bool {
+  records.is_in_order(life.events)
+    and every event in life.events { event.kind is not :entry | :removal }
+}
+
+pub spec fn has(life: Life, event: Event) -> Bool {
+  life.entry == event or life.removal == event or life.events.has(event)
+}
+
 // `events` are one tag's.
 pub fn split(events: [Event], ranges: Ranges, edit found: List<Finding>) -> List<Life> {
   proved require records.is_in_order(events)
   claim are_split(result, events)
+  claim every animal in result { is_well_formed(animal) }
+  claim every event in events {
+    is_set_aside(event, found) or any animal in result { has(animal, event) }
+  }
 
   var lives = List<Life>(), life = Life {}
   for event in events {

@@ -117,6 +117,12 @@ pub fn sort_events(edit events: List<Event>) {
 
 // Returns the sorted events that are dated from `first` to `last`, both included.
 pub fn between(events: [Event], first: Day, last: Day) -> [Event] {
+  claim if is_in_order(events) {
+    every event in events {
+      if first <= event.day <= last { result.has(event) }
+    }
+  }
+
   later = events[events.partition_point(event => event.day < first)..]
   later[..later.partition_point(event => event.day <= last)]
 }

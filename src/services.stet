@@ -1,7 +1,9 @@
 // Groups a cycle's matings and checks into services, and decides how each one ended. A service is
 // all the matings of one heat.
 import ./births { Birth }
-import ./findings { Estimate, Finding, Misfit, estimate, set_aside, unrecorded }
+import ./findings {
+  Estimate, Finding, Misfit, estimate, is_set_aside, keeps, set_aside, unrecorded,
+}
 import ./ranges { Ranges }
 import ./records { Day, Event }
 
@@ -45,6 +47,21 @@ type Walk {
   found: List<Finding> = [],
 }
 
+// The event is in a service, or is set aside.
+pub spec fn is_placed(event: Event, services: [Service], found: [Finding]) -> Bool {
+  is_set_aside(event, found) or any service in services { service.events.has(event) }
+}
+
+spec fn Walk.has(self, event: Event) -> Bool { is_placed(event, @services, @found) }
+
+spec fn Walk.keeps(self, earlier: Walk) -> Bool {
+  keeps(@found, earlier.found)
+    and @services.size >= earlier.services.size
+    and every i, service in earlier.services {
+      every event in service.events { @services[i].events.has(event) }
+    }
+}
+
 fn Walk.is_nursing(self, day: Day) -> Bool { @setting.free_from is some(free) and day < free }
 
 fn Walk.is_carrying(self) -> Bool { @services.last() is some(last) and last.outcome is :birth }
@@ -55,6 +72,8 @@ fn Walk.reject(edit self, event: Event, misfit: Misfit) { @found.push(set_aside(
 
 // Adds a service, which shows that one that was still pending has failed.
 fn Walk.begin(edit self, take service: Service, evidence: Event) {
+  claim @keeps(old self) and @services.last() == old service
+
   if edit @services.last() is some(previous) and previous.outcome is :pending {
     if service.day - previous.last_mating_day() > @ranges.pregnancy.max {
       previous.outcome = :no_birth
@@ -78,6 +97,8 @@ fn Walk.is_same_heat(self, mating: Event) -> Bool {
 }
 
 fn Walk.add_mating(edit self, mating: Event) {
+  claim @keeps(old self) and @has(mating)
+
   is_linked = @setting.birth?.mating is some(linked) and linked.line == mating.line
   if @is_same_heat(mating) {
     @current().events.push(mating)
@@ -103,6 +124,8 @@ fn Walk.fits_birth(self, event: Event) -> Bool {
 
 // Puts a check or an abortion in the service that it's about.
 fn Walk.add_result(edit self, event: Event) {
+  claim @keeps(old self) and @has(event)
+
   if @is_carrying() and event.is_loss() {
     @reject(event, :disproved_by_birth)
   } else if @services.last() is some(last) and is_about(last, event, @ranges) {
@@ -178,6 +201,8 @@ fn conception(birth: Birth, events: [Event], free_from: Day?, ranges: Ranges) ->
 }
 
 fn Walk.begin_unlinked(edit self, birth: Birth, when: Estimate, events: [Event]) {
+  claim @keeps(old self)
+
   @begin(Service { day: when.day, estimate: when, outcome: :birth }, birth.evidence())
   @found.push(unrecorded(:mating, when, [birth.evidence()]))
 
@@ -196,6 +221,8 @@ fn Walk.begin_unlinked(edit self, birth: Birth, when: Estimate, events: [Event])
 
 // Reports each mating that fits the birth, but is from another heat than the linked one.
 fn Walk.report_rivals(edit self) {
+  claim @keeps(old self)
+
   birth = @setting.birth else return
   linked = birth.mating else return
   heat_start = @current().day
@@ -226,6 +253,9 @@ pub fn find(
   ranges: Ranges,
   edit found: List<Finding>,
 ) -> List<Service> {
+  claim every event in events { not event.is_breeding() or is_placed(event, result, found) }
+  claim keeps(found, old found)
+
   var walk = Walk { setting, ranges }, rest = events
   if setting.birth is some(birth) and birth.mating is none {
     when = conception(birth, events, setting.free_from, ranges)
@@ -243,6 +273,9 @@ pub fn find(
 }
 
 fn Walk.add_all(edit self, events: [Event]) {
+  claim @keeps(old self)
+  claim every event in events { not event.is_breeding() or @has(event) }
+
   for event in events {
     if event.kind is :mating {
       @add_mating(event)
