@@ -90,6 +90,8 @@ fn first_record_day(cycle: Cycle) -> Day? {
 
 // Her days count from her entry, or else from the first record that's in a cycle.
 pub fn first_day(animal: Animal) -> Day? {
+  claim if animal.life.entry is some(entry) { result == entry.day }
+
   animal.life.entry?.day else first_record_day(try animal.cycles.first())
 }
 
@@ -122,6 +124,10 @@ pub fn days_of(all: [Spell], activity: Activity) -> Int {
 }
 
 pub fn idle_days(all: [Spell]) -> Int {
+  // Every day that isn't pregnant or nursing is idle.
+  claim result
+    == all.sum(spell => if spell.activity is :pregnant | :nursing { 0 } else { spell.days })
+
   all.sum(spell => if spell.activity.is_idle { spell.days } else { 0 })
 }
 

@@ -66,7 +66,24 @@ fn read_kind(row: Row) -> Kind {
   }
 }
 
+spec fn is_one_row(added: [Record], line: Int) -> Bool {
+  match added {
+    [one] => one.event.line == line and one.event.kind is not :moved_in | :moved_out
+    [taker, giver] => giver.event.line == line
+      and giver.event.kind is :moved_out
+      and giver.event.other == taker.sow
+      and giver.sow != taker.sow
+      and taker.event == Event { ..giver.event, kind: :moved_in, other: giver.sow }
+    else => false
+  }
+}
+
 fn read_row(row: Row, edit records: List<Record>) {
+  // A row adds one record, or both halves of a transfer.
+  claim if succeeds {
+    (old records).is_prefix_of(records) and is_one_row(records[(old records).size..], row.line)
+  }
+
   day = read_day(row)
   sow = read_tag(row, "sow")
   kind = read_kind(row)
