@@ -65,6 +65,15 @@ fn load_herd(file: cli.File, options: Options) -> Herd {
   Herd(load(file, text => records.parse(text)), load_ranges(options), report_day(options))
 }
 
+fn no_history(written: Str, herd: Herd) -> Text {
+  tag = records.normal_tag(written)
+  if herd.later.any(record => record.sow == tag) {
+    "the records of the sow {written} are all dated after {records.date_text(herd.farm.today)}"
+  } else {
+    "there are no records of the sow {written}"
+  }
+}
+
 fn histories(herd: Herd, tags: [Text]) -> Text {
   var parts = List<Text>()
   if tags.is_empty() {
@@ -72,7 +81,7 @@ fn histories(herd: Herd, tags: [Text]) -> Text {
   }
 
   for tag in tags {
-    sow = herd.find(tag) else fail Refusal { messages: ["there are no records of the sow {tag}"] }
+    sow = herd.find(tag) else fail Refusal { messages: [no_history(tag, herd)] }
     parts.push(history_report.of_sow(sow, herd.farm))
   }
 

@@ -72,6 +72,8 @@ test "records after the report's day are left out, and the report says so" with 
 
     write_file("far.csv", "date,sow,event\n1969-01-01,1,entry\n9999-01-01,1,mating\n")
     expect run_command("history far.csv").stdout.contains("Left out: 1 record with a later date")
+    expect run_command("history barn.csv 530 --on 2026-03-01")
+      == refused("sowcycles: the records of the sow 530 are all dated after 2026-03-01\n")
   })
 }
 
