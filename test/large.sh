@@ -44,3 +44,7 @@ grep -q ' to 10000' litters.txt
 grep -q '^weaning to mating' idle.txt
 grep -q ' mating ' overdue.txt
 grep -q ' likely ' problems.txt
+
+# No row is lost at this size either: the history names every line below the header.
+named=$(grep -oE '\(lines? [0-9, ]+\)$' history.txt | tr -cs '0-9' '\n' | sort -u | grep -c .)
+test "$named" -eq "$(($(wc -l < barn.csv) - 1))"
