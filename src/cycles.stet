@@ -127,7 +127,6 @@ fn cycles_of(life: Life, farm: Farm, edit found: List<Finding>) -> List<Cycle> {
   claim keeps(found, old found)
 
   all_births = births.find(life.events, life.left, farm.ranges, edit found)
-  spec found_before = found
   for event in between_births(life.events, none, all_births.first()) {
     if event.changes_litter() { found.push(set_aside(event, :no_litter)) }
   }
@@ -136,7 +135,6 @@ fn cycles_of(life: Life, farm: Farm, edit found: List<Finding>) -> List<Cycle> {
   for at, birth in all_births {
     invariant births_in(cycles) == all_births[..at]
     invariant cycles.size == at and every i in 0..at { cycles[i].birth == all_births[i] }
-    invariant keeps(found, found_before)
     invariant every event in life.events {
       if event.is_breeding() and at > 0 and event.day < all_births[at - 1].day {
         is_placed(event, cycles, found)
