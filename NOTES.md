@@ -29,7 +29,9 @@ Reading
 - Counts of piglets and days in a range go up to 65,535.
 - Records dated after the report's day are left out, and the report's heading counts them.
 - One day's events are taken in the order of a cycle. Piglets received on the day of a weaning come
-  after it.
+  after it, and a mating comes after a birth. Piglets leave before any arrive, so a death or a
+  transfer on the first day of a nurse sow's litter isn't counted in that litter, and shows as a
+  problem.
 
 Animals
 - An entry after a removal, or more than a pregnancy after the tag's last record, is a new animal.

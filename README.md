@@ -60,25 +60,43 @@ the file to any report. A stage that the file leaves out keeps its default.
 
 Proved, for any records and ranges, of the histories that the reports are printed from:
 
-- A birth is linked only to a mating under the same tag, within the allowed pregnancy length. When
-  her births are linked, none takes a mating from before her previous birth, and none goes without
-  a mating if one since then fits.
-- In each litter, piglets born alive plus those received equal those weaned, moved, dead or still
-  nursing, or there's a problem that gives the difference. A litter whose birth wasn't recorded has
-  no number to balance, and the reports say so instead.
-- Every record in a sow's data is under the tag that was written for it, so no suggestion is ever
-  applied. The program only reads files.
-- A sow's pregnant, nursing and idle days add up to her days in the herd, from the first to the
-  last as the program finds them.
-- A sow that has left is never overdue. One whose latest mating is undecided and unchecked is
-  overdue for a check exactly when the farm's last day for one has passed. Finding that mating is
-  only tested.
+- **No record is lost.** Each one up to the report's day is under the tag that was written for it,
+  once, so no suggestion is ever applied. There it's a sow's entry or removal, or is in one of her
+  cycles, or is reported as set aside. The program only reads files.
+- **Births.** A birth is linked only to a mating of the same animal, within the allowed pregnancy
+  length, and no mating has two births. A birth goes without a mating only if none of hers fits
+  since her previous birth. A birth record is left out of her cycles only if another is less than a
+  pregnancy away, or if an animal with that tag had been removed by then.
+- **Piglets.** Every birth has a litter. In each litter, piglets born alive plus those received
+  equal those weaned, moved, dead or still nursing, or there's a problem that gives the difference.
+  The only exception is the litter of a birth that wasn't recorded, which has no number to balance.
+  A transfer's row is read as two matching records, one for each sow.
+- **Days.** A sow's pregnant, nursing and idle days add up to her days in the herd, from her entry,
+  if she has one, to the day on which she's found to have left, or else to the report's day.
+- **Overdue.** A sow in the herd is listed for her first mating, a check, a birth, a weaning, or a
+  mating after a litter or a loss, exactly when the farm's last day for it has passed. That's counted
+  from her entry, or from the last litter or mating in her history. Nobody else is listed.
 
-Only tested: reading the files and printing the reports; which mating wins when several fit; which
-litter or mating a record belongs to, and that none is dropped; failed matings and unrecorded
-events; the cause of each idle day; the other kinds of overdue; and that the order of the rows
-doesn't matter.
+The proofs stop there, and say nothing of a run that crashes. These are only tested:
 
-Suggestions are guesses. On a made-up farm with consecutive tags and one record in a hundred
-wrong, they find about four in five, and nearly nine in ten of them are right. A herd of 5,000 sows
-with 230,000 records takes about two seconds for `problems`, and half a second for the others.
+- Reading the files and printing the reports, and that the order of the rows doesn't matter.
+- Which entries and removals stand, and so whether a sow has left. A tag with no entry, whose
+  records were all set aside, has no next step and is never overdue.
+- Which mating wins when several fit. Which litter or mating any other record belongs to, whether
+  it's set aside, and that it isn't in two places. So that both halves of a transfer reach the right
+  litters is only tested.
+- Failed matings, unrecorded events and when a litter has ended, which decide what a sow is waiting
+  for. The cause of each idle day, and the first day of a sow that has no entry.
+
+The tests compare the printed litters, differences, idle days and overdue list with the true story
+of a made-up farm (src/barn.tests), on days along the way. It has its own ranges, several matings in
+a heat, transfers, nurse sows, part-weanings and late workers. Other tests run the command on records
+that make no sense, and look for every row in what it prints.
+
+Suggestions are guesses. On the made-up farm, with consecutive tags and one record in a hundred
+wrong, nearly nine in ten of them are right. They find about four in five of the wrong records if
+each heat has one mating, and seven in ten if it may have several and the workers are sometimes
+late. Most of those that they miss are matings and checks.
+
+A herd of 5,000 sows with 230,000 records takes about two seconds for `problems`, and half a second
+for the others.
