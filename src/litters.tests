@@ -42,6 +42,13 @@ test "a nurse sow's litters are balanced apart, so that one can't hide the other
     == ["weaned 21", "weaned 40", "missing 1 [2, 1]", "missing -1 [3, 4]"]
 }
 
+test "a nurse sow may lose piglets on the day that she receives them" {
+  nurse = "0 birth 9; 21 weaning 9; 22 moved_in 8"
+  expect outcome("{nurse}; 22 piglet_death 1; 40 weaning 7") == ["weaned 21", "weaned 40"]
+  expect outcome("{nurse}; 22 moved_out 2") == ["weaned 21", "nursing 6"]
+  expect outcome("{nurse}; 22 weaning 1") == ["weaned 21", "nursing 8", "no_litter [4, 2]"]
+}
+
 test "piglet records after the weaning are set aside" {
   expect outcome("0 birth 9; 21 weaning 9; 22 piglet_death 1; 25 mating; 26 moved_in 3")
     == ["weaned 21", "no_litter [3, 2]", "no_litter [5, 2]"]
