@@ -304,14 +304,13 @@ fn Barn.transfer(edit self, from: Int, to: Int, count: Int) {
   if edit @sows[to].wait is some(wait) { wait.due = @today + @ranges.nursing.max }
 }
 
-// Returns the sows that are nursing. It leaves out one that became a nurse sow today, since the
-// records of one day are taken to have piglets leave before any arrive.
+// Returns the sows that are nursing. It leaves out one that both weaned and became a nurse sow
+// today, since no record could say which of her two litters a piglet had left.
 fn Barn.settled_litters(self) -> List<Int> {
   var nursing = List<Int>()
   for at, sow in @sows {
-    if sow.next is :wean and not (sow.litter().is_fostered and sow.litter().start == @today) {
-      nursing.push(at)
-    }
+    has_weaned = sow.spells.last_where(spell => spell.activity is :after_weaning)?.start == @today
+    if sow.next is :wean and not has_weaned { nursing.push(at) }
   }
 
   nursing
