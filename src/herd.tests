@@ -3,7 +3,7 @@ import ./barn { Barn, Draw, TrueLitter, line_of, long_after, to_csv }
 import ./history_report
 import ./idle { Activity }
 import ./mix_ups
-import ./records { date_text }
+import ./records { Kind, date_text }
 import ./similar
 import ./tables
 import ./wording
@@ -258,26 +258,40 @@ fn without_lines(herd: Herd) -> List<Text> {
   found + suggested.sorted()
 }
 
+// The kinds of the records that were under a wrong tag, and of those that were rightly suggested.
+data Score { wrong: List<Kind> = [], found: List<Kind> = [], suggestions: Int = 0 }
+
+// Adds up four farms, since one has too few wrong tags for a steady share.
+fn score_suggestions(is_simple: Bool) -> Score {
+  var score = Score {}
+  for seed in 1..=4 {
+    var barn = barn_on(long_after, Draw { seed: u64(seed), is_simple }, sows: 400)
+    truth = mix_up(edit barn, 100)
+    score.wrong += truth.map((line, _) => barn.rows[line - line_of(0)].kind)
+    for it in mix_ups.suggest(barn.herd()) {
+      score.suggestions += 1
+      if truth.get(it.event.line) == it.suggested { score.found.push(it.event.kind) }
+    }
+  }
+
+  score
+}
+
 // Some can't be found: a stray check of a sow that is pregnant too looks like a second check, and
 // nothing tells which of two entries in the same month is hers.
 test "with one tag in a hundred wrong, most are found, and most suggestions are right" {
-  var barn = barn_on(long_after, Draw { seed: 1, is_simple: true }, sows: 400)
-  truth = mix_up(edit barn, 100)
-  suggestions = mix_ups.suggest(barn.herd())
-  right = suggestions.count(it => truth.get(it.event.line) == it.suggested)
-  expect right * 100 >= truth.size * 75
-  expect right * 100 >= suggestions.size * 85
+  set_time_limit(120s)
+  score = score_suggestions(is_simple: true)
+  expect score.found.size * 100 >= score.wrong.size * 75
+  expect score.found.size * 100 >= score.suggestions * 85
 }
 
 // One of a heat's several matings leaves no gap where it belongs, so fewer matings are found here.
 test "on a less simple farm, two in three are found, and nine in ten of those that count piglets" {
-  var barn = barn_on(long_after, Draw { seed: 1 }, sows: 400)
-  truth = mix_up(edit barn, 100)
-  suggestions = mix_ups.suggest(barn.herd())
-  right = suggestions.filter(it => truth.get(it.event.line) == it.suggested)
-  expect right.size * 3 >= truth.size * 2
-  expect right.size * 100 >= suggestions.size * 85
-
-  with_piglets = truth.count((line, _) => barn.rows[line - line_of(0)].kind.counts_piglets)
-  expect right.count(it => it.event.kind.counts_piglets) * 10 >= with_piglets * 9
+  set_time_limit(120s)
+  score = score_suggestions(is_simple: false)
+  expect score.found.size * 3 >= score.wrong.size * 2
+  expect score.found.size * 100 >= score.suggestions * 85
+  expect score.found.count(kind => kind.counts_piglets) * 10
+    >= score.wrong.count(kind => kind.counts_piglets) * 9
 }
