@@ -9,6 +9,9 @@
   the litter. Missing piglets show once the litter has ended, and a surplus shows at once.
 - **Which days are idle?** Every day in the herd on which a sow is neither nursing nor carrying a
   litter. All the days of a mating that failed are idle, as is usual in pig farming.
+- **If a sow weans and becomes a nurse sow on one day, which litter lost a piglet that day?** Records
+  have no time of day, so it's taken to be the one that she weaned. If it was the new one, both are
+  flagged. The command could choose whichever balances, but that could hide a miscounted weaning.
 
 ## Rules that must always hold
 1. A birth is linked only to a mating of that sow within the allowed pregnancy length, and no
@@ -29,9 +32,7 @@ Reading
 - Counts of piglets and days in a range go up to 65,535.
 - Records dated after the report's day are left out, and the report's heading counts them.
 - One day's events are taken in the order of a cycle. Piglets received on the day of a weaning come
-  after it, and a mating comes after a birth. Piglets leave before any arrive, so a death or a
-  transfer on the first day of a nurse sow's litter isn't counted in that litter, and shows as a
-  problem.
+  after it, and a mating comes after a birth.
 
 Animals
 - An entry after a removal, or more than a pregnancy after the tag's last record, is a new animal.

@@ -140,9 +140,12 @@ fn Litter.accepts(self, event: Event, events: [Event], ranges: Ranges) -> Bool {
     or (event.day <= @weaning_due(ranges) and not @is_empty())
 }
 
+// A day's deaths and transfers out are sorted before its arrivals, so one of those may be the first
+// record of a nurse sow's litter.
 fn Litter.is_followed_by_fostering(self, event: Event, events: [Event], ranges: Ranges) -> Bool {
   :weaned(day) = @end else return false
-  event.kind is :moved_in
+  event.kind is not :weaning
+    and between(events, event.day, event.day).any(each => each.kind is :moved_in)
     and event.day - day <= ranges.weaning_to_mating.max
     and not is_bred_between(events, day, event.day - 1)
 }
