@@ -109,6 +109,25 @@ test "--from leaves out earlier litters and problems" with scenarios {
   })
 }
 
+test "piglets that go missing are flagged though the litter's birth wasn't recorded"
+    with scenarios {
+  with_tool(() => {
+    write_file(
+      "x",
+      """
+        date,sow,event,piglets,to
+        2026-01-01,55,birth,14
+        2026-01-02,55,transfer,10,1
+        2026-01-26,1,weaning,4
+        """,
+    )
+    for command in ["problems", "litters", "history"] {
+      expect run_command("{command} x --on 2026-01-31").stdout
+        .contains("at least 6 piglets unaccounted for")
+    }
+  })
+}
+
 test "a suggestion changes nothing until the manager edits the line" with scenarios {
   with_tool(() => {
     expect run_command("problems barn.csv --on 2026-10-01").stdout.contains("412      421")
