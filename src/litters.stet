@@ -64,12 +64,12 @@ spec fn unspent(born: Int, events: [Event]) -> Int {
 }
 
 // The piglets that the records don't account for. Only a litter that is still nursing can have any
-// left with her.
+// left with her. If the number born isn't known, it's the fewest that any number would leave.
 pub spec fn unaccounted(litter: Litter) -> Int {
   left_over = match litter.origin {
     :born(birth) => unspent(birth.piglets, litter.events)
     :fostered => unspent(0, litter.events)
-    :unrecorded_birth => 0
+    :unrecorded_birth => max(unspent(0, litter.events), 0)
   }
 
   if litter.end is :still_nursing and left_over > 0 { 0 } else { left_over }
