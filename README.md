@@ -69,7 +69,7 @@ Proved, for any records and ranges, of the histories that the reports are printe
   pregnancy away, or if an animal with that tag had been removed by then.
 - **Piglets.** Every birth has a litter. In each litter, piglets born alive plus those received
   equal those weaned, moved, dead or still nursing, or there's a problem that gives the difference.
-  The only exception is the litter of a birth that wasn't recorded, which has no number to balance.
+  If the birth wasn't recorded, that's the fewest that can be missing, however many she bore.
   A transfer's row is read as two matching records, one for each sow.
 - **Days.** A sow's pregnant, nursing and idle days add up to her days in the herd, from her entry,
   if she has one, to the day on which she's found to have left, or else to the report's day.

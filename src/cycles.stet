@@ -191,7 +191,7 @@ fn differences(animals: [Animal]) -> List<Finding> {
 
   animals.flat_map(
     animal => animal.cycles.flat_map(
-      cycle => cycle.litters.filter_map(litter => litter.difference())
+      cycle => cycle.litters.filter_map(litter => litter.difference_finding())
     )
   )
 }

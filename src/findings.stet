@@ -29,13 +29,17 @@ pub type Missing = mating | pregnancy_loss | birth | weaning | removal
 
 pub type Interval = entry_to_mating | nursing | weaning_to_mating
 
+// `missing` is negative if more piglets left her than she had. It isn't exact if the number born
+// isn't known, and then more may be missing.
+pub data Difference { missing: Int, is_exact: Bool }
+
 pub type Problem =
   | set_aside(Event, Misfit)
   | unrecorded(Missing, Estimate)
   | no_mating_in_range(nearest_days: Int)
   | two_matings_fit(rival: Event)
   | out_of_range(Interval, days: Int, allowed: Range)
-  | piglet_difference(missing: Int)
+  | piglet_difference(Difference)
   | lone_record(Event)
 
 // `lines` are the records that it rests on, any of which may be the wrong one.

@@ -32,7 +32,7 @@ pub fn brief(found: [Finding]) -> List<Text> {
       :no_mating_in_range(days) => "nearest mating {days}"
       :two_matings_fit(_) => "two matings"
       :out_of_range(interval, days, _) => "{interval.name} {days}"
-      :piglet_difference(missing) => "missing {missing}"
+      :piglet_difference(difference) => "missing {difference.missing}"
       :lone_record(_) => "lone"
     }
 

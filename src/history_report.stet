@@ -58,14 +58,14 @@ fn piglet_sum(litter: Litter) -> Text {
   (some(born), some(balance)) = (litter.born_alive(), litter.balance())
     else return "can't be balanced without the number born: {litter.received()} received; {gone}"
   origin = if litter.origin is :fostered { "as a nurse sow," } else { "{born} born," }
-  sum = "{origin} {litter.received()} received; {gone}, {balance.nursing} nursing"
-  if balance.missing == 0 { sum } else { "{sum}; {wording.difference(balance.missing)}" }
+  "{origin} {litter.received()} received; {gone}, {balance.nursing} nursing"
 }
 
 fn add_litter(edit text: Text, litter: Litter) {
   for event in litter.events { text.add(recorded(event)) }
   if litter.end is :unrecorded_weaning(when) { text.add(estimated(when.day, "weaned")) }
-  text.add(conclusion(piglet_sum(litter)))
+  difference = litter.difference().map(it => "; {wording.difference(it)}") else ""
+  text.add(conclusion("{piglet_sum(litter)}{difference}"))
 }
 
 fn add_animal(edit text: Text, animal: Animal, farm: Farm) {

@@ -1,6 +1,8 @@
 // Follows the piglets that a sow nurses, and balances their numbers.
 import ./births { Birth }
-import ./findings { Estimate, Finding, estimate, is_set_aside, keeps, set_aside, unrecorded }
+import ./findings {
+  Difference, Estimate, Finding, estimate, is_set_aside, keeps, set_aside, unrecorded,
+}
 import ./ranges { Ranges }
 import ./records { Day, Event, Kind, between }
 
@@ -46,6 +48,8 @@ pub fn Litter.moved(self) -> Int { @total(:moved_out) }
 
 pub fn Litter.dead(self) -> Int { @total(:piglet_death) }
 
+fn Litter.net_received(self) -> Int { @received() - @weaned() - @moved() - @dead() }
+
 // `missing` is negative if more piglets left her than she had.
 pub data Balance { nursing: Int, missing: Int }
 
@@ -88,9 +92,26 @@ pub fn Litter.balance(self) -> Balance? {
       and (balance.nursing == 0 or @end is :still_nursing)
   }
 
-  left_over = (try @born_alive()) + @received() - @weaned() - @moved() - @dead()
+  left_over = (try @born_alive()) + @net_received()
   nursing = if @end is :still_nursing { max(left_over, 0) } else { 0 }
   Balance { nursing, missing: left_over - nursing }
+}
+
+// This is none if the litter's numbers add up. However many she bore, those that she received have
+// to have gone somewhere.
+pub fn Litter.difference(self) -> Difference? {
+  claim (result is none) == (unaccounted(self) == 0)
+  claim if result is some(it) {
+    it.missing == unaccounted(self) and it.is_exact == (@origin is not :unrecorded_birth)
+  }
+
+  if @balance() is some(balance) {
+    if balance.missing == 0 { return none }
+    return Difference { missing: balance.missing, is_exact: true }
+  }
+
+  if @end is :still_nursing or @net_received() <= 0 { return none }
+  Difference { missing: @net_received(), is_exact: false }
 }
 
 fn Litter.is_empty(self) -> Bool {
@@ -112,21 +133,19 @@ fn Litter.lines(self) -> List<Int> {
 
 // The finding gives the litter's difference, and names each of the litter's records.
 pub spec fn flags(finding: Finding, litter: Litter) -> Bool {
-  finding.problem is :piglet_difference(missing)
-    and missing == unaccounted(litter)
+  finding.problem is :piglet_difference(difference)
+    and difference.missing == unaccounted(litter)
     and (every event in litter.events { finding.lines.has(event.line) })
     and if litter.origin is :born(birth) { finding.lines.has(birth.line) } else { true }
 }
 
 // Returns the finding for a litter whose numbers don't add up.
-pub fn Litter.difference(self) -> Finding? {
+pub fn Litter.difference_finding(self) -> Finding? {
   claim (result is none) == (unaccounted(self) == 0)
   claim if result is some(finding) { flags(finding, self) }
 
-  missing = (try @balance()).missing
-  if missing == 0 { return none }
   day = @end_day() else @last_day()
-  Finding { day, problem: :piglet_difference(missing), lines: @lines() }
+  Finding { day, problem: :piglet_difference(try @difference()), lines: @lines() }
 }
 
 fn is_bred_between(events: [Event], first: Day, last: Day) -> Bool {
@@ -216,7 +235,7 @@ fn Litter.weaning_out_of_range(self, ranges: Ranges) -> Finding? {
 }
 
 // The first litter is the birth's own, and any others were fostered. So only a birth that wasn't
-// recorded has a litter that can't be balanced.
+// recorded has a litter that can't be balanced exactly.
 pub spec fn are_of_birth(litters: [Litter], birth: Birth) -> Bool {
   litters.size > 0
     and (every i in 1..litters.size { litters[i].origin is :fostered })

@@ -11,7 +11,7 @@ fn outcome(script: Str, left: Day? = none) -> List<Text> {
     Ranges {},
     edit found,
   ) {
-    if litter.difference() is some(finding) { found.push(finding) }
+    if litter.difference_finding() is some(finding) { found.push(finding) }
     ends.push(match litter.end {
       :still_nursing => "nursing {litter.balance()?.nursing else panic("a recorded birth")}"
       :weaned(day) => "weaned {day}"

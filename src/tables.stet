@@ -24,14 +24,11 @@ fn transfers(litter: Litter, kind: Kind, direction: Str) -> List<Text> {
 }
 
 fn litter_row(tag: Str, litter: Litter) -> List<Text> {
-  balance = litter.balance()
   var notes = transfers(litter, :moved_in, "from") + transfers(litter, :moved_out, "to")
   if litter.origin is :fostered { notes.push("nurse sow") }
   if litter.origin is :unrecorded_birth { notes.push("birth not recorded") }
   if litter.end is :unrecorded_weaning(_) { notes.push("weaning not recorded") }
-  if balance is some(known) and known.missing != 0 {
-    notes.push("! {wording.difference(known.missing)}")
-  }
+  if litter.difference() is some(it) { notes.push("! {wording.difference(it)}") }
 
   mark = if litter.origin is :unrecorded_birth { "~" } else { "" }
   [
@@ -42,7 +39,7 @@ fn litter_row(tag: Str, litter: Litter) -> List<Text> {
     "{litter.weaned()}",
     "{litter.moved()}",
     "{litter.dead()}",
-    balance.map(known => "{known.nursing}") else "?",
+    litter.balance().map(known => "{known.nursing}") else "?",
     notes.join("; "),
   ]
 }

@@ -1,5 +1,5 @@
 // Words that several reports share.
-import ./findings { Estimate, Finding, Interval, Missing }
+import ./findings { Difference, Estimate, Finding, Interval, Missing }
 import ./herd { Herd }
 import ./ranges { Ranges }
 import ./records { Event, date_text }
@@ -31,12 +31,10 @@ pub fn event(what: Event) -> Text {
   }
 }
 
-pub fn difference(missing: Int) -> Text {
-  if missing > 0 {
-    "{piglets(missing)} unaccounted for"
-  } else {
-    "{piglets(-missing)} more than she had"
-  }
+pub fn difference(it: Difference) -> Text {
+  if it.missing < 0 { return "{piglets(-it.missing)} more than she had" }
+  bound = if it.is_exact { "" } else { "at least " }
+  "{bound}{piglets(it.missing)} unaccounted for"
 }
 
 table missing_event(missing: Missing) -> Str {
@@ -69,7 +67,7 @@ pub fn finding(found: Finding, ranges: Ranges) -> Text {
       "born {days(nearest)} after the nearest mating, outside {ranges.pregnancy.describe()}"
     :two_matings_fit(rival) => "the mating of {date_text(rival.day)} fits this birth too"
     :out_of_range(which, count, allowed) => "{interval(which, count)}, outside {allowed.describe()}"
-    :piglet_difference(missing) => difference(missing)
+    :piglet_difference(it) => difference(it)
     :lone_record(what) => "'{event(what)}' is the only record under this tag"
   }
 
