@@ -69,6 +69,17 @@ test "a check with no mating shows one, if there was time for it" {
     == ["0 checked_open(28) [1, 2]", "~42 pending [3]", "unrecorded mating 42 [3]"]
 }
 
+test "an abortion shows a mating, if her last one can't be the pregnancy that she lost" {
+  expect outcome("0 mating; 120 abortion") == ["0 aborted(120) [1, 2]"]
+  expect outcome("0 mating; 121 abortion")
+    == ["0 returned(93) [1]", "~93 aborted(121) [2]", "unrecorded mating 93 [2]"]
+  expect outcome("0 mating; 28 check_open; 200 abortion")
+    == ["0 checked_open(28) [1, 2]", "~172 aborted(200) [3]", "unrecorded mating 172 [3]"]
+  expect outcome("0 mating; 40 abortion; 41 abortion") == ["0 aborted(40) [1, 2, 3]"]
+  expect outcome("0 mating; 40 abortion; 110 abortion")
+    == ["0 aborted(40) [1, 2]", "~82 aborted(110) [3]", "unrecorded mating 82 [3]"]
+}
+
 test "a second check may overrule the first, and one that's too soon counts for nothing" {
   expect outcome("0 mating; 24 check_open; 31 check_pregnant") == ["0 pending [1, 2, 3]"]
   expect outcome("0 mating; 20 check_open") == ["0 pending [1]", "too_soon_to_check [2, 1]"]
