@@ -81,3 +81,24 @@ test "every record is in one cycle or is reported, and each birth has one servic
     }
   }
 }
+
+test "whatever shows a pregnancy is put with a mating that could have begun it" (
+  steps: List<Step>,
+  chosen: AnyRanges,
+) {
+  all = events_of(steps)
+  ranges = chosen.ranges()
+  history = assemble(all, farm_on(all.last()?.day else 0, ranges))
+  for cycle in history.animals.flat_map(animal => animal.cycles) {
+    for service in cycle.services {
+      signs = service.events.filter(event => event.kind is :check_pregnant | :abortion)
+      expect signs.all(sign => sign.day - service.last_mating_day() <= ranges.pregnancy.max)
+
+      // Once the pregnancy is lost, all that can follow is another record of that loss.
+      lost = signs.first_where(sign => sign.kind is :abortion)?.day else continue
+      for sign in signs.filter(each => each.day > lost) {
+        expect sign.kind is :abortion and sign.day - lost < ranges.pregnancy_check.min
+      }
+    }
+  }
+}
