@@ -50,6 +50,8 @@ Matings and births
 - A birth overrules an open check, an abortion or a later mating during its pregnancy.
 - A check sooner than the farm's range counts for nothing. A pregnant check overrules an open one
   if there wasn't time for a new pregnancy between them.
+- An abortion ends her last mating only within the longest pregnancy. A second one shows a new
+  mating, unless it's sooner after the first than a check could be.
 - A birth is inferred from piglet records, or from a mating a whole cycle after a checked pregnancy.
   A mating is inferred from a check, an abortion or a birth, and a weaning from later breeding.
 - Piglet records show no new birth while they follow on from her last one, with no breeding and no

@@ -145,13 +145,17 @@ fn Walk.add_result(edit self, event: Event) {
   }
 }
 
-// A pregnancy that's found too soon after an open check to be a new one overrules that check.
+// A pregnancy that's found too soon after an open check to be a new one overrules that check. An
+// abortion as soon after another is the same loss.
 fn is_about(service: Service, event: Event, ranges: Ranges) -> Bool {
-  if event.is_loss() or service.outcome is :birth { return true }
+  if event.kind is :check_open or service.outcome is :birth { return true }
   is_in_time = event.day - service.last_mating_day() <= ranges.pregnancy.max
+  is_abortion = event.kind is :abortion
+  soonest = ranges.pregnancy_check.min
   match service.outcome {
     :pending => is_in_time
-    :checked_open(day) => is_in_time and event.day - day < ranges.pregnancy_check.min
+    :checked_open(day) => is_in_time and (is_abortion or event.day - day < soonest)
+    :aborted(day) => is_in_time and is_abortion and event.day - day < soonest
     else => false
   }
 }
