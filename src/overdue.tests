@@ -27,6 +27,10 @@ test "a check that was too soon doesn't count, and a missed check gives way to a
   expect task_on(121, "0 mating") == :birth
 }
 
+test "a sow that's found pregnant soon after a second open check is waiting for a birth" {
+  expect falls_due("0 mating; 28 check_open; 45 check_open; 55 check_pregnant", 148, :birth)
+}
+
 test "no sow in the herd is forgotten for ever, and none that has left is listed" (
   steps: List<helpers.Step>,
   chosen: AnyRanges,
