@@ -90,3 +90,19 @@ test "a mating while she's nursing is set aside, unless a birth bears it out" {
     == ["while_nursing [1]", "while_nursing [2]"]
   expect outcome("5 mating; 120 birth", free_from: 21) == ["5 birth [1]"]
 }
+
+test "no run of open checks hides a pregnancy that's found after them" (gaps: List<u8>, last: u8) {
+  var script = "0 mating", day = 21
+  for gap in gaps {
+    day += gap % 40
+    script.add("; {day} check_open")
+  }
+
+  day += 1 + last % 40
+  var found = List<Finding>()
+  setting = Setting { free_from: none, birth: none, last_day: day, has_left: false }
+  latest = find(events("{script}; {day} check_pregnant"), setting, Ranges {}, edit found).last()
+  expect latest is some(service)
+    and service.is_checked_pregnant()
+    and service.outcome is :pending | :no_birth
+}
