@@ -1,6 +1,7 @@
 // Groups a cycle's matings and checks into services, and decides how each one ended. A service is
 // all the matings of one heat.
 import ./births { Birth }
+import ./checks
 import ./findings {
   Estimate, Finding, Misfit, estimate, is_set_aside, keeps, set_aside, unrecorded,
 }
@@ -185,7 +186,12 @@ fn Walk.unrecorded_mating(self, event: Event) -> Estimate? {
     likely = max(likely, free + @ranges.weaning_to_mating.min)
   }
 
-  if @services.last()?.events.last() is some(last) { earliest = max(earliest, last.day) }
+  if @services.last() is some(previous)
+      and previous.events.last_where(each => not checks.overrules(event, each, @ranges))
+        is some(last) {
+    earliest = max(earliest, last.day)
+  }
+
   latest = if event.kind is :abortion { event.day } else { event.day - check.min }
   estimate(likely, earliest, latest)
 }
