@@ -77,6 +77,16 @@ test "a stray birth doesn't hide the piglets that show a real one" {
     == ["0 from -115", "~141 from 30", "near_another_birth [5, 2]"]
 }
 
+test "a check that's overruled or too soon neither hides a birth nor shows one" {
+  overruled = "0 mating; 24 check_open; 31 check_pregnant"
+  expect outcome("{overruled}; 140 weaning 9") == ["~115 from 0"]
+  expect outcome("{overruled}; 145 mating") == ["~115 from 0"]
+  expect outcome("0 mating; 20 check_open; 140 weaning 9") == ["~115 from 0"]
+  expect outcome("0 mating; 21 check_open; 140 weaning 9").is_empty()
+  expect outcome("0 mating; 20 check_pregnant; 145 mating").is_empty()
+  expect outcome("0 mating; 3 check_open; 5 mating; 116 birth") == ["116 from 0"]
+}
+
 test "a mating a whole cycle after a checked pregnancy shows a birth" {
   expect outcome("0 mating; 28 check_pregnant; 145 mating") == ["~115 from 0"]
   expect outcome("0 mating; 145 mating").is_empty()
