@@ -1,5 +1,5 @@
 // Compares what is rebuilt from the made-up farm's records with its true story.
-import ./barn { Barn, Draw, TrueLitter, line_of, long_after, to_csv }
+import ./barn { Barn, Draw, Row, TrueLitter, line_of, long_after, to_csv }
 import ./history_report
 import ./idle { Activity }
 import ./mix_ups
@@ -222,6 +222,31 @@ test "a birth or a weaning that's left out is noticed" (draw: Draw, pick: u16) {
     :piglet_difference(_) => dropped.kind is :weaning
     else => false
   })
+}
+
+// Each birth's day, and its mating's.
+fn links(herd: Herd) -> List<(Day?, Day?)> {
+  herd.sows
+    .flat_map(sow => sow.history.animals)
+    .flat_map(animal => animal.cycles)
+    .map(cycle => (cycle.birth?.day, cycle.birth?.mating?.day))
+}
+
+test "an open check that's too soon or is overruled changes no birth, recorded or not" (
+  draw: Draw,
+) {
+  var barn = barn_on(long_after, draw, sows: 3)
+  for row in take replace(edit barn.rows, []) {
+    if not row.kind.counts_piglets or barn.roll(1, 2) == 1 { barn.rows.push(row) }
+  }
+
+  without = links(barn.herd())
+  for check in barn.rows.filter(row => row.kind is :check_pregnant) {
+    day = check.day - barn.roll(1, barn.ranges.pregnancy_check.min - 1)
+    barn.rows.push(Row { ..check, day, kind: :check_open })
+  }
+
+  expect links(barn.herd()) == without
 }
 
 // Writes about one record in `odds` under a similar tag, and returns the true tag of each by line.
