@@ -1,5 +1,6 @@
 // Decides which births a sow had, and links each to its mating. The rest of a cycle is built
 // around them.
+import ./checks { shows_loss, shows_pregnancy }
 import ./findings { Estimate, Finding, estimate, is_set_aside, keeps, set_aside }
 import ./ranges { Range, Ranges }
 import ./records { Day, Event, between }
@@ -25,8 +26,10 @@ pub fn is_mating_for(event: Event, birth_day: Day, pregnancy: Range) -> Bool {
 }
 
 // Of the matings that fit, prefers one that no loss follows, and then the most typical length.
-fn best_mating(events: [Event], day: Day, previous_birth: Day?, pregnancy: Range) -> Event? {
-  lost = between(events, day - pregnancy.max, day - 1).last_where(event => event.is_loss())?.day
+fn best_mating(events: [Event], day: Day, previous_birth: Day?, ranges: Ranges) -> Event? {
+  pregnancy = ranges.pregnancy
+  lost = between(events, day - pregnancy.max, day - 1)
+    .last_where(event => shows_loss(event, events, ranges))?.day
 
   // A mating on the day of a birth comes after it.
   events
@@ -82,14 +85,12 @@ fn birth_before_piglets(event: Event, events: [Event], ranges: Ranges) -> Estima
   earliest = event.day - ranges.nursing.max
   latest = if is_weaning { event.day - ranges.nursing.min } else { event.day }
   last = between(events, earliest - pregnancy.max, event.day - 1)
-    .last_where(each => each.kind is :mating or each.is_loss())
+    .last_where(each => each.kind is :mating or shows_loss(each, events, ranges))
   if last is some(last_mating) and last_mating.kind is :mating {
-    mating = between(events, last_mating.day - ranges.heat.max, last_mating.day)
-        .first_where(each => each.kind is :mating)
-      else panic("the last mating is among them")
+    mated = checks.heat_start(last_mating, events, ranges)
     fitting = estimate(
-      mating.day + pregnancy.typical(),
-      max(earliest, mating.day + pregnancy.min),
+      mated + pregnancy.typical(),
+      max(earliest, mated + pregnancy.min),
       min(latest, last_mating.day + pregnancy.max),
     )
     if fitting is not none { return fitting }
@@ -109,9 +110,8 @@ fn birth_before_mating(event: Event, events: [Event], ranges: Ranges) -> Estimat
   before = between(events, earliest - pregnancy.max, event.day - 1)
   at = try before.find_last_where(each => each.kind is :mating)
   since = before[at..]
-  if since.any(each => each.is_loss()) or not since.any(each => each.kind is :check_pregnant) {
-    return none
-  }
+  if since.any(each => shows_loss(each, events, ranges)) { return none }
+  if not since.any(each => shows_pregnancy(each, events, ranges)) { return none }
 
   mated = before[at].day
   estimate(
@@ -254,7 +254,7 @@ pub fn find(events: [Event], left: Day?, ranges: Ranges, edit found: List<Findin
       births[i].day == chosen[i].day and births[i].source == chosen[i].source
     }
 
-    mating = best_mating(events, birth.day, births.last()?.day, ranges.pregnancy)
+    mating = best_mating(events, birth.day, births.last()?.day, ranges)
     births.push(Birth { ..birth, mating })
   }
 
