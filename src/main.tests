@@ -128,6 +128,19 @@ test "piglets that go missing are flagged though the litter's birth wasn't recor
   })
 }
 
+test "a checked pregnancy that ends with no record is a problem, however late that shows"
+    with scenarios {
+  with_tool(() => {
+    checked = "date,sow,event\n2026-01-01,1,mating\n2026-01-29,1,check-pregnant\n"
+    for later in ["2026-05-06,1,mating", "2026-06-20,1,mating", "2026-06-20,1,removal"] {
+      write_file("x", "{checked}{later}\n")
+      expect run_command("problems x --on 2026-07-01").stdout.contains(
+        "unrecorded birth or loss of a checked pregnancy, between 2026-01-29 and 2026-05-01"
+      )
+    }
+  })
+}
+
 test "a suggestion changes nothing until the manager edits the line" with scenarios {
   with_tool(() => {
     expect run_command("problems barn.csv --on 2026-10-01").stdout.contains("412      421")
