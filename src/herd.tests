@@ -224,6 +224,29 @@ test "a birth or a weaning that's left out is noticed" (draw: Draw, pick: u16) {
   })
 }
 
+test "every checked pregnancy whose end isn't recorded is flagged" (draw: Draw) {
+  var barn = barn_on(long_after, draw, sows: 3)
+  ends = barn.rows.filter(row => row.kind is :birth | :abortion)
+  barn.rows.retain(row => not (row.kind.counts_piglets or row.kind is :abortion))
+  herd = barn.herd()
+  for end in ends {
+    sow = herd.find(end.sow) else panic("she has other records")
+    checked = sow.events.last_where(event => event.kind is :check_pregnant and event.day < end.day)
+      else panic("the farm checks every pregnancy")
+    next = sow.events.first_where(event => event.day > checked.day) else panic("every sow leaves")
+
+    // For all that the records show, a sow that leaves within a pregnancy left pregnant.
+    mated = sow.events.last_where(event => event.kind is :mating and event.day < checked.day)
+      else panic("she was mated")
+    if next.kind is :removal and next.day - mated.day <= barn.ranges.pregnancy.max { continue }
+    expect sow.history.findings.any(finding => {
+      finding.problem is :unrecorded(missing, _)
+        and missing is not :mating | :weaning | :removal
+        and checked.day <= finding.day <= next.day
+    })
+  }
+}
+
 // Each birth's day, and its mating's.
 fn links(herd: Herd) -> List<(Day?, Day?)> {
   herd.sows
