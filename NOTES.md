@@ -54,6 +54,8 @@ Matings and births
   mating, unless it's sooner after the first than a check could be.
 - A birth is inferred from piglet records, or from a mating a whole cycle after a checked pregnancy.
   A mating is inferred from a check, an abortion or a birth, and a weaning from later breeding.
+- Otherwise a checked pregnancy that runs out of time counts as failed. Once she's mated again or
+  leaves, it's flagged as a birth or a loss that wasn't recorded.
 - Piglet records show no new birth while they follow on from her last one, with no breeding and no
   gap over the longest nursing or `weaning-to-mating`. So a nurse sow may nurse for any time.
 - A mating sooner than the range after an entry or a weaning is flagged. A later one is idle days.

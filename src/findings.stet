@@ -25,7 +25,7 @@ pub table Misfit     | reason: Str {
   no_time_for_mating | "she can't have been mated in time for it"
 }
 
-pub type Missing = mating | pregnancy_loss | birth | weaning | removal
+pub type Missing = mating | pregnancy_loss | birth_or_loss | birth | weaning | removal
 
 pub type Interval = entry_to_mating | nursing | weaning_to_mating
 

@@ -71,6 +71,14 @@ fn Walk.current(self) -> edit Service { @services[@services.size - 1] }
 
 fn Walk.reject(edit self, event: Event, misfit: Misfit) { @found.push(set_aside(event, misfit)) }
 
+// A checked pregnancy that has run out of time ended in a birth or a loss.
+fn unrecorded_end(service: Service, evidence: [Event], ranges: Ranges) -> Finding? {
+  check = try service.events.last_where(event => event.kind is :check_pregnant)
+  latest = service.last_mating_day() + ranges.pregnancy.max
+  when = Estimate { day: latest, earliest: check.day, latest }
+  unrecorded(:birth_or_loss, when, [check] + evidence)
+}
+
 // Adds a service, which shows that one that was still pending has failed.
 fn Walk.begin(edit self, take service: Service, evidence: Event) {
   claim @keeps(old self) and @services.last() == old service
@@ -78,6 +86,7 @@ fn Walk.begin(edit self, take service: Service, evidence: Event) {
   if edit @services.last() is some(previous) and previous.outcome is :pending {
     if service.day - previous.last_mating_day() > @ranges.pregnancy.max {
       previous.outcome = :no_birth
+      if unrecorded_end(previous, [evidence], @ranges) is some(finding) { @found.push(finding) }
     } else if previous.events.last_where(event => event.kind is :check_pregnant) is some(check) {
       when = Estimate { day: service.day, earliest: check.day, latest: service.day }
       @found.push(unrecorded(:pregnancy_loss, when, [check, evidence]))
@@ -251,6 +260,11 @@ fn Walk.settle_last(edit self) {
   if last.outcome is not :pending { return }
   if @setting.last_day - last.last_mating_day() > @ranges.pregnancy.max {
     last.outcome = :no_birth
+
+    // While she's in the herd, the overdue list has her.
+    if @setting.has_left and unrecorded_end(last, [], @ranges) is some(finding) {
+      @found.push(finding)
+    }
   } else if @setting.has_left {
     last.outcome = :sow_left
   }

@@ -40,6 +40,7 @@ pub fn difference(it: Difference) -> Text {
 table missing_event(missing: Missing) -> Str {
   :mating         => "mating"
   :pregnancy_loss => "loss of a checked pregnancy"
+  :birth_or_loss  => "birth or loss of a checked pregnancy"
   :birth          => "birth"
   :weaning        => "weaning"
   :removal        => "removal before the tag was used again"
