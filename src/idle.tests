@@ -40,6 +40,15 @@ test "a nurse sow isn't idle, and a forgotten litter doesn't nurse for ever" {
   expect spent("0 birth 9", 50) == "35 nursing, 15 weaning_overdue"
 }
 
+test "a sow with no piglets left isn't nursing, whatever is recorded of that litter later" {
+  expect spent("0 birth 9; 1 piglet_death 9; 10 moved_in 8", 15)
+    == "1 nursing, 9 after_weaning, 5 nursing"
+  expect spent("0 birth 9; 2 moved_out 9; 21 weaning 0", 21) == "2 nursing, 19 after_weaning"
+
+  // The weaning shows that she did have piglets, and that a count is wrong.
+  expect spent("0 birth 2; 2 moved_out 2; 21 weaning 10", 21) == "21 nursing"
+}
+
 test "days before her entry, or her first record, aren't counted" {
   expect spent("0 mating; 40 entry", 50) == "10 pregnant"
   expect spent("21 weaning 9; 26 mating", 30) == "5 after_weaning, 4 pregnant"
