@@ -1,4 +1,6 @@
 import ./helpers { events, farm_on }
+import ./records { Kind }
+import ./ranges { Ranges }
 
 fn spent(script: Str, today: Day, from: Day? = none) -> Text {
   farm = farm_on(today)
@@ -56,4 +58,32 @@ test "days before her entry, or her first record, aren't counted" {
 
 test "a day on which she's both nursing and mated is counted once" {
   expect spent("0 birth 9; 15 mating; 25 weaning 9; 130 birth 9", 130) == "25 nursing, 105 pregnant"
+}
+
+// What happens to a litter on one day. No more piglets leave than she has.
+data Care { received: u8, lost: u8, how: Loss }
+
+table Loss | kind: Kind {
+  died     | :piglet_death
+  moved    | :moved_out
+  weaned   | :part_weaning
+}
+
+test "she's nursing on just those days that she ends with piglets" (born: u8, days: List<Care?>) {
+  var count = Int(born % 4), script = "0 birth {count}", nursed = 0
+  until = min(days.size, Ranges {}.nursing.max)
+  for day, care in days[..until] {
+    if care is some(Care { received, lost, how }) {
+      gone = min(Int(lost % 8), count + received % 3)
+      if received % 3 > 0 { script.add("; {day} moved_in {received % 3}") }
+      script.add("; {day} {how.kind.name} {gone}")
+      count += Int(received % 3) - gone
+    }
+
+    if count > 0 { nursed += 1 }
+  }
+
+  farm = farm_on(until)
+  animal = cycles.assemble(events(script), farm).animals[0]
+  expect days_of(spells(animal, farm, none), :nursing) == nursed
 }
