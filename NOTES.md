@@ -73,5 +73,7 @@ Reports
 - Days count from her entry, or else her first record in a cycle, and the last day isn't counted.
   Estimated dates count like recorded ones. A mating counts as pregnant until it's known to have
   failed, and nursing past the limit with no weaning recorded is idle.
+- Days on which a litter's count is down to none are idle, as after a weaning, unless more piglets
+  left it than it had.
 - Tags are similar if one character differs, is dropped or added, or two neighbors are swapped.
   Only a record that's doubtful where it stands is suggested for another tag.

@@ -33,6 +33,11 @@ data Change { day: Day, activity: Activity }
 
 fn add_litter(edit changes: List<Change>, litter: Litter, farm: Farm) {
   changes.push(Change { day: litter.start, activity: :nursing })
+  for (from, until) in litter.empty_spans() {
+    changes.push(Change { day: from, activity: :after_weaning })
+    changes.push(Change { day: until, activity: :nursing })
+  }
+
   changes.push(
     if litter.end_day() is some(day) {
       Change { day, activity: :after_weaning }

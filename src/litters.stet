@@ -120,6 +120,21 @@ fn Litter.is_empty(self) -> Bool {
 
 fn Litter.last_day(self) -> Day { @events.last()?.day else @start }
 
+// Returns each time between two of the litter's records in which she had no piglets. If more left
+// her than she had, the counts can't tell.
+pub fn Litter.empty_spans(self) -> List<(Day, Day)> {
+  var count = @born_alive() else return []
+  if @difference() is some(it) and it.missing < 0 { return [] }
+  var spans = List<(Day, Day)>(), day = @start
+  for event in @events {
+    if event.day > day and count <= 0 { spans.push((day, event.day)) }
+    count += if event.kind is :moved_in { Int(event.piglets) } else { -Int(event.piglets) }
+    day = event.day
+  }
+
+  spans
+}
+
 // The last day on which to wean. Piglets that she has received may be younger than her own.
 pub fn Litter.weaning_due(self, ranges: Ranges) -> Day {
   (@events.last_where(event => event.kind is :moved_in)?.day else @start) + ranges.nursing.max
