@@ -141,6 +141,15 @@ test "a checked pregnancy that ends with no record is a problem, however late th
   })
 }
 
+test "an estimated date is marked in the overdue list and in the problems" with scenarios {
+  with_tool(() => {
+    expect run_command("overdue barn.csv --on 2027-01-07").stdout.contains("mated ~2026-09-04\n")
+    write_file("x", "date,sow,event,piglets\n2026-01-01,1,birth,9\n2026-01-31,1,mating\n")
+    expect run_command("problems x --on 2026-02-01").stdout
+      .contains("~2026-01-25  9 piglets unaccounted for")
+  })
+}
+
 test "a suggestion changes nothing until the manager edits the line" with scenarios {
   with_tool(() => {
     expect run_command("problems barn.csv --on 2026-10-01").stdout.contains("412      421")
