@@ -297,6 +297,23 @@ test "a printed link is to a mating of hers within the range, and to none twice"
   })
 }
 
+test "an event's date that's printed without ~ is the date of one of her records" (jumble: Jumble)
+    with scenarios {
+  with_tool(() => {
+    rows = jumble.rows()
+    for (command, column) in [("litters", 1), ("problems", 1), ("overdue", -1)] {
+      for line in jumble.report(command, rows).cut_text("Suggested").0.lines() {
+        words = line.words().list()
+        tag = words.first() else continue
+        if not Tag.all.any(each => each.text == tag) { continue }
+        date = words[column.floor_mod(words.size)]
+        expect date.starts_with("~")
+          or rows.any(row => date_text(row.day) == date and (row.sow == tag or row.to == tag))
+      }
+    }
+  })
+}
+
 fn day_at_start(text: Str) -> Day {
   (time.Date.parse(text[..10]) else panic("a date")).day_number()
 }
