@@ -106,9 +106,8 @@ pub fn of_sow(sow: Sow, farm: Farm) -> Text {
 
   if not sow.history.findings.is_empty() { text.add("  Problems\n") }
   for finding in sow.history.findings {
-    text.add(
-      "{wording.finding_date(finding).pad_start(15)}  {wording.finding(finding, farm.ranges)}\n"
-    )
+    date = wording.finding_date(finding, sow)
+    text.add("{date.pad_start(15)}  {wording.finding(finding, farm.ranges)}\n")
   }
 
   text

@@ -15,23 +15,29 @@ pub table Task      | words: Str        | since: Str {
   mating_after_loss | "mating"          | "found not pregnant"
 }
 
-// `due` is the last day that the farm's ranges allow.
-pub data Step { task: Task, since: Day, due: Day }
+// `due` is the last day that the farm's ranges allow. `since` is an estimate if nobody recorded
+// what it dates.
+pub data Step { task: Task, since: Day, due: Day, is_estimate: Bool = false }
 
 fn after_litter(litter: Litter, ranges: Ranges) -> Step {
-  ended = litter.end_day()
-    else return Step { task: :weaning, since: litter.start, due: litter.weaning_due(ranges) }
-  Step { task: :mating, since: ended, due: ended + ranges.weaning_to_mating.max }
+  if litter.end_day() is some(ended) {
+    is_estimate = litter.end is :unrecorded_weaning(_)
+    Step { task: :mating, since: ended, due: ended + ranges.weaning_to_mating.max, is_estimate }
+  } else {
+    is_estimate = litter.origin is :unrecorded_birth
+    Step { task: :weaning, since: litter.start, due: litter.weaning_due(ranges), is_estimate }
+  }
 }
 
 fn after_service(service: Service, ranges: Ranges) -> Step {
   mated = service.last_mating_day()
+  is_estimate = service.estimate is not none
   if service.outcome is :checked_open(day) | :aborted(day) {
     Step { task: :mating_after_loss, since: day, due: day + ranges.return_to_heat.max }
   } else if service.outcome is :pending and not service.is_checked_pregnant() {
-    Step { task: :check, since: mated, due: mated + ranges.pregnancy_check.max }
+    Step { task: :check, since: mated, due: mated + ranges.pregnancy_check.max, is_estimate }
   } else {
-    Step { task: :birth, since: mated, due: mated + ranges.pregnancy.max }
+    Step { task: :birth, since: mated, due: mated + ranges.pregnancy.max, is_estimate }
   }
 }
 

@@ -1,7 +1,7 @@
 // The reports that are tables of the whole herd.
 import unicode
 import ./findings { Finding }
-import ./herd { Herd }
+import ./herd { Herd, Sow }
 import ./idle { Activity }
 import ./litters { Litter }
 import ./mix_ups { Suggestion }
@@ -30,10 +30,9 @@ fn litter_row(tag: Str, litter: Litter) -> List<Text> {
   if litter.end is :unrecorded_weaning(_) { notes.push("weaning not recorded") }
   if litter.difference() is some(it) { notes.push("! {wording.difference(it)}") }
 
-  mark = if litter.origin is :unrecorded_birth { "~" } else { "" }
   [
     tag,
-    "{mark}{date_text(litter.start)}",
+    wording.date(litter.start, litter.origin is :unrecorded_birth),
     litter.born_alive().map(born => "{born}") else "?",
     "{litter.received()}",
     "{litter.weaned()}",
@@ -62,8 +61,8 @@ pub fn of_litters(herd: Herd, from: Day?) -> Text {
     + unicode.format_table(rows, [:left, :right, :right, :right, :right, :right, :right, :right])
 }
 
-fn problem_row(tag: Str, finding: Finding, herd: Herd) -> List<Text> {
-  [tag, wording.finding_date(finding), wording.finding(finding, herd.farm.ranges)]
+fn problem_row(sow: Sow, finding: Finding, herd: Herd) -> List<Text> {
+  [sow.tag, wording.finding_date(finding, sow), wording.finding(finding, herd.farm.ranges)]
 }
 
 fn suggestion_row(suggestion: Suggestion) -> List<Text> {
@@ -90,7 +89,7 @@ pub fn of_problems(herd: Herd, from: Day?) -> Text {
   var rows: List<List<Text>> = [["Sow", "Date", "Problem"]]
   for sow in herd.sows {
     for finding in sow.history.findings {
-      if is_since(finding.day, from) { rows.push(problem_row(sow.tag, finding, herd)) }
+      if is_since(finding.day, from) { rows.push(problem_row(sow, finding, herd)) }
     }
   }
 
@@ -110,7 +109,7 @@ pub fn of_overdue(herd: Herd) -> Text {
   if late.is_empty() { return "{title}No sow is overdue.\n" }
   var rows: List<List<Text>> = [["Sow", "Overdue for", "Days late", "Due by", "Since"]]
   for Late { tag, step } in late {
-    since = "{step.task.since} {date_text(step.since)}"
+    since = "{step.task.since} {wording.date(step.since, step.is_estimate)}"
     rows.push([tag, step.task.words, "{herd.farm.today - step.due}", date_text(step.due), since])
   }
 

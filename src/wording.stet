@@ -1,8 +1,8 @@
 // Words that several reports share.
 import ./findings { Difference, Estimate, Finding, Interval, Missing }
-import ./herd { Herd }
+import ./herd { Herd, Sow }
 import ./ranges { Ranges }
-import ./records { Event, date_text }
+import ./records { Day, Event, between, date_text }
 
 pub fn days(count: Int) -> Text { count.with_noun("day", "days") }
 
@@ -75,10 +75,14 @@ pub fn finding(found: Finding, ranges: Ranges) -> Text {
   if found.lines.is_empty() { words } else { "{words} ({lines(found.lines)})" }
 }
 
-// An estimated date is marked with ~.
-pub fn finding_date(found: Finding) -> Text {
-  mark = if found.problem is :unrecorded(_, _) { "~" } else { "" }
-  "{mark}{date_text(found.day)}"
+pub fn date(day: Day, is_estimate: Bool) -> Text {
+  if is_estimate { "~{date_text(day)}" } else { date_text(day) }
+}
+
+// A finding on a day when she has no record is dated by an event that nobody recorded.
+pub fn finding_date(found: Finding, sow: Sow) -> Text {
+  has_record = not between(sow.events, found.day, found.day).is_empty()
+  date(found.day, found.problem is :unrecorded(_, _) or not has_record)
 }
 
 // Opens a report with what it rests on.
