@@ -150,6 +150,21 @@ test "an estimated date is marked in the overdue list and in the problems" with 
   })
 }
 
+test "a mistyped tag is suggested in the farm's first months of records too" with scenarios {
+  with_tool(() => {
+    write_file(
+      "x",
+      """
+        date,sow,event,piglets
+        2026-01-01,412,mating
+        2026-01-29,412,check-pregnant
+        2026-04-26,421,birth,9
+        """,
+    )
+    expect run_command("problems x --on 2026-05-10").stdout.contains("412        likely")
+  })
+}
+
 test "a suggestion changes nothing until the manager edits the line" with scenarios {
   with_tool(() => {
     expect run_command("problems barn.csv --on 2026-10-01").stdout.contains("412      421")
