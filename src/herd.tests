@@ -287,6 +287,21 @@ fn mix_up(edit barn: Barn, odds: Int) -> Map<Int, Text> {
   truth
 }
 
+// A lone entry is what a new sow has, so nothing shows that one is wrong.
+test "any other record under a tag that no sow has is flagged, wherever it is" (
+  draw: Draw,
+  pick: u16,
+) {
+  var barn = barn_on(long_after, draw, sows: 2)
+  at = pick % barn.rows.size
+  if barn.rows[at].kind is :entry { return }
+  barn.rows[at].sow += "0"
+  problems = rows_of(tables.of_problems(barn.herd(), none))
+  expect problems.any(
+    row => row.starts_with("{barn.rows[at].sow} ") and row.ends_with("(line {line_of(at)})")
+  )
+}
+
 test "the order in which records were entered changes no report" (draw: Draw) {
   var barn = barn_on(long_after, draw, sows: 4)
   _ = mix_up(edit barn, 5)
