@@ -39,8 +39,9 @@ Animals
   A sow may have matings and checks before her entry, if she was bought pregnant.
 - After a removal, only her piglets' deaths, transfers and weaning are taken, for up to the longest
   nursing. If two other records follow within a pregnancy, the removal is set aside instead.
-- A tag with one record is flagged, unless that's an entry or is in the first pregnancy's length of
-  the records. A mating or a birth that may be from before the first record isn't flagged as missing.
+- A tag with one record is flagged once the records go back more than a pregnancy, unless that's an
+  entry, or a removal from that first stretch. A mating or a birth that may be from before the first
+  record isn't flagged as missing.
 
 Matings and births
 - If several matings fit a birth, one that no open check or abortion follows wins, then the one

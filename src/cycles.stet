@@ -175,10 +175,12 @@ fn predates_records(finding: Finding, farm: Farm) -> Bool {
   finding.problem is :unrecorded(:mating | :birth, when) and when.earliest < farm.first_day
 }
 
-// A tag with a single record is often a slip of the pen. Early in the records, every tag has one.
+// A tag with a single record is often a slip of the pen. While the records are young, every tag
+// has one, and a sow that left in those days never gets another.
 fn lone_record(events: [Event], farm: Farm) -> Finding? {
   [event] = events else return none
-  if event.kind is :entry or event.day - farm.first_day <= farm.ranges.pregnancy.max { return none }
+  last_day = if event.kind is :removal { event.day } else { farm.today }
+  if event.kind is :entry or last_day - farm.first_day <= farm.ranges.pregnancy.max { return none }
   Finding { day: event.day, problem: :lone_record(event), lines: [event.line] }
 }
 

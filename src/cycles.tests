@@ -28,7 +28,9 @@ test "a birth with no weaning and no mating after it, before the next birth" {
 
 test "what came before the first record isn't missed" {
   farm = Farm { ..farm_on(400), first_day: 0 }
-  expect findings_of("10 weaning 9", farm).is_empty()
+  expect findings_of("10 weaning 9", Farm { ..farm, today: 120 }).is_empty()
+  expect findings_of("10 weaning 9", Farm { ..farm, today: 121 }) == ["lone [1]"]
+  expect findings_of("120 removal", farm).is_empty()
   expect findings_of("119 birth 9; 140 weaning 9", farm).is_empty()
   expect findings_of("120 birth 9; 140 weaning 9", farm) == ["unrecorded mating 5 [1]"]
 }
