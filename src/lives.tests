@@ -29,6 +29,11 @@ test "a removal is set aside if her records go on" {
     == ["0 [1, 3, 4] 0", "still_in_herd [2]"]
 }
 
+test "a stray removal early in a pregnancy doesn't end her records for good" {
+  expect outcome("0 mating; 21 check_pregnant; 22 removal; 117 birth 9; 145 weaning 9")
+    == ["0 [1, 2, 4, 5] 0", "still_in_herd [3]"]
+}
+
 test "a sow may arrive pregnant, but can't arrive twice" {
   expect outcome("0 mating; 40 entry; 50 entry") == ["2 [1] 0", "already_in_herd [3, 1]"]
 }
