@@ -287,6 +287,18 @@ fn mix_up(edit barn: Barn, odds: Int) -> Map<Int, Text> {
   truth
 }
 
+// The day of each of her records is tried, since the longest waits for the next ones begin there.
+test "a stray removal before her last birth costs a sow no birth" (draw: Draw) {
+  var barn = barn_on(long_after, draw, sows: 1)
+  without = links(barn.herd())
+  last_birth = barn.sows[0].births.last()?.day else panic("a sow only leaves after a litter")
+  for row in barn.rows.filter(each => each.day < last_birth) {
+    barn.rows.push(Row { day: row.day, sow: row.sow, kind: :removal })
+    expect links(barn.herd()) == without
+    _ = barn.rows.pop()
+  }
+}
+
 // A lone entry is what a new sow has, so nothing shows that one is wrong.
 test "any other record under a tag that no sow has is flagged, wherever it is" (
   draw: Draw,
