@@ -38,7 +38,8 @@ Animals
 - An entry after a removal, or more than a pregnancy after the tag's last record, is a new animal.
   A sow may have matings and checks before her entry, if she was bought pregnant.
 - After a removal, only her piglets' deaths, transfers and weaning are taken, for up to the longest
-  nursing. If two other records follow within a pregnancy, the removal is set aside instead.
+  nursing. If two other records follow, with at most a pregnancy before each, the removal is set
+  aside instead.
 - A tag with one record is flagged once the records go back more than a pregnancy, unless that's an
   entry, or a removal from that first stretch. A mating or a birth that may be from before the first
   record isn't flagged as missing.

@@ -21,11 +21,15 @@ fn Life.may_enter(self, day: Day, ranges: Ranges) -> Bool {
     and @events.all(event => event.is_breeding() and day - event.day <= ranges.pregnancy.max)
 }
 
-// One record after a removal is taken to be a stray, but two show that she's still there.
+// One record after a removal is taken to be a stray, but two show that she's still there. A sow
+// may go for a pregnancy without a record, before either of them.
 fn has_later_records(removal: Event, events: [Event], ranges: Ranges) -> Bool {
-  soon = between(events, removal.day + 1, removal.day + ranges.pregnancy.max)
+  longest = ranges.pregnancy.max
+  soon = between(events, removal.day + 1, removal.day + 2 * longest)
   hers = soon[..soon.find_where(event => event.kind is :entry) else soon.size]
-  hers.count(event => not may_follow_removal(event, removal, ranges)) >= 2
+  [first, second, ..] =
+    hers.filter(event => not may_follow_removal(event, removal, ranges)) else return false
+  first.day - removal.day <= longest and second.day - first.day <= longest
 }
 
 // The piglets of a sow that has died still have to be moved or weaned.

@@ -18,7 +18,7 @@ test "an entry after a removal is a new animal" {
 }
 
 test "only her piglets have records after a sow has left" {
-  expect outcome("0 birth 9; 2 removal; 37 moved_out 9; 38 weaning 9; 123 mating; 140 removal")
+  expect outcome("0 birth 9; 2 removal; 37 moved_out 9; 38 weaning 9; 159 mating; 176 removal")
     == ["0 [1, 3] 2", "after_removal [4]", "after_removal [5]", "after_removal [6, 2]"]
 }
 
@@ -27,6 +27,9 @@ test "a removal is set aside if her records go on" {
     == ["0 [1, 3, 4] 0", "still_in_herd [2]"]
   expect outcome("0 mating; 9 removal; 28 check_pregnant; 115 birth 9")
     == ["0 [1, 3, 4] 0", "still_in_herd [2]"]
+  expect outcome("0 removal; 120 mating; 240 birth 9") == ["0 [2, 3] 0", "still_in_herd [1]"]
+  expect outcome("0 removal; 121 mating; 149 check_pregnant")
+    == ["0 [] 1", "after_removal [2]", "after_removal [3]"]
 }
 
 test "a stray removal early in a pregnancy doesn't end her records for good" {
