@@ -66,7 +66,7 @@ Proved, for any records and ranges, of the histories that the reports are printe
 - **Births.** A birth is linked only to a mating of the same animal, within the allowed pregnancy
   length, and no mating has two births. A birth goes without a mating only if none of hers fits
   since her previous birth. A birth record is left out of her cycles only if another is less than a
-  pregnancy away, or if an animal with that tag had been removed by then.
+  pregnancy away, or if the tag's last animal had been removed, and no other had yet entered.
 - **Piglets.** Every birth has a litter. In each litter, piglets born alive plus those received
   equal those weaned, moved, dead or still nursing, or there's a problem that gives the difference.
   If the birth wasn't recorded, that's the fewest that can be missing, however many she bore.

@@ -44,12 +44,20 @@ spec fn is_before(earlier: Life, later: Life) -> Bool {
     and every event in later.events { entry.day <= event.day }
 }
 
-// An event that isn't an entry or a removal belongs to an animal, unless one had been removed by
-// then.
-spec fn is_taken(event: Event, lives: [Life]) -> Bool {
-  event.kind is :entry | :removal or any life in lives {
-    life.events.has(event) or (life.removal is some(removal) and removal.day <= event.day)
+// One animal had been removed by this day, and the next hadn't entered.
+spec fn is_vacant(day: Day, lives: [Life]) -> Bool {
+  any at, life in lives {
+    life.removal is some(removal)
+      and removal.day <= day
+      and (at == lives.size - 1 or (lives[at + 1].entry is some(entry) and day < entry.day))
   }
+}
+
+// An event that isn't an entry or a removal belongs to an animal, unless none had the tag then.
+spec fn is_taken(event: Event, lives: [Life]) -> Bool {
+  event.kind is :entry | :removal
+    or is_vacant(event.day, lives)
+    or any life in lives { life.events.has(event) }
 }
 
 spec fn is_from(life: Life, events: [Event]) -> Bool {
