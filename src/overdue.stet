@@ -103,7 +103,10 @@ pub fn find(animal: Animal, farm: Farm) -> Step? {
     falls_due(result, :first_mating, entry.day + farm.ranges.entry_to_mating.max, farm.today)
   }
 
-  // Otherwise her latest litter or mating decides.
+  // With no entry either, nothing is known of her.
+  claim if animal.cycles.is_empty() and animal.life.entry is none { result is none }
+
+  // Once she has a cycle, her latest litter or mating decides.
   claim if animal.life.left is none and animal.cycles.last() is some(cycle) {
     if cycle.litters.last() is some(litter) {
       is_right_after_litter(result, litter, farm)
