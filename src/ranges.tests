@@ -6,6 +6,19 @@ test "a file changes the stages that it names, and no others" {
     }
 }
 
+test "each stage's row sets that stage" {
+  rows = "entry-to-mating,1,2\nheat,3,4\nreturn-to-heat,5,6\npregnancy-check,7,8\npregnancy,9,10"
+  expect parse("stage,min,max\n{rows}\nnursing,11,12\nweaning-to-mating,13,14") == Ranges {
+    entry_to_mating: Range { min: 1, max: 2 },
+    heat: Range { min: 3, max: 4 },
+    return_to_heat: Range { min: 5, max: 6 },
+    pregnancy_check: Range { min: 7, max: 8 },
+    pregnancy: Range { min: 9, max: 10 },
+    nursing: Range { min: 11, max: 12 },
+    weaning_to_mating: Range { min: 13, max: 14 },
+  }
+}
+
 test "what is written reads back the same" (ranges: Ranges) {
   expect parse(ranges.to_csv()) == ranges
 }
