@@ -12,6 +12,12 @@
 - **If a sow weans and becomes a nurse sow on one day, which litter lost a piglet that day?** Records
   have no time of day, so it's taken to be the one that she weaned. If it was the new one, both are
   flagged. The command could choose whichever balances, but that could hide a miscounted weaning.
+- **May a tag go to a new sow on the day of the last one's removal, or to one that's already mated?**
+  Neither is followed today. The entry or the earlier records are set aside and reported, and the two
+  sows may be taken for one. Telling them apart would mean guessing whose each record is.
+- **Does the farm mate sows that are still nursing?** Taken as no: such a mating is set aside until a
+  birth bears it out, and meanwhile she may be listed as overdue for a mating. It could stand at once,
+  but then a mating under the wrong tag would too.
 
 ## Rules that must always hold
 1. A birth is linked only to a mating of that sow within the allowed pregnancy length, and no

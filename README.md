@@ -95,8 +95,10 @@ that make no sense, and look for every row in what it prints.
 
 Suggestions are guesses. On the made-up farm, with consecutive tags and one record in a hundred
 wrong, nearly nine in ten of them are right. They find about four in five of the wrong records if
-each heat has one mating, and seven in ten if it may have several and the workers are sometimes
-late. Most of those that they miss are matings and checks.
+each heat has one mating, and three in four if it may have several and the workers are sometimes
+late. Most of those that they miss are matings and checks. Records are tried one at a time, so a
+birth and its weaning that are both under the same wrong tag are flagged, but may not be suggested.
 
 A herd of 5,000 sows with 230,000 records takes about two seconds for `problems`, and half a second
-for the others.
+for the others. `problems` slows with the square of one tag's records: a stand-in tag that has 4,000
+takes five seconds.
