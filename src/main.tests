@@ -96,6 +96,16 @@ test "no report is made from a file with bad lines, and all of them are listed" 
   })
 }
 
+test "a row that ditto marks have made into a note isn't lost without a word" with scenarios {
+  with_tool(() => {
+    reason = "a quoted cell runs on over another row, so look for a stray quote mark"
+    write_file("x", "date,sow,event,note\n2026-01-01,1,entry,\"\n2026-01-02,1,mating,\"\n")
+    expect run_command("history x") == refused("sowcycles: x:2: {reason}\n")
+    write_file("x", "stage,min,max,meaning\nheat,0,2,\"\npregnancy,112,118,\"\n")
+    expect run_command("ranges --ranges x") == refused("sowcycles: x:2: {reason}\n")
+  })
+}
+
 test "--from leaves out earlier litters and problems" with scenarios {
   with_tool(() => {
     expect run_command("litters barn.csv --on 2026-10-01 --from 2026-09-10").stdout.lines().size
