@@ -50,6 +50,33 @@ test "a damaged file is read or refused, and never crashes" (position: u16, new_
   }
 }
 
+table Note | text: Str                        | is_well_formed: Bool {
+  blank    | ""                               | true
+  plain    | "lame"                           | true
+  long     | "\"lame,\n2026-01-05, a, b, c\"" | true
+  ditto    | "\""                             | false
+  opening  | "\"lame"                         | false
+  inches   | "5\""                            | false
+}
+
+test "whatever is typed in the notes, every row is read or the file is refused" (
+  notes: List<Note>,
+  is_note_first: Bool,
+) {
+  var text = if is_note_first { "note,date,sow,event\n" } else { "date,sow,event,note\n" }
+  for day, note in notes {
+    row = "{date_text(day)},1,mating"
+    text.add(if is_note_first { "{note.text},{row}\n" } else { "{row},{note.text}\n" })
+  }
+
+  found = parse(text) catch Unreadable(_) {
+    expect not notes.all(note => note.is_well_formed)
+    return
+  }
+
+  expect found.size == notes.size
+}
+
 test "the events of one day are put in the order of a cycle" {
   expect helpers.events("5 mating; 5 moved_in 9; 5 weaning 10; 4 removal").map(event => event.kind)
     == [:removal, :weaning, :moved_in, :mating]
