@@ -35,6 +35,7 @@
 Reading
 - Tags ignore the case of A to Z, but not leading zeros. Unknown columns, and cells that an event
   doesn't use, are ignored. Commas, semicolons, tabs or bars may separate the cells.
+- A quoted cell may have several lines, but the file is refused if one of them reads as another row.
 - Counts of piglets and days in a range go up to 65,535.
 - Records dated after the report's day are left out, and the report's heading counts them.
 - One day's events are taken in the order of a cycle. Piglets received on the day of a weaning come

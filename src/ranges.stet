@@ -1,5 +1,5 @@
 // How many days each stage of a cycle may take on this farm.
-import ./sheet { BadRow }
+import ./sheet { BadRow, Row }
 
 pub type Days = Int where 0 <= it <= 65_535
 
@@ -45,17 +45,25 @@ fn Ranges.of_stage(self, stage: Stage) -> edit Range {
   }
 }
 
+fn read_stage(row: Row) -> Stage {
+  word = row.keyword("stage")
+  Stage.all.first_where(each => each.word == word) else {
+    known = Stage.all.map(each => each.word).join(", ")
+    fail BadRow { reason: "unknown stage '{word}' (the stages are {known})" }
+  }
+}
+
+fn is_range(row: Row) -> Bool {
+  _ = (read_stage(row), row.number("min")) catch _ { return false }
+  true
+}
+
 // A stage that the file leaves out keeps its default.
 pub fn parse(text: Str) -> Ranges {
   var ranges = Ranges {}, seen = List<Stage>()
-  sheet.each_row(text, ["stage", "min", "max"], [], row => {
-    word = row.keyword("stage")
-    stage = Stage.all.first_where(each => each.word == word) else {
-      known = Stage.all.map(each => each.word).join(", ")
-      fail BadRow { reason: "unknown stage '{word}' (the stages are {known})" }
-    }
-
-    if seen.has(stage) { fail BadRow { reason: "{word} is given twice" } }
+  sheet.each_row(text, ["stage", "min", "max"], [], is_range, row => {
+    stage = read_stage(row)
+    if seen.has(stage) { fail BadRow { reason: "{stage.word} is given twice" } }
     seen.push(stage)
     shortest = row.number("min")
     longest = row.number("max")

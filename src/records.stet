@@ -66,6 +66,11 @@ fn read_kind(row: Row) -> Kind {
   }
 }
 
+fn is_record(row: Row) -> Bool {
+  _ = (read_day(row), read_kind(row)) catch _ { return false }
+  true
+}
+
 spec fn is_one_row(added: [Record], line: Int) -> Bool {
   match added {
     [one] => one.event.line == line and one.event.kind is not :moved_in | :moved_out
@@ -108,6 +113,7 @@ pub fn parse(text: Str) -> List<Record> {
     text,
     ["date", "sow", "event"],
     ["piglets", "to", "boar"],
+    is_record,
     row => read_row(row, edit records),
   )
 

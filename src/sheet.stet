@@ -50,9 +50,29 @@ fn header_fault(names: [Text], required: [Str], optional: [Str]) -> Text? {
   none
 }
 
+const separators = ascii_set(",;\t|")
+
+// Two stray quote marks, such as dittos in the notes, make one cell of all that's between them.
+fn Row.holds_several(self, is_row: fn(Row) -> Bool) -> Bool {
+  if not @cells.any(cell => cell.has('\n')) { return false }
+  joined = @cells.join(",")
+  rows = joined.lines().count(text => {
+    cells = text.split_in(separators).map(cell => "{cell}")
+    is_row(Row { line: @line, names: @names, cells })
+  })
+
+  rows > 1
+}
+
 // Passes on each row below the header that isn't blank. Columns may come in any order, and those
-// that aren't named here are ignored.
-pub fn each_row(text: Str, required: [Str], optional: [Str], handle: fn(Row) fails BadRow) {
+// that aren't named here are ignored. `is_row` tells a row from a line of someone's note.
+pub fn each_row(
+  text: Str,
+  required: [Str],
+  optional: [Str],
+  is_row: fn(Row) -> Bool,
+  handle: fn(Row) fails BadRow,
+) {
   var reader = csv.reader(text, csv.guess_separator(text)), bad = List<BadLine>()
   var names = List<Text>()
   loop {
@@ -75,9 +95,14 @@ pub fn each_row(text: Str, required: [Str], optional: [Str], handle: fn(Row) fai
       continue
     }
 
-    handle(Row { line, names, cells: reader.row }) catch e {
-      bad.push(BadLine { line, reason: e.reason })
+    row = Row { line, names, cells: reader.row }
+    if row.holds_several(is_row) {
+      reason = "a quoted cell runs on over another row, so look for a stray quote mark"
+      bad.push(BadLine { line, reason })
+      continue
     }
+
+    handle(row) catch e { bad.push(BadLine { line, reason: e.reason }) }
   }
 
   if names.is_empty() and bad.is_empty() {
