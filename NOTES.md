@@ -1,35 +1,25 @@
 # Notes
 
 ## Open questions about the spec
-- **What does "late" mean?** Taken as: a record may be entered long after the event, anywhere in
-  the file, but its date is the day on which the event happened. Dates are never shifted to fit.
-- **Should the command be able to apply a tag correction?** It never does. It names the line and
-  the column, and the manager changes the records.
-- **Who counts the piglets that are still nursing?** Nobody records that, so it's what is left of
-  the litter. Missing piglets show once the litter has ended, and a surplus shows at once.
-- **Which days are idle?** Every day in the herd on which a sow is neither nursing nor carrying a
-  litter. All the days of a mating that failed are idle, as is usual in pig farming.
-- **If a sow weans and becomes a nurse sow on one day, which litter lost a piglet that day?** Records
-  have no time of day, so it's taken to be the one that she weaned. If it was the new one, both are
-  flagged. The command could choose whichever balances, but that could hide a miscounted weaning.
-- **May a tag go to a new sow on the day of the last one's removal, or to one that's already mated?**
-  Neither is followed today. The entry or the earlier records are set aside and reported, and the two
-  sows may be taken for one. Telling them apart would mean guessing whose each record is.
-- **Does the farm mate sows that are still nursing?** Taken as no: such a mating is set aside until a
-  birth bears it out, and meanwhile she may be listed as overdue for a mating. It could stand at once,
-  but then a mating under the wrong tag would too.
+- **Should a transfer with both tags wrong be correctable?** An accept takes the whole record, so a
+  second one for its other column is refused, or goes to an identical record if there is one. For
+  now, such a line has to be edited, or voided and entered again.
 
 ## Rules that must always hold
 1. A birth is linked only to a mating of that sow within the allowed pregnancy length, and no
    mating is given two births.
 2. Piglets born alive plus those received equal those weaned, moved, dead or still nursing, or the
    difference is flagged.
-3. A suggested tag correction is never applied: each record stays under the tag that was written,
-   and the farm's files are never changed.
-4. No record is dropped without a word. It's in a cycle, or it's reported.
+3. Only records that the manager accepts or voids are read differently from how they were written.
+   Every report says so, and no file is ever changed.
+4. No record is dropped without a word. It's in a cycle, or it's reported, as set aside or as voided.
 5. A record that's entered late gives the same result as one that's entered on time.
 6. Each of a sow's days in the herd is counted once: as pregnant, as nursing, or as idle for one cause.
 7. A sow in the herd who is past the farm's limit for her next step is on the overdue list.
+8. Cycles, litters, idle days, overdue sows and problems are exactly what the records would give if
+   they were edited by hand as decided.
+9. Sorting the records, or adding late ones, never moves a decision to a record that says something
+   else.
 
 ## Other rules
 Reading
@@ -37,13 +27,32 @@ Reading
   doesn't use, are ignored. Commas, semicolons, tabs or bars may separate the cells.
 - A quoted cell may have several lines, but the file is refused if one of them reads as another row.
 - Counts of piglets and days in a range go up to 65,535.
+- A late record's date is the day on which the event happened. Dates are never shifted to fit.
 - Records dated after the report's day are left out, and the report's heading counts them.
 - One day's events are taken in the order of a cycle. Piglets received on the day of a weaning come
-  after it, and a mating comes after a birth.
+  after it, and a mating comes after a birth. So a piglet that's lost on the day when a sow weans and
+  becomes a nurse sow is from the litter that she weaned.
+
+Decisions
+- A row names a record by its date, sow and event, and the piglets, to or boar that the event uses.
+  The boar has to be spelled just as in the record, capitals included, and a blank one names only a
+  mating that has none. A row always names what the workers wrote, and never a corrected record.
+- Among identical records, each accept or void takes the first that's left, and the file is refused
+  if none is. A reject covers them all, and takes none.
+- A row that names no record is unmatched, even a reject. A row with no decision is ignored, even if
+  it can't be read as a record, and so is a void's tag.
+- An accepted record gets no more suggestions, for either column. A rejected tag counts as not
+  similar, for that column of that record.
+- The heading counts the whole file. `problems` and `history` list decisions by date and then in the
+  order of the decisions file, even those after the report's day. A matched reject isn't listed.
+- `decisions` prints each decided row's cells as they were typed, under its own ten columns, and
+  drops any other column. It joins a note's lines only if one would be read back as another row.
 
 Animals
 - An entry after a removal, or more than a pregnancy after the tag's last record, is a new animal.
   A sow may have matings and checks before her entry, if she was bought pregnant.
+- A tag isn't followed to a new sow on the day of the last one's removal, or to one that's already
+  mated. The entry or the earlier records are set aside, and the two sows may be taken for one.
 - After a removal, only her piglets' deaths, transfers and weaning are taken, for up to the longest
   nursing. If two other records follow, with at most a pregnancy before each, the removal is set
   aside instead.
@@ -56,6 +65,8 @@ Matings and births
   nearest the middle of the range, then the earliest. It's flagged if they're from different heats.
 - Of two births less than a pregnancy apart, the one with a fitting mating stands, then the one
   with a fitting weaning, then the earlier.
+- A mating while she's still nursing is set aside until a birth bears it out, and meanwhile she may
+  be listed as overdue for a mating.
 - A birth overrules an open check, an abortion or a later mating during its pregnancy.
 - A check sooner than the farm's range counts for nothing. A pregnant check overrules an open one
   if there wasn't time for a new pregnancy between them.
@@ -71,6 +82,8 @@ Matings and births
 - Only the `max` of `heat` is used.
 
 Litters
+- The piglets that are still nursing are what is left of the litter. Missing piglets show once the
+  litter has ended, and a surplus shows at once.
 - Piglets received within `weaning-to-mating` of a weaning, before she's mated, are a nurse sow's
   litter, which is balanced apart. Weanings on one day add up, and a later one is set aside.
 - Receiving piglets restarts the time until weaning is due.
@@ -79,6 +92,8 @@ Litters
 Reports
 - A sow is overdue for one thing at a time. The check and the birth are timed from the last mating
   of the heat. After an open check or an abortion, she has `return-to-heat` to be mated again.
+- A day in the herd is idle if she's neither nursing nor carrying a litter. So are all the days of a
+  mating that failed.
 - Days count from her entry, or else her first record in a cycle, and the last day isn't counted.
   Estimated dates count like recorded ones. A mating counts as pregnant until it's known to have
   failed, and nursing past the limit with no weaning recorded is idle.
