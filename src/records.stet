@@ -39,6 +39,21 @@ pub data Event {
 
 pub data Record { sow: Text, event: Event }
 
+pub fn Event.is_transfer(self) -> Bool { @kind is :moved_out | :moved_in }
+
+// Returns the tags of the sows that it names.
+pub fn Record.tags(self) -> List<Text> {
+  if @event.is_transfer() { [@sow, @event.other] } else { [@sow] }
+}
+
+// Returns the same transfer, as the other sow's record.
+pub fn Record.other_half(self) -> Record {
+  require @event.is_transfer()
+
+  kind: Kind = if @event.kind is :moved_out { :moved_in } else { :moved_out }
+  Record { sow: @event.other, event: Event { ..@event, kind, other: @sow } }
+}
+
 pub fn normal_tag(written: Str) -> Text { written.upper_ascii() }
 
 fn printable(text: Str, column: Str) -> Str {
@@ -49,7 +64,9 @@ fn printable(text: Str, column: Str) -> Str {
   text
 }
 
-fn read_tag(row: Row, column: Str) -> Text { normal_tag(printable(row.required(column), column)) }
+pub fn read_tag(row: Row, column: Str) -> Text {
+  normal_tag(printable(row.required(column), column))
+}
 
 fn read_day(row: Row) -> Day {
   text = row.required("date")
@@ -66,9 +83,27 @@ fn read_kind(row: Row) -> Kind {
   }
 }
 
-fn is_record(row: Row) -> Bool {
+pub fn is_record(row: Row) -> Bool {
   _ = (read_day(row), read_kind(row)) catch _ { return false }
   true
+}
+
+// A transfer is read from the giver's side.
+pub fn read_record(row: Row) -> Record {
+  day = read_day(row)
+  sow = read_tag(row, "sow")
+  kind = read_kind(row)
+  var event = Event { line: row.line, day, kind }
+  if kind.counts_piglets { event.piglets = row.number("piglets") }
+  if kind is :mating { event.other = printable(row.cell("boar"), "boar") }
+  if kind is :moved_out {
+    event.other = read_tag(row, "to")
+    if event.other == sow {
+      fail BadRow { reason: "a transfer needs two different sows" }
+    }
+  }
+
+  Record { sow, event }
 }
 
 spec fn is_one_row(added: [Record], line: Int) -> Bool {
@@ -89,22 +124,9 @@ fn read_row(row: Row, edit records: List<Record>) {
     (old records).is_prefix_of(records) and is_one_row(records[(old records).size..], row.line)
   }
 
-  day = read_day(row)
-  sow = read_tag(row, "sow")
-  kind = read_kind(row)
-  var event = Event { line: row.line, day, kind }
-  if kind.counts_piglets { event.piglets = row.number("piglets") }
-  if kind is :mating { event.other = printable(row.cell("boar"), "boar") }
-  if kind is :moved_out {
-    event.other = read_tag(row, "to")
-    if event.other == sow {
-      fail BadRow { reason: "a transfer needs two different sows" }
-    }
-
-    records.push(Record { sow: event.other, event: Event { ..event, kind: :moved_in, other: sow } })
-  }
-
-  records.push(Record { sow, event })
+  record = read_record(row)
+  if record.event.kind is :moved_out { records.push(record.other_half()) }
+  records.push(record)
 }
 
 pub fn parse(text: Str) -> List<Record> {

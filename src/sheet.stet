@@ -52,16 +52,17 @@ fn header_fault(names: [Text], required: [Str], optional: [Str]) -> Text? {
 
 const separators = ascii_set(",;\t|")
 
-// Two stray quote marks, such as dittos in the notes, make one cell of all that's between them.
-fn Row.holds_several(self, is_row: fn(Row) -> Bool) -> Bool {
-  if not @cells.any(cell => cell.has('\n')) { return false }
+pub const runs_on = "a quoted cell runs on over another row, so look for a stray quote mark"
+
+// Two stray quote marks, such as dittos in the notes, make one cell of all that's between them. So
+// if a cell has several lines, this counts the row's lines that read as rows by themselves.
+pub fn Row.rows_within(self, is_row: fn(Row) -> Bool) -> Int {
+  if not @cells.any(cell => cell.has('\n')) { return 0 }
   joined = @cells.join(",")
-  rows = joined.lines().count(text => {
+  joined.lines().count(text => {
     cells = text.split_in(separators).map(cell => "{cell}")
     is_row(Row { line: @line, names: @names, cells })
   })
-
-  rows > 1
 }
 
 // Passes on each row below the header that isn't blank. Columns may come in any order, and those
@@ -96,9 +97,8 @@ pub fn each_row(
     }
 
     row = Row { line, names, cells: reader.row }
-    if row.holds_several(is_row) {
-      reason = "a quoted cell runs on over another row, so look for a stray quote mark"
-      bad.push(BadLine { line, reason })
+    if row.rows_within(is_row) > 1 {
+      bad.push(BadLine { line, reason: runs_on })
       continue
     }
 

@@ -1,0 +1,71 @@
+// The file in which the manager accepts or rejects tags, and voids records.
+import ./records { Record }
+import ./sheet { BadLine, BadRow, Row }
+
+// A column of the records that holds a tag.
+pub type Column = sow | to
+
+pub type Verdict = accept(Column, tag: Text) | reject(Column, tag: Text) | void
+
+// `record` is the one that it names, with this file's line in place of its own.
+pub data Decision { record: Record, verdict: Verdict }
+
+fn read_column(row: Row, record: Record) -> Column {
+  if row.cell("column").is_empty() { return :sow }
+  word = row.keyword("column")
+  column = Column.from_name(word)
+    else fail BadRow { reason: "unknown column '{word}' (the columns are sow, to)" }
+  if column is :to and not record.event.is_transfer() {
+    fail BadRow { reason: "only a transfer has the column 'to'" }
+  }
+
+  column
+}
+
+fn read_new_tag(row: Row, record: Record) -> Text {
+  tag = records.read_tag(row, "tag")
+  if record.tags().has(tag) {
+    fail BadRow { reason: "the record already has the tag {tag}" }
+  }
+
+  tag
+}
+
+fn read_decision(row: Row) -> Decision {
+  record = records.read_record(row)
+  column = read_column(row, record)
+  word = row.keyword("decision")
+  verdict: Verdict = match word {
+    "accept" => :accept(column, read_new_tag(row, record))
+    "reject" => :reject(column, read_new_tag(row, record))
+    "void" => :void
+    else => fail BadRow {
+      reason: "unknown decision '{word}' (the decisions are accept, reject, void)",
+    }
+  }
+
+  Decision { record, verdict }
+}
+
+// The bad lines are returned, so that they can be listed with those that only the records reveal.
+pub fn parse(text: Str) -> (List<Decision>, List<BadLine>) {
+  var decided = List<Decision>()
+  sheet.each_row(
+    text,
+    ["date", "sow", "event", "decision"],
+    ["piglets", "to", "boar", "column", "tag", "note"],
+    records.is_record,
+    row => {
+      if not row.cell("decision").is_empty() {
+        decided.push(read_decision(row))
+      } else if row.rows_within(records.is_record) > 0 and not records.is_record(row) {
+        // Ignoring this row would lose the one inside it.
+        fail BadRow { reason: sheet.runs_on }
+      }
+    },
+  ) catch e {
+    return (decided, e.lines)
+  }
+
+  (decided, [])
+}
