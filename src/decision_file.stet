@@ -10,6 +10,9 @@ pub type Verdict = accept(Column, tag: Text) | reject(Column, tag: Text) | void
 // `record` is the one that it names, with this file's line in place of its own.
 pub data Decision { record: Record, verdict: Verdict }
 
+// A record can be accepted or voided once, but any number of tags can be rejected for it.
+pub fn Decision.takes_record(self) -> Bool { @verdict is not :reject(_, _) }
+
 fn read_column(row: Row, record: Record) -> Column {
   if row.cell("column").is_empty() { return :sow }
   word = row.keyword("column")

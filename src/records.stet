@@ -41,6 +41,9 @@ pub data Record { sow: Text, event: Event }
 
 pub fn Event.is_transfer(self) -> Bool { @kind is :moved_out | :moved_in }
 
+// Returns what it says, apart from where in a file it says it.
+pub fn Record.content(self) -> Record { Record { sow: @sow, event: Event { ..@event, line: 0 } } }
+
 // Returns the tags of the sows that it names.
 pub fn Record.tags(self) -> List<Text> {
   if @event.is_transfer() { [@sow, @event.other] } else { [@sow] }
