@@ -1,13 +1,15 @@
-// Finds the record that each of the manager's decisions names.
-import ./decision_file { Decision }
-import ./records { Record }
+// Finds the record that each of the manager's decisions names, and reads it as decided.
+import ./decision_file { Column, Decision, Verdict }
+import ./records { Event, Record }
 import ./sheet { BadLine, Unreadable }
 
 // `line` is that of the record, and is none if the decision is unmatched.
 pub data Match { decision: Decision, line: Int? }
 
-// The matches are in the order of the decisions file.
-pub type Decisions { pub readonly matches: List<Match> }
+pub type Decisions {
+  pub readonly matches: List<Match>,  // in the order of the decisions file
+  taken: Map<Int, Verdict>,           // the accepts and voids, by their records' lines
+}
 
 // Returns the lines of the identical records that each decision names, by what they say.
 fn named_lines(decided: [Decision], written: [Record]) -> Map<Record, List<Int>> {
@@ -36,7 +38,14 @@ fn Decisions.new(decided: [Decision], written: [Record], edit bad: List<BadLine>
     matches.push(Match { decision, line: identical.get(turn) })
   }
 
-  Decisions { matches }
+  var taken = Map<Int, Verdict>()
+  for each in matches {
+    if each.decision.takes_record() and each.line is some(line) {
+      taken[line] = each.decision.verdict
+    }
+  }
+
+  Decisions { matches, taken }
 }
 
 // Reads a file of decisions about the records, which are in the order of their lines.
@@ -46,4 +55,29 @@ pub fn parse(text: Str, written: [Record]) -> Decisions {
   decisions = Decisions(decided, written, edit bad)
   if not bad.is_empty() { fail Unreadable { lines: bad.sorted_by(each => each.line) } }
   decisions
+}
+
+// Each half of a transfer has one of its tags as the sow, and the other in its event.
+fn corrected(record: Record, column: Column, tag: Str) -> Record {
+  if (column is :to) == (record.event.kind is :moved_in) { return Record { ..record, sow: tag } }
+  Record { ..record, event: Event { ..record.event, other: tag } }
+}
+
+// Returns the records as they would be if their file were edited by hand.
+pub fn Decisions.apply(self, written: [Record]) -> List<Record> {
+  written.filter_map(record => match @taken.get(record.event.line) {
+    some(:accept(column, tag)) => corrected(record, column, tag)
+    some(:void) => none
+    some(:reject(_, _)) | none => record
+  })
+}
+
+pub data Counts { corrected: Int, voided: Int, unmatched: Int }
+
+pub fn Decisions.counts(self) -> Counts {
+  Counts {
+    corrected: @matches.count(it => it.line is not none and it.decision.verdict is :accept(_, _)),
+    voided: @matches.count(it => it.line is not none and it.decision.verdict is :void),
+    unmatched: @matches.count(it => it.line is none),
+  }
 }

@@ -1,5 +1,6 @@
 // Sorts the records by tag, and assembles each tag's history. Every report starts from here.
 import ./cycles { Farm, History }
+import ./decisions { Decisions }
 import ./ranges { Ranges }
 import ./records { Day, Event, Record }
 
@@ -14,7 +15,8 @@ pub type Sow {
 pub type Herd {
   pub readonly farm: Farm,
   pub readonly sows: List<Sow>,
-  pub readonly later: List<Record>,  // those dated after the report's day
+  pub readonly later: List<Record>,    // those dated after the report's day
+  pub readonly decisions: Decisions?,  // those by which the records were read
 }
   claim every sow in @sows { cycles.is_sound(sow.history, sow.events, @farm.ranges) }
   claim every sow in @sows { cycles.drops_nothing(sow.history, sow.events) }
@@ -47,27 +49,41 @@ fn Sow.new(tag: Str, hers: [Record], farm: Farm) -> Sow {
   Sow { tag, events, history: cycles.assemble(events, farm) }
 }
 
-pub fn Herd.new(all: [Record], take ranges: Ranges, today: Day) -> Herd {
-  // Each event is under the tag that was written for it.
-  claim every sow in result.sows { is_as_written(sow, all) }
+pub fn Herd.new(
+  take written: List<Record>,
+  take ranges: Ranges,
+  today: Day,
+  take decided: Decisions? = none,
+) -> Herd {
+  spec read_as = if old decided is some(it) { it.apply(old written) } else { old written }
+
+  // Each event is under the tag that was written for it, or that the manager accepted.
+  claim every sow in result.sows { is_as_written(sow, read_as) }
 
   // No record is lost or repeated. It's among the events of the one sow that has its tag, or it's
   // dated after the report's day.
-  claim every record in all {
+  claim every record in read_as {
     if record.event.day <= today {
       any sow in result.sows { sow.tag == record.sow }
     }
   }
 
-  claim every sow in result.sows { is_permutation(sow.events, written_for(sow.tag, all, today)) }
+  claim every sow in result.sows {
+    is_permutation(sow.events, written_for(sow.tag, read_as, today))
+  }
+
   claim every i, sow in result.sows {
     every j in 0..i { result.sows[j].tag != sow.tag }
   }
 
-  claim result.later == all.filter(record => record.event.day > today)
+  claim result.later == read_as.filter(record => record.event.day > today)
 
   claim result.farm.ranges == old ranges and result.farm.today == today
 
+  // The herd keeps the decisions, for every report to tell of.
+  claim identical(result.decisions, old decided)
+
+  all = if decided is some(it) { it.apply(written) } else { written }
   first_day = all.map(record => record.event.day).min() else today
   farm = Farm { ranges, first_day, today }
   var sows = List<Sow>()
@@ -78,7 +94,7 @@ pub fn Herd.new(all: [Record], take ranges: Ranges, today: Day) -> Herd {
 
   // Shorter tags come first, which puts numbers in order.
   sows.sort_by(sow => (sow.tag.size, sow.tag[..]))
-  Herd { farm, sows, later: all.filter(record => record.event.day > today) }
+  Herd { farm, sows, later: all.filter(record => record.event.day > today), decisions: decided }
 }
 
 pub fn Herd.find(self, written: Str) -> read Sow? {

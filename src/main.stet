@@ -4,18 +4,20 @@ import io
 import system
 import time
 import zone
+import ./decisions { Decisions }
 import ./herd { Herd }
 import ./history_report
 import ./ranges { Ranges }
-import ./records { Day }
+import ./records { Day, Record }
 import ./sheet
 import ./tables
 import ./wording
 
 // Rebuilds each sow's breeding cycles from barn records.
 data Options {
-  ranges: cli.File?,  // a CSV file of the farm's own days for each stage
-  on: time.Date?,     // report as of this day, and not today
+  ranges: cli.File?,     // a CSV file of the farm's own days for each stage
+  decisions: cli.File?,  // a CSV file of tags to accept or reject, and records to void
+  on: time.Date?,        // report as of this day, and not today
   command: Command,
 }
 
@@ -28,7 +30,10 @@ type Command =
   | ranges  // print the ranges in use, as a file to edit and pass to --ranges
 
 Options is cli.Cli {
-  ranges as "--ranges FILE", on as "--on DATE", command as "COMMAND"
+  ranges as "--ranges FILE",
+  decisions as "--decisions FILE",
+  on as "--on DATE",
+  command as "COMMAND"
 }
 
 data Period {
@@ -52,6 +57,11 @@ fn load_ranges(options: Options) -> Ranges {
   load(file, text => ranges.parse(text))
 }
 
+fn load_decisions(options: Options, written: [Record]) -> Decisions? {
+  file = try options.decisions
+  load(file, text => decisions.parse(text, written))
+}
+
 fn report_day(options: Options) -> Day {
   if options.on is some(date) { return date.day_number() }
   local = zone.local(system.time_zone()) catch e {
@@ -62,7 +72,9 @@ fn report_day(options: Options) -> Day {
 }
 
 fn load_herd(file: cli.File, options: Options) -> Herd {
-  Herd(load(file, text => records.parse(text)), load_ranges(options), report_day(options))
+  written = load(file, text => records.parse(text))
+  decided = load_decisions(options, written)
+  Herd(written, load_ranges(options), report_day(options), decided)
 }
 
 fn no_history(written: Str, herd: Herd) -> Text {

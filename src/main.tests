@@ -1,6 +1,8 @@
 // These tests run the real main on a simulated machine.
 import random
-import server/scenarios { CommandResult, read_file_bytes, run_command, start_command, write_file }
+import server/scenarios {
+  CommandResult, read_file, read_file_bytes, run_command, start_command, write_file,
+}
 import ./barn as made_up { Row, line_of }
 import ./helpers { AnyRanges, Step }
 import ./records { date_text }
@@ -187,6 +189,103 @@ test "a suggestion changes nothing until the manager edits the line" with scenar
   })
 }
 
+// Besides a muddy tag, this barn has a transfer to the wrong sow, a death that was entered twice
+// and a mating under a tag that no sow has.
+const muddled = """
+  date,sow,event,piglets,to,boar
+  2026-03-02,412,entry,,,
+  2026-03-02,421,entry,,,
+  2026-03-02,530,entry,,,
+  2026-03-23,412,mating,,,Duke
+  2026-04-14,530,mating,,,Duke
+  2026-04-15,421,mating,,,Earl
+  2026-04-20,412,check-pregnant,,,
+  2026-05-12,530,check-pregnant,,,
+  2026-05-13,421,check-pregnant,,,
+  2026-07-16,412,birth,13,,
+  2026-07-18,412,piglet-death,1,,
+  2026-07-18,412,piglet-death,1,,
+  2026-08-07,530,birth,15,,
+  2026-08-08,412,birth,9,,
+  2026-08-09,530,transfer,3,427,
+  2026-08-10,412,weaning,12,,
+  2026-08-15,412,mating,,,Earl
+  2026-09-01,530,weaning,12,,
+  2026-09-01,421,weaning,12,,
+  2026-09-06,421,mating,,,Duke
+  2026-09-06,986,mating,,,Duke
+  2026-09-12,412,check-pregnant,,,
+  """
+
+const decisions_header = "date,sow,event,piglets,to,boar,column,tag,decision,note"
+
+const mended = """
+  {decisions_header}
+  2026-08-09,530,transfer,3,427,,to,421,accept,
+  2026-08-08,412,birth,9,,,sow,421,accept,"muddy tag, asked the barn"
+  2026-07-18,412,piglet-death,1,,,,,void,entered twice
+  2026-09-06,986,mating,,,Earl,sow,530,accept,
+  2026-09-12,412,check-pregnant,,,,sow,421,,
+  """
+
+// Runs a command on the records in the file x, and checks that it changes neither file.
+fn run_decided(command: Str, rows: Str, decided: Str) -> CommandResult {
+  write_file("x", rows)
+  write_file("decisions.csv", decided)
+  result = run_command("{command} --decisions decisions.csv")
+  expect read_file("x") == rows and read_file("decisions.csv") == decided
+  result
+}
+
+fn printed_lines(text: Str) -> CommandResult { printed("{text}\n") }
+
+test "decisions follow their records when the file is sorted another way" with scenarios {
+  with_tool(() => {
+    lines = muddled.lines()
+    newest_first = "{lines[0]}\n{lines[1..].reversed().join("\n")}"
+    expect run_decided("litters x --on 2026-08-20", newest_first, mended) == printed_lines("""
+      Litters, as of 2026-08-20, by the default ranges
+      Left out: 5 records with a later date, the first on line 2
+      Decisions: 2 corrected, 1 voided, 1 unmatched
+
+      Sow       Began  Born  Received  Weaned  Moved  Dead  Nursing  Notes
+      412  2026-07-16    13         0      12      0     1        0
+      421  2026-08-08     9         3       0      0     0       12  3 from 530
+      530  2026-08-07    15         0       0      3     0       12  3 to 421
+      """)
+  })
+}
+
+test "a tag that wasn't suggested can be accepted, and a sound record voided" with scenarios {
+  with_tool(() => {
+    decided = """
+      date;sow;event;piglets;to;boar;column;tag;decision
+      2026-09-06;986;mating;;;Duke;;530;accept
+      2026-08-09;530;transfer;3;427;;to;421;accept
+      2026-09-12;412;check-pregnant;;;;;;void
+      """
+    expect run_decided("overdue x --on 2026-10-15", muddled, decided) == printed_lines("""
+      Overdue, as of 2026-10-15, by the default ranges
+      Decisions: 2 corrected, 1 voided, 0 unmatched
+
+      Sow  Overdue for      Days late  Due by      Since
+      412  pregnancy check         26  2026-09-19  mated 2026-08-15
+      421  pregnancy check          4  2026-10-11  mated 2026-09-06
+      530  pregnancy check          4  2026-10-11  mated 2026-09-06
+      """)
+  })
+}
+
+test "no report is made from decisions that can't be used" with scenarios {
+  with_tool(() => {
+    void = "2026-07-18,412,piglet-death,1,,,,,void,entered twice\n"
+    reason = "every record that it names is already accepted or voided by an earlier row"
+    expect run_decided("litters x --on 2026-09-20", muddled, "{decisions_header}\n{void.repeat(3)}")
+      == refused("sowcycles: decisions.csv:4: {reason}\n")
+    expect run_command("idle x --decisions y") == refused("sowcycles: y: no such file or folder\n")
+  })
+}
+
 // The rest of the tests draw records that needn't make any sense, under three similar tags.
 table Tag | text: Str {
   first   | "12"
@@ -360,6 +459,113 @@ test "any rows give the same five reports in any order" (jumble: Jumble, seed: u
     for command in ["history", "litters", "idle", "overdue", "problems"] {
       expect without_line_numbers(jumble.report(command, shuffled))
         == without_line_numbers(jumble.report(command, jumble.rows()))
+    }
+  })
+}
+
+// A decision about one of the rows. If `is_misdated`, it may well name none.
+data Choice { pick: u8, word: Word, is_to: Bool, tag: Tag, is_misdated: Bool }
+type Word = accept | reject | void
+
+// A barn with some rows entered again, and what the manager decides about it.
+data Round { jumble: Jumble, repeats: List<u8>, choices: List<Choice> }
+
+// One row of the decisions, and the index of the record that it's about, if there is one.
+data Decided { row: Row, word: Word, is_to: Bool, tag: Text, at: Int? }
+
+fn Round.rows(self) -> List<Row> {
+  var rows = @jumble.rows()
+  for pick in @repeats {
+    if not rows.is_empty() { rows.push(copy rows[pick % rows.size]) }
+  }
+
+  rows
+}
+
+fn says_the_same(a: Row, b: Row) -> Bool {
+  (a.day, a.sow, a.kind.word, a.to) == (b.day, b.sow, b.kind.word, b.to)
+    and (a.piglets == b.piglets or not a.kind.counts_piglets)
+}
+
+// Works out by hand which record each choice is about. It leaves out those that would be refused.
+fn Round.decided(self, rows: [Row]) -> List<Decided> {
+  var all = List<Decided>(), taken = List<Int>()
+  drawn = @rows()
+  if drawn.is_empty() { return [] }
+  for choice in @choices {
+    var row = drawn[choice.pick % drawn.size]
+    if choice.is_misdated and choice.pick % 2 == 0 { row.day += 1 }
+    if choice.word is not :void and [row.sow, row.to].has(choice.tag.text) { continue }
+    var at = rows.find_where(each => says_the_same(each, row))
+    if at is not none and choice.word is not :reject {
+      var free = List<Int>()
+      for i, each in rows {
+        if says_the_same(each, row) and not taken.has(i) { free.push(i) }
+      }
+
+      first = free.first() else continue
+      taken.push(first)
+      at = first
+    }
+
+    is_to = choice.is_to and not row.to.is_empty()
+    all.push(Decided { row, word: choice.word, is_to, tag: choice.tag.text, at })
+  }
+
+  all
+}
+
+fn decisions_csv(decided: [Decided]) -> Text {
+  lines = made_up.to_csv(decided.map(it => it.row)).lines().map(line => "{line}")
+  var text = "{lines[0]},column,tag,decision\n"
+  for at, it in decided {
+    text.add("{lines[at + 1]},{if it.is_to { "to" } else { "sow" }},{it.tag},{it.word.name}\n")
+  }
+
+  text
+}
+
+fn edited_by_hand(rows: [Row], decided: [Decided]) -> Text {
+  var edited = copy rows
+  for it in decided {
+    if it.word is :accept and it.at is some(at) {
+      if it.is_to { edited[at].to = it.tag } else { edited[at].sow = it.tag }
+    }
+  }
+
+  var lines = made_up.to_csv(edited).lines().map(line => "{line}")
+  for it in decided {
+    if it.word is :void and it.at is some(at) { lines[at + 1] = "" }
+  }
+
+  lines.join("\n")
+}
+
+fn Round.report(self, command: Str, rows: [Row], decided: Str) -> Text {
+  write_file("decisions.csv", decided)
+  @jumble.report("{command} --decisions decisions.csv", rows)
+}
+
+fn without_suggestions(report: Str) -> Text { report.cut_text("\nSuggested tag corrections").0 }
+
+test "each report is that of the records as edited by hand, and counts the decisions" (round: Round)
+    with scenarios {
+  with_tool(() => {
+    rows = round.rows()
+    decided = round.decided(rows)
+    [corrected, voided] = [Word.accept, :void].map(word => {
+      decided.count(it => it.word == word and it.at is not none)
+    }) else panic("two counts")
+
+    unmatched = decided.count(it => it.at is none)
+    counts = "Decisions: {corrected} corrected, {voided} voided, {unmatched} unmatched"
+    write_file("edited.csv", edited_by_hand(rows, decided))
+    options = "--ranges farm.csv --on {date_text(round.jumble.report_day())}"
+    for command in ["history", "litters", "idle", "overdue", "problems"] {
+      report = round.report(command, rows, decisions_csv(decided))
+      by_hand = run_command("{command} edited.csv {options}").stdout
+      (heading, some(body)) = by_hand.cut_text("\n\n") else panic("a report has a heading")
+      expect without_suggestions(report) == without_suggestions("{heading}\n{counts}\n\n{body}")
     }
   })
 }

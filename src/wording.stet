@@ -95,5 +95,9 @@ pub fn heading(title: Str, herd: Herd) -> Text {
     text.add("Left out: {left_out} with a later date, the first on line {first.event.line}\n")
   }
 
+  if herd.decisions?.counts() is some(it) {
+    text.add("Decisions: {it.corrected} corrected, {it.voided} voided, {it.unmatched} unmatched\n")
+  }
+
   text + "\n"
 }
