@@ -81,3 +81,23 @@ pub fn Decisions.counts(self) -> Counts {
     unmatched: @matches.count(it => it.line is none),
   }
 }
+
+// Returns the decisions that were counted, by date and then in the order of their file.
+pub fn Decisions.listed(self) -> List<Match> {
+  @matches
+    .filter(it => it.decision.takes_record() or it.line is none)
+    .sorted_by(it => it.decision.record.event.day)
+}
+
+// Lists each corrected or voided record under every tag that it has, before or after correction.
+pub fn Decisions.by_tag(self) -> Map<Text, List<Match>> {
+  var found = Map<Text, List<Match>>()
+  for each in @listed() {
+    if each.line is none { continue }
+    var tags = each.decision.record.tags()
+    if each.decision.verdict is :accept(_, tag) { tags.push(tag) }
+    for tag in tags { found.get_or_insert(tag, []).push(each) }
+  }
+
+  found
+}

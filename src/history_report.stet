@@ -1,6 +1,7 @@
 // Prints each sow's cycles, event by event.
 import ./births { Birth }
 import ./cycles { Animal, Cycle, Farm }
+import ./decisions { Match }
 import ./herd { Sow }
 import ./idle
 import ./litters { Litter }
@@ -90,7 +91,7 @@ fn add_animal(edit text: Text, animal: Animal, farm: Farm) {
   }
 }
 
-pub fn of_sow(sow: Sow, farm: Farm) -> Text {
+pub fn of_sow(sow: Sow, farm: Farm, decided: [Match] = []) -> Text {
   var text = ""
   animals = sow.history.animals
   for at, animal in animals {
@@ -108,6 +109,12 @@ pub fn of_sow(sow: Sow, farm: Farm) -> Text {
   for finding in sow.history.findings {
     date = wording.finding_date(finding, sow)
     text.add("{date.pad_start(15)}  {wording.finding(finding, farm.ranges)}\n")
+  }
+
+  if not decided.is_empty() { text.add("  Decisions\n") }
+  for each in decided {
+    date = date_text(each.decision.record.event.day)
+    text.add("{date.pad_start(15)}  {wording.decision(each)}\n")
   }
 
   text

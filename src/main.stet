@@ -87,14 +87,16 @@ fn no_history(written: Str, herd: Herd) -> Text {
 }
 
 fn histories(herd: Herd, tags: [Text]) -> Text {
+  decided = herd.decisions?.by_tag() else Map()
   var parts = List<Text>()
   if tags.is_empty() {
-    parts = herd.sows.map(sow => history_report.of_sow(sow, herd.farm))
+    parts =
+      herd.sows.map(sow => history_report.of_sow(sow, herd.farm, decided.get(sow.tag) else []))
   }
 
   for tag in tags {
     sow = herd.find(tag) else fail Refusal { messages: [no_history(tag, herd)] }
-    parts.push(history_report.of_sow(sow, herd.farm))
+    parts.push(history_report.of_sow(sow, herd.farm, decided.get(sow.tag) else []))
   }
 
   wording.heading("Cycle histories", herd) + parts.join("\n")

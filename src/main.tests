@@ -3,6 +3,7 @@ import random
 import server/scenarios {
   CommandResult, read_file, read_file_bytes, run_command, start_command, write_file,
 }
+import unicode
 import ./barn as made_up { Row, line_of }
 import ./helpers { AnyRanges, Step }
 import ./records { date_text }
@@ -276,6 +277,101 @@ test "a tag that wasn't suggested can be accepted, and a sound record voided" wi
   })
 }
 
+test "problems lists the corrected, voided and unmatched records" with scenarios {
+  with_tool(() => {
+    expect run_decided("problems x --on 2026-09-20", muddled, mended) == printed_lines("""
+      Problems in the records, as of 2026-09-20, by the default ranges
+      Decisions: 2 corrected, 1 voided, 1 unmatched
+
+      Sow        Date  Problem
+      986  2026-09-06  'mated to Duke' is the only record under this tag (line 22)
+
+      Sow        Date  Decision
+      412  2026-07-18  '1 piglet died' voided (line 12)
+      412  2026-08-08  '9 piglets born alive' corrected from 412 to 421 (line 15)
+      530  2026-08-09  '3 piglets moved to 427' corrected from 427 to 421 (line 16)
+      986  2026-09-06  'mated to Earl' matches no record (decisions line 5)
+      """)
+  })
+}
+
+test "decisions are listed by date and then as they were made, from --from and past --on"
+    with scenarios {
+  with_tool(() => {
+    decided = """
+      {decisions_header}
+      2026-09-06,986,mating,,,Duke,,,void,
+      2026-09-06,a1,entry,,,,,5,reject,
+      2026-09-06,421,mating,,,Duke,,5,reject,
+      2026-09-06,421,mating,,,Duke,,6,accept,
+      2026-08-10,412,weaning,12,,,,,void,
+      2026-08-09,530,transfer,3,427,,,,void,
+      """
+    text = run_decided("problems x --on 2026-08-20 --from 2026-08-10", muddled, decided).stdout
+    expect text.contains("\nDecisions: 1 corrected, 3 voided, 1 unmatched\n\n")
+    expect text.cut_text("There are no problems.\n\n").1 == """
+      Sow        Date  Decision
+      412  2026-08-10  '12 piglets weaned' voided (line 17)
+      986  2026-09-06  'mated to Duke' voided (line 22)
+      A1   2026-09-06  'entered the herd' matches no record (decisions line 3)
+      421  2026-09-06  'mated to Duke' corrected from 421 to 6 (line 21)
+
+      """
+    expect run_decided("problems x --on 2026-10-01 --from 2026-09-07", muddled, decided).stdout
+      .ends_with("1 unmatched\n\nThere are no problems.\n")
+  })
+}
+
+test "history shows a decision under each sow that the record names, if she has a history"
+    with scenarios {
+  with_tool(() => {
+    expect run_decided("history x 412 421 --on 2026-09-20", muddled, mended) == printed_lines("""
+      Cycle histories, as of 2026-09-20, by the default ranges
+      Decisions: 2 corrected, 1 voided, 1 unmatched
+
+      Sow 412
+           2026-03-02  entered the herd (line 2)
+        Cycle 1
+           2026-03-23  mated to Duke (line 5)
+           2026-04-20  checked pregnant (line 8)
+           2026-07-16  13 piglets born alive, 115 days after the mating of 2026-03-23 (line 11)
+           2026-07-18  1 piglet died (line 13)
+           2026-08-10  12 piglets weaned (line 17)
+                       = 13 born, 0 received; 12 weaned, 0 moved, 1 dead, 0 nursing
+        Cycle 2
+           2026-08-15  mated to Earl (line 18)
+           2026-09-12  checked pregnant (line 23)
+                       = pregnant, 36 days after mating
+        Idle for 26 days: 21 entry to first mating; 5 weaning to mating
+        Decisions
+           2026-07-18  '1 piglet died' voided (line 12)
+           2026-08-08  '9 piglets born alive' corrected from 412 to 421 (line 15)
+
+      Sow 421
+           2026-03-02  entered the herd (line 3)
+        Cycle 1
+           2026-04-15  mated to Earl (line 7)
+           2026-05-13  checked pregnant (line 10)
+           2026-08-08  9 piglets born alive, 115 days after the mating of 2026-04-15 (line 15)
+           2026-08-09  3 piglets received from 530 (line 16)
+           2026-09-01  12 piglets weaned (line 20)
+                       = 9 born, 3 received; 12 weaned, 0 moved, 0 dead, 0 nursing
+        Cycle 2
+           2026-09-06  mated to Duke (line 21)
+                       = not checked yet, 14 days after mating
+        Idle for 49 days: 44 entry to first mating; 5 weaning to mating
+        Decisions
+           2026-08-08  '9 piglets born alive' corrected from 412 to 421 (line 15)
+           2026-08-09  '3 piglets moved to 427' corrected from 427 to 421 (line 16)
+      """)
+    expect run_decided("history x 530 --on 2026-08-01", muddled, mended).stdout.ends_with(
+      "  Decisions\n     2026-08-09  '3 piglets moved to 427' corrected from 427 to 421 (line 16)\n"
+    )
+    expect run_decided("history x 427 --on 2026-09-20", muddled, mended)
+      == refused("sowcycles: there are no records of the sow 427\n")
+  })
+}
+
 test "no report is made from decisions that can't be used" with scenarios {
   with_tool(() => {
     void = "2026-07-18,412,piglet-death,1,,,,,void,entered twice\n"
@@ -546,10 +642,55 @@ fn Round.report(self, command: Str, rows: [Row], decided: Str) -> Text {
   @jumble.report("{command} --decisions decisions.csv", rows)
 }
 
+// Words a decision as the reports do, unless they leave it out.
+fn Decided.words(self, line: Int) -> Text? {
+  what = "'{mentions(@row, line)[0].words}'"
+  at = @at else return "{what} matches no record (decisions line {line})"
+  written = if @is_to { @row.to } else { @row.sow }
+  match @word {
+    :accept => "{what} corrected from {written} to {@tag} (line {line_of(at)})"
+    :void => "{what} voided (line {line_of(at)})"
+    :reject => none
+  }
+}
+
+fn listed(decided: [Decided]) -> List<(Decided, Text)> {
+  var found = List<(Decided, Text)>()
+  for at, it in decided {
+    if it.words(line_of(at)) is some(words) { found.push((it, words)) }
+  }
+
+  found.sorted_by(((it, _)) => it.row.day)
+}
+
+fn with_decisions_table(problems: Str, decided: [Decided]) -> Text {
+  if listed(decided).is_empty() { return problems }
+  var rows: List<List<Text>> = [["Sow", "Date", "Decision"]]
+  for (it, words) in listed(decided) { rows.push([it.row.sow, date_text(it.row.day), words]) }
+  "{problems}\n{unicode.format_table(rows, [:left, :right])}"
+}
+
+fn with_decisions_blocks(history: Str, decided: [Decided]) -> Text {
+  if history.is_empty() { return "" }
+  sows = history.trim_suffix("\n").split_text("\n\n").map(sow => {
+    tag = sow.words().get(1) else panic("a history begins with the tag")
+    hers = listed(decided).filter(((it, _)) => {
+      it.at is not none
+        and ([it.row.sow, it.row.to].has(tag) or (it.word is :accept and it.tag == tag))
+    })
+
+    lines = hers.map(((it, words)) => "     {date_text(it.row.day)}  {words}\n")
+    if hers.is_empty() { "{sow}\n" } else { "{sow}\n  Decisions\n{lines.join("")}" }
+  })
+
+  sows.join("\n")
+}
+
 fn without_suggestions(report: Str) -> Text { report.cut_text("\nSuggested tag corrections").0 }
 
-test "each report is that of the records as edited by hand, and counts the decisions" (round: Round)
-    with scenarios {
+test "each report is that of the records as edited by hand, and tells of the decisions" (
+  round: Round,
+) with scenarios {
   with_tool(() => {
     rows = round.rows()
     decided = round.decided(rows)
@@ -565,7 +706,13 @@ test "each report is that of the records as edited by hand, and counts the decis
       report = round.report(command, rows, decisions_csv(decided))
       by_hand = run_command("{command} edited.csv {options}").stdout
       (heading, some(body)) = by_hand.cut_text("\n\n") else panic("a report has a heading")
-      expect without_suggestions(report) == without_suggestions("{heading}\n{counts}\n\n{body}")
+      told = match command {
+        "history" => with_decisions_blocks(body, decided)
+        "problems" => with_decisions_table(without_suggestions(body), decided)
+        else => "{body}"
+      }
+
+      expect without_suggestions(report) == "{heading}\n{counts}\n\n{told}"
     }
   })
 }

@@ -1,5 +1,6 @@
 // The reports that are tables of the whole herd.
 import unicode
+import ./decisions { Match }
 import ./findings { Finding }
 import ./herd { Herd, Sow }
 import ./idle { Activity }
@@ -65,6 +66,19 @@ fn problem_row(sow: Sow, finding: Finding, herd: Herd) -> List<Text> {
   [sow.tag, wording.finding_date(finding, sow), wording.finding(finding, herd.farm.ranges)]
 }
 
+fn decision_row(found: Match) -> List<Text> {
+  record = found.decision.record
+  [record.sow, date_text(record.event.day), wording.decision(found)]
+}
+
+fn of_decisions(herd: Herd, from: Day?) -> Text {
+  all = herd.decisions?.listed() else return ""
+  listed = all.filter(each => is_since(each.decision.record.event.day, from))
+  if listed.is_empty() { return "" }
+  header: List<Text> = ["Sow", "Date", "Decision"]
+  "\n" + unicode.format_table([header] + listed.map(each => decision_row(each)), [:left, :right])
+}
+
 fn suggestion_row(suggestion: Suggestion) -> List<Text> {
   event = suggestion.event
   [
@@ -100,7 +114,7 @@ pub fn of_problems(herd: Herd, from: Day?) -> Text {
     unicode.format_table(rows, [:left, :right])
   }
 
-  title + problems + of_mix_ups(herd, from)
+  title + problems + of_decisions(herd, from) + of_mix_ups(herd, from)
 }
 
 pub fn of_overdue(herd: Herd) -> Text {

@@ -1,4 +1,5 @@
 // Words that several reports share.
+import ./decisions { Match }
 import ./findings { Difference, Estimate, Finding, Interval, Missing }
 import ./herd { Herd, Sow }
 import ./ranges { Ranges }
@@ -73,6 +74,18 @@ pub fn finding(found: Finding, ranges: Ranges) -> Text {
   }
 
   if found.lines.is_empty() { words } else { "{words} ({lines(found.lines)})" }
+}
+
+pub fn decision(found: Match) -> Text {
+  record = found.decision.record
+  what = "'{event(record.event)}'"
+  line = found.line else return "{what} matches no record (decisions line {record.event.line})"
+  match found.decision.verdict {
+    :accept(:sow, tag) => "{what} corrected from {record.sow} to {tag} (line {line})"
+    :accept(:to, tag) => "{what} corrected from {record.event.other} to {tag} (line {line})"
+    :void => "{what} voided (line {line})"
+    :reject(_, _) => panic("a reject is only listed if it's unmatched")
+  }
 }
 
 pub fn date(day: Day, is_estimate: Bool) -> Text {
