@@ -9,6 +9,7 @@ pub data Match { decision: Decision, line: Int? }
 pub type Decisions {
   pub readonly matches: List<Match>,  // in the order of the decisions file
   taken: Map<Int, Verdict>,           // the accepts and voids, by their records' lines
+  rejected: Set<(Record, Text)>,      // what a record says, and a tag that isn't its sow's
 }
 
 // Returns the lines of the identical records that each decision names, by what they say.
@@ -38,14 +39,18 @@ fn Decisions.new(decided: [Decision], written: [Record], edit bad: List<BadLine>
     matches.push(Match { decision, line: identical.get(turn) })
   }
 
-  var taken = Map<Int, Verdict>()
+  var taken = Map<Int, Verdict>(), rejected = Set<(Record, Text)>()
   for each in matches {
-    if each.decision.takes_record() and each.line is some(line) {
-      taken[line] = each.decision.verdict
+    line = each.line else continue
+    content = each.decision.record.content()
+    match each.decision.verdict {
+      :accept(_, _) | :void => taken[line] = each.decision.verdict
+      :reject(:sow, tag) => rejected.add((content, tag))
+      :reject(:to, tag) => rejected.add((content.other_half(), tag))
     }
   }
 
-  Decisions { matches, taken }
+  Decisions { matches, taken, rejected }
 }
 
 // Reads a file of decisions about the records, which are in the order of their lines.
@@ -70,6 +75,11 @@ pub fn Decisions.apply(self, written: [Record]) -> List<Record> {
     some(:void) => none
     some(:reject(_, _)) | none => record
   })
+}
+
+// Whether a tag may still be suggested in place of a record's sow.
+pub fn Decisions.allows(self, record: Record, tag: Str) -> Bool {
+  not (@taken.has(record.event.line) or @rejected.has((record.content(), tag)))
 }
 
 pub data Counts { corrected: Int, voided: Int, unmatched: Int }

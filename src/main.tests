@@ -382,6 +382,79 @@ test "no report is made from decisions that can't be used" with scenarios {
   })
 }
 
+// The death under 707 explains the piglets that 701 is missing, but fits 702 too.
+const stray_death = """
+  date,sow,event,piglets,to,boar
+  2026-01-05,701,entry,,,
+  2026-01-05,702,entry,,,
+  2026-01-20,701,mating,,,Duke
+  2026-01-20,702,mating,,,Duke
+  2026-02-16,701,check-pregnant,,,
+  2026-02-16,702,check-pregnant,,,
+  2026-05-15,701,birth,12,,
+  2026-05-15,702,birth,11,,
+  2026-05-17,707,piglet-death,2,,
+  2026-06-10,701,weaning,10,,
+  """
+
+test "once a tag is rejected, the next best is suggested" with scenarios {
+  with_tool(() => {
+    decided = "{decisions_header}\n2026-05-17,707,piglet-death,2,,,sow,701,reject,\n"
+    expect run_decided("problems x --on 2026-06-12", stray_death, decided) == printed_lines("""
+      Problems in the records, as of 2026-06-12, by the default ranges
+      Decisions: 0 corrected, 0 voided, 0 unmatched
+
+      Sow         Date  Problem
+      701   2026-06-10  2 piglets unaccounted for (lines 8, 11)
+      707  ~2026-01-22  unrecorded mating, between 2026-01-17 and 2026-01-27 (line 10)
+      707  ~2026-05-17  unrecorded birth, between 2026-04-12 and 2026-05-17 (line 10)
+      707   2026-05-17  '2 piglets died' is the only record under this tag (line 10)
+
+      Suggested tag corrections. None has been applied: to accept one, change its line.
+
+      Line  Column  Written  Suggested  Fit       Record
+        10  sow     707      702        possible  2026-05-17, 2 piglets died
+      """)
+  })
+}
+
+// Returns the line, the column and the two tags of each suggestion.
+fn suggestions_in(problems: Str) -> List<Text> {
+  (_, some(table)) = problems.cut_text("  Record\n") else return []
+  table.lines().map(line => line.words().list()[..4].join(" "))
+}
+
+fn suggested_after(decided: Str, rows: Str, on: Str) -> List<Text> {
+  result = run_decided("problems x --on {on}", rows, "{decisions_header}\n{decided}\n")
+  expect result.exit_code == 0
+  suggestions_in(result.stdout)
+}
+
+test "a reject covers identical records, and an accept only the one that it takes" with scenarios {
+  with_tool(() => {
+    death = "2026-05-17,707,piglet-death,1,,"
+    twice = stray_death.replace("2026-05-17,707,piglet-death,2,,", "{death}\n{death}")
+      + "\n2026-05-15,707,birth,9,,\n2026-06-10,707,weaning,9,,"
+    expect suggested_after("", twice, "2026-06-12") == ["10 sow 707 701", "11 sow 707 701"]
+    expect suggested_after("{death},,701,reject", twice, "2026-06-12")
+      == ["10 sow 707 702", "11 sow 707 702"]
+    expect suggested_after("{death},,701,accept", twice, "2026-06-12") == ["11 sow 707 701"]
+  })
+}
+
+test "a reject is for one column, and an accept ends the suggestions for both" with scenarios {
+  with_tool(() => {
+    transfer = "2026-08-09,530,transfer,3,427,"
+    birth = "2026-08-08,412,birth,9,,,,421,accept"
+    after = ["sow,421,reject", "to,421,reject", "to,422,accept", "sow,531,accept"].map(decision => {
+      suggested_after("{birth}\n{transfer},{decision}", muddled, "2026-09-20")
+    })
+
+    // Without the transfer, 530's weaning is three short, which makes that record doubtful.
+    expect after == [["16 to 427 421"], [], [], ["19 sow 530 531"]]
+  })
+}
+
 // The rest of the tests draw records that needn't make any sense, under three similar tags.
 table Tag | text: Str {
   first   | "12"
@@ -713,6 +786,38 @@ test "each report is that of the records as edited by hand, and tells of the dec
       }
 
       expect without_suggestions(report) == "{heading}\n{counts}\n\n{told}"
+    }
+  })
+}
+
+test "nothing is suggested that was rejected, or for a record that was accepted" (round: Round)
+    with scenarios {
+  with_tool(() => {
+    rows = round.rows()
+    decided = round.decided(rows)
+    for suggestion in suggestions_in(round.report("problems", rows, decisions_csv(decided))) {
+      [line, column, _, tag] = suggestion.words().list() else panic("four words")
+      at = (line.to_int() else panic("a line")) - line_of(0)
+      expect not decided.any(it => match it.word {
+        :accept | :void => it.at == at
+        :reject =>
+          says_the_same(it.row, rows[at]) and it.is_to == (column == "to") and it.tag == tag
+      })
+    }
+  })
+}
+
+test "the same decisions give the same reports, whatever the order of the records" (
+  round: Round,
+  seed: u64,
+) with scenarios {
+  with_tool(() => {
+    decided = decisions_csv(round.decided(round.rows()))
+    var shuffled = round.rows(), rng = random.new(seed)
+    rng.shuffle(edit shuffled)
+    for command in ["history", "litters", "idle", "overdue", "problems"] {
+      expect without_line_numbers(round.report(command, shuffled, decided))
+        == without_line_numbers(round.report(command, round.rows(), decided))
     }
   })
 }

@@ -4,7 +4,7 @@ import ./cycles { Farm, History }
 import ./findings { Problem }
 import ./herd { Herd, Sow }
 import ./overdue
-import ./records { Day, Event }
+import ./records { Day, Event, Record }
 import ./services { Service }
 import ./similar
 
@@ -107,12 +107,17 @@ fn try_with(sow: Sow, event: Event, farm: Farm) -> Effect? {
 
 data Candidate { suggestion: Suggestion, effect: Effect }
 
-// Returns the neighbors that an event fits best.
+fn is_allowed(suggested: Str, sow: Sow, event: Event, herd: Herd) -> Bool {
+  herd.decisions?.allows(Record { sow: sow.tag, event }, suggested) else true
+}
+
+// Returns the neighbors that an event fits best, of those that the manager hasn't ruled out.
 fn candidates(sow: Sow, event: Event, neighbors: [Int], herd: Herd) -> List<Candidate> {
   removed = try_without(sow, event, herd.farm) else return []
   var fits = List<Candidate>()
   for at in neighbors {
     other = herd.sows[at]
+    if not is_allowed(other.tag, sow, event, herd) { continue }
     added = try_with(other, event, herd.farm) else continue
     strength: Strength = if added.gain > 0 { :likely } else { :possible }
     fits.push(Candidate {
