@@ -1,4 +1,5 @@
 // The file in which the manager accepts or rejects tags, and voids records.
+import csv
 import ./records { Record }
 import ./sheet { BadLine, BadRow, Row }
 
@@ -8,7 +9,12 @@ pub type Column = sow | to
 pub type Verdict = accept(Column, tag: Text) | reject(Column, tag: Text) | void
 
 // `record` is the one that it names, with this file's line in place of its own.
-pub data Decision { record: Record, verdict: Verdict }
+// `cells` are its row as it was typed, in the order of `columns`.
+pub data Decision { record: Record, verdict: Verdict, cells: List<Text> }
+
+const columns: List<Text> = [
+  "date", "sow", "event", "piglets", "to", "boar", "column", "tag", "decision", "note",
+]
 
 // A record can be accepted or voided once, but any number of tags can be rejected for it.
 pub fn Decision.takes_record(self) -> Bool { @verdict is not :reject(_, _) }
@@ -47,7 +53,12 @@ fn read_decision(row: Row) -> Decision {
     }
   }
 
-  Decision { record, verdict }
+  Decision { record, verdict, cells: columns.map(name => "{row.cell(name)}") }
+}
+
+// Notes can mislead the guess at a separator, which mustn't happen to a file that `to_csv` wrote.
+fn known_separator(text: Str) -> csv.Separator? {
+  if text.trim_prefix("\u{feff}").starts_with(columns.join(",")) { ',' } else { none }
 }
 
 // The bad lines are returned, so that they can be listed with those that only the records reveal.
@@ -66,9 +77,31 @@ pub fn parse(text: Str) -> (List<Decision>, List<BadLine>) {
         fail BadRow { reason: sheet.runs_on }
       }
     },
+    known_separator(text),
   ) catch e {
     return (decided, e.lines)
   }
 
   (decided, [])
 }
+
+// Returns a row that proposes a tag in place of a record's sow, with the decision left blank.
+pub fn proposal(record: Record, tag: Str, note: Str) -> List<Text> {
+  is_to = record.event.kind is :moved_in
+  Record { sow, event } = if is_to { record.other_half() } else { record }
+  [
+    records.date_text(event.day),
+    sow,
+    event.kind.word,
+    if event.kind.counts_piglets { "{event.piglets}" } else { "" },
+    if event.is_transfer() { event.other } else { "" },
+    if event.kind is :mating { event.other } else { "" },
+    if is_to { "to" } else { "sow" },
+    tag,
+    "",
+    note,
+  ]
+}
+
+// Writes a file that `parse` reads.
+pub fn to_csv(rows: [List<Text>]) -> Text { sheet.to_csv(columns, rows, records.is_record) }

@@ -69,3 +69,44 @@ test "ditto marks can't swallow a decision, even from a row that's ignored" {
   expect fault("{first}\"\n2026-01-02,1,mating,,,,,,void,\"") == sheet.runs_on
   expect fault("{first}\"a note\nof two lines\"") == ""
 }
+
+fn rewritten(text: Str) -> Text { to_csv(parse(text).0.map(decision => decision.cells)) }
+
+test "decided rows are written back as they were typed, under the usual header" {
+  text = "Note;Decision;who;Event;Sow;Date;piglets\n\"a, \"\"b\"\"\nc\";Void;me;Check open; a7 ;2026-01-01;3"
+  expect rewritten(text) == "{header}\n2026-01-01,a7,Check open,3,,,,,Void,\"a, \"\"b\"\"\nc\"\n"
+}
+
+test "a note that would read as a row under the usual header is put on one line" {
+  text = "sow,event,date,decision,note\n1,entry,2026-01-01,void,\"see\n2026-01-02,1,entry\""
+  expect rewritten(text) == "{header}\n2026-01-01,1,entry,,,,,,void,\"see 2026-01-02,1,entry\"\n"
+}
+
+test "semicolons in a note aren't taken for the separator" {
+  expect fault("2026-01-01,1,entry,,,,,,void,\"{";;;;;;;;;;;;\n".repeat(3)}|\"") == ""
+}
+
+table Scrap       | text: Str {
+  word            | "lame"
+  comma           | ","
+  semicolons      | ";;;;;;;;;;;;"
+  bar             | "|"
+  tab             | "\t"
+  quote           | "\""
+  line_break      | "\n"
+  carriage_return | "\r"
+  row             | "2026-01-02,1,entry"
+}
+
+test "whatever the notes hold, the decisions that are written are read back" (
+  notes: List<List<Scrap>>,
+) {
+  rows = notes.map(scraps => {
+    note = scraps.map(scrap => scrap.text).join("")
+    "2026-01-01,1,entry,,,,,,void".split(',').map(cell => "{cell}") + [note]
+  })
+
+  (decided, bad) = parse(to_csv(rows))
+  expect bad.is_empty()
+  expect decided.map(it => copy it.cells[..9]) == rows.map(row => copy row[..9])
+}

@@ -27,6 +27,8 @@ type Command =
   | overdue(records: cli.File)  // sows that are late for a check, a birth, a weaning or a mating
   | idle(records: cli.File, Period)  // idle days by cause
   | problems(records: cli.File, Period)  // missing and doubtful records, and likely tag mix-ups
+  // print the suggestions, as a file to fill in and pass to --decisions
+  | decisions(records: cli.File)
   | ranges  // print the ranges in use, as a file to edit and pass to --ranges
 
 Options is cli.Cli {
@@ -124,6 +126,7 @@ fn run(options: Options) -> Text {
     :overdue(file) => tables.of_overdue(load_herd(file, options))
     :idle(file, period) => period_report(file, period, options, tables.of_idle_days)
     :problems(file, period) => period_report(file, period, options, tables.of_problems)
+    :decisions(file) => tables.to_decide(load_herd(file, options))
     :ranges => load_ranges(options).to_csv()
   }
 }

@@ -455,6 +455,49 @@ test "a reject is for one column, and an accept ends the suggestions for both" w
   })
 }
 
+test "decisions prints the suggestions as a file to fill in" with scenarios {
+  with_tool(() => {
+    write_file("x", stray_death)
+    expect run_command("decisions x --on 2026-06-12")
+      == printed_lines("{decisions_header}\n2026-05-17,707,piglet-death,2,,,sow,701,,likely")
+    expect run_command("decisions x --on 2026-05-16") == printed_lines(decisions_header)
+  })
+}
+
+test "the decided rows come first, with their notes, even unmatched ones" with scenarios {
+  with_tool(() => {
+    decided = """
+      2026-08-08,412,birth,9,,,sow,421,accept,"muddy tag, asked the barn"
+      2026-07-18,412,piglet-death,1,,,,,void,entered twice
+      2026-09-06,986,mating,,,Earl,sow,530,accept,
+      """
+    file = "{decisions_header}\n2026-09-12,412,check-pregnant,,,,sow,421,,\n{decided}\n"
+    expect run_decided("decisions x --on 2026-09-20", muddled, file) == printed_lines(
+      "{decisions_header}\n{decided}\n2026-08-09,530,transfer,3,427,,to,421,,likely"
+    )
+  })
+}
+
+test "a suggested mating is named with its boar, so that it can be accepted" with scenarios {
+  with_tool(() => {
+    mating = "2026-03-02,81,mating,,,\"Duke, \"\"II\"\"\""
+    rows = """
+      date,sow,event,piglets,to,boar
+      2025-01-01,500,entry
+      2026-02-10,18,entry
+      2026-03-30,18,check-pregnant
+      {mating}
+      """
+    file = run_decided("decisions x --on 2026-04-01", rows, decisions_header).stdout
+    expect file == "{decisions_header}\n{mating},sow,18,,likely\n"
+    expect run_decided(
+      "problems x --on 2026-04-01",
+      rows,
+      file.replace(",,likely", ",accept,"),
+    ).stdout.contains("1 corrected, 0 voided, 0 unmatched\n\nThere are no problems.\n")
+  })
+}
+
 // The rest of the tests draw records that needn't make any sense, under three similar tags.
 table Tag | text: Str {
   first   | "12"
@@ -637,7 +680,10 @@ data Choice { pick: u8, word: Word, is_to: Bool, tag: Tag, is_misdated: Bool }
 type Word = accept | reject | void
 
 // A barn with some rows entered again, and what the manager decides about it.
-data Round { jumble: Jumble, repeats: List<u8>, choices: List<Choice> }
+data Round { jumble: Jumble, repeats: Repeats, choices: List<Choice> }
+
+// Suggestions slow with the square of one tag's records, so thousands of copies would take minutes.
+type Repeats = List<u8> where it.size <= 30
 
 // One row of the decisions, and the index of the record that it's about, if there is one.
 data Decided { row: Row, word: Word, is_to: Bool, tag: Text, at: Int? }
@@ -819,5 +865,27 @@ test "the same decisions give the same reports, whatever the order of the record
       expect without_line_numbers(round.report(command, shuffled, decided))
         == without_line_numbers(round.report(command, round.rows(), decided))
     }
+  })
+}
+
+test "the next round's file has what problems suggests, and unedited it changes no report" (
+  round: Round,
+) with scenarios {
+  with_tool(() => {
+    rows = round.rows()
+    decided = round.decided(rows)
+    problems = round.report("problems", rows, decisions_csv(decided))
+    file = round.report("decisions", rows, decisions_csv(decided))
+    expect round.report("problems", rows, file) == problems
+    expect round.report("decisions", rows, file) == file
+
+    proposed = suggestions_in(problems).map(suggestion => {
+      [line, column, _, tag] = suggestion.words().list() else panic("four words")
+      row = rows[(line.to_int() else panic("a line")) - line_of(0)]
+      piglets = if row.kind.counts_piglets { "{row.piglets}" } else { "" }
+      "{date_text(row.day)},{row.sow},{row.kind.word},{piglets},{row.to},,{column},{tag},"
+    })
+
+    expect file.lines()[1 + decided.size..].map(line => "{line.cut_last(',').0}") == proposed
   })
 }

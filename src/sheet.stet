@@ -73,8 +73,9 @@ pub fn each_row(
   optional: [Str],
   is_row: fn(Row) -> Bool,
   handle: fn(Row) fails BadRow,
+  separator: csv.Separator? = none,
 ) {
-  var reader = csv.reader(text, csv.guess_separator(text)), bad = List<BadLine>()
+  var reader = csv.reader(text, separator else csv.guess_separator(text)), bad = List<BadLine>()
   var names = List<Text>()
   loop {
     has_row = reader.next() catch e {
@@ -110,4 +111,21 @@ pub fn each_row(
   }
 
   if not bad.is_empty() { fail Unreadable { lines: bad } }
+}
+
+// Writes rows that `each_row` reads back. It would refuse a note whose lines read as rows under
+// this header, so those lines are joined.
+pub fn to_csv(names: [Text], rows: [List<Text>], is_row: fn(Row) -> Bool) -> Text {
+  var writer = csv.Writer.for_programs(',', line_ending: :lf)
+  writer.write_row(names)
+  for at, cells in rows {
+    row = Row { line: at + 2, names, cells }
+    if row.rows_within(is_row) > 1 {
+      writer.write_row(cells.map(cell => cell.lines().join(" ")))
+    } else {
+      writer.write_row(cells)
+    }
+  }
+
+  writer.take_text()
 }

@@ -1,5 +1,6 @@
 // The reports that are tables of the whole herd.
 import unicode
+import ./decision_file
 import ./decisions { Match }
 import ./findings { Finding }
 import ./herd { Herd, Sow }
@@ -7,7 +8,7 @@ import ./idle { Activity }
 import ./litters { Litter }
 import ./mix_ups { Suggestion }
 import ./overdue { Late }
-import ./records { Day, Kind, date_text }
+import ./records { Day, Kind, Record, date_text }
 import ./wording
 
 fn is_since(day: Day, from: Day?) -> Bool { day >= (from else return true) }
@@ -115,6 +116,20 @@ pub fn of_problems(herd: Herd, from: Day?) -> Text {
   }
 
   title + problems + of_decisions(herd, from) + of_mix_ups(herd, from)
+}
+
+// Returns a file of the decisions so far, followed by the suggestions that are still to be decided.
+pub fn to_decide(herd: Herd) -> Text {
+  decided = herd.decisions.map(all => all.matches.map(each => each.decision.cells)) else []
+  proposed = mix_ups.suggest(herd).map(it => {
+    decision_file.proposal(
+      Record { sow: it.written, event: it.event },
+      it.suggested,
+      it.strength.name,
+    )
+  })
+
+  decision_file.to_csv(decided + proposed)
 }
 
 pub fn of_overdue(herd: Herd) -> Text {
