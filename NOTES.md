@@ -42,7 +42,8 @@ Decisions
 - A row that names no record is unmatched, even a reject. A row with no decision is ignored, even if
   it can't be read as a record, and so is a void's tag.
 - An accepted record gets no more suggestions, for either column. A rejected tag counts as not
-  similar, for that column of that record.
+  similar, for that column of that record. If a correction makes a record identical to one of the
+  sow's own, hers is judged as if it came first.
 - The heading counts the whole file. `problems` and `history` list decisions by date and then in the
   order of the decisions file, even those after the report's day. A matched reject isn't listed.
 - `decisions` prints each decided row's cells as they were typed, under its own ten columns, and

@@ -77,9 +77,11 @@ pub fn Decisions.apply(self, written: [Record]) -> List<Record> {
   })
 }
 
+pub fn Decisions.has_taken(self, line: Int) -> Bool { @taken.has(line) }
+
 // Whether a tag may still be suggested in place of a record's sow.
 pub fn Decisions.allows(self, record: Record, tag: Str) -> Bool {
-  not (@taken.has(record.event.line) or @rejected.has((record.content(), tag)))
+  not (@has_taken(record.event.line) or @rejected.has((record.content(), tag)))
 }
 
 pub data Counts { corrected: Int, voided: Int, unmatched: Int }

@@ -455,6 +455,24 @@ test "a reject is for one column, and an accept ends the suggestions for both" w
   })
 }
 
+// Of two identical checks, only the first is named as showing an unrecorded mating.
+test "a record is judged the same, whether one that's accepted as its twin is before or after it"
+    with scenarios {
+  with_tool(() => {
+    others = """
+      date,sow,event,piglets
+      2026-01-01,14,check-pregnant
+      2026-01-01,14,check-pregnant
+      2026-04-26,12,removal
+      """
+    own = "2026-05-02,12,check-open"
+    stray = "2026-05-02,99,check-open"
+    accept = "{stray},,,,,12,accept"
+    expect suggested_after(accept, "{others}\n{own}\n{stray}", "2027-03-01") == ["5 sow 12 14"]
+    expect suggested_after(accept, "{others}\n{stray}\n{own}", "2027-03-01") == ["6 sow 12 14"]
+  })
+}
+
 test "decisions prints the suggestions as a file to fill in" with scenarios {
   with_tool(() => {
     write_file("x", stray_death)
@@ -865,6 +883,23 @@ test "the same decisions give the same reports, whatever the order of the record
       expect without_line_numbers(round.report(command, shuffled, decided))
         == without_line_numbers(round.report(command, round.rows(), decided))
     }
+  })
+}
+
+test "so do records that were entered again under a wrong tag, and then corrected" (
+  jumble: Jumble,
+  repeats: Repeats,
+) with scenarios {
+  with_tool(() => {
+    round = Round { jumble, repeats, choices: [] }
+    own = jumble.rows()
+    again = round.rows()[own.size..].map(row => {
+      Decided { row: Row { ..row, sow: "99" }, word: :accept, is_to: false, tag: row.sow, at: none }
+    })
+
+    strays = again.map(it => it.row)
+    expect without_line_numbers(round.report("problems", own + strays, decisions_csv(again)))
+      == without_line_numbers(round.report("problems", strays + own, decisions_csv(again)))
   })
 }
 

@@ -107,21 +107,32 @@ fn try_with(sow: Sow, event: Event, farm: Farm) -> Effect? {
 
 data Candidate { suggestion: Suggestion, effect: Effect }
 
+// Which of a sow's identical events is doubted depends on their order, so those that were accepted
+// count as coming last. Returns the one that's then in this event's place, unless it was accepted.
+fn open_twin(event: Event, sow: Sow, herd: Herd) -> Event? {
+  decided = herd.decisions else return event
+  twins = records.between(sow.events, event.day, event.day)
+    .filter(each => Event { ..each, line: event.line } == event)
+  place = twins.find(event) else panic("it's one of her events")
+  twins.filter(each => not decided.has_taken(each.line)).get(place)
+}
+
 fn is_allowed(suggested: Str, sow: Sow, event: Event, herd: Herd) -> Bool {
   herd.decisions?.allows(Record { sow: sow.tag, event }, suggested) else true
 }
 
 // Returns the neighbors that an event fits best, of those that the manager hasn't ruled out.
 fn candidates(sow: Sow, event: Event, neighbors: [Int], herd: Herd) -> List<Candidate> {
+  open = open_twin(event, sow, herd) else return []
   removed = try_without(sow, event, herd.farm) else return []
   var fits = List<Candidate>()
   for at in neighbors {
     other = herd.sows[at]
-    if not is_allowed(other.tag, sow, event, herd) { continue }
+    if not is_allowed(other.tag, sow, open, herd) { continue }
     added = try_with(other, event, herd.farm) else continue
     strength: Strength = if added.gain > 0 { :likely } else { :possible }
     fits.push(Candidate {
-      suggestion: Suggestion { event, written: sow.tag, suggested: other.tag, strength },
+      suggestion: Suggestion { event: open, written: sow.tag, suggested: other.tag, strength },
       effect: Effect {
         gain: removed.gain + added.gain,
         explained: removed.explained + added.explained,
