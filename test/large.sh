@@ -48,3 +48,46 @@ grep -q ' likely ' problems.txt
 # No row is lost at this size either: the history names every line below the header.
 named=$(grep -oE '\(lines? [0-9, ]+\)$' history.txt | tr -cs '0-9' '\n' | sort -u | grep -c .)
 test "$named" -eq "$(($(wc -l < barn.csv) - 1))"
+
+# A round of decisions: accept, reject or void the first suggestion for each record.
+"$PROGRAM" decisions barn.csv --on 2026-06-01 > suggested.csv
+python3 - <<'PYTHON'
+records = open("barn.csv").read().splitlines()
+lines = {}
+for at, record in enumerate(records):
+    lines.setdefault(record, at)
+
+header, *suggested = open("suggested.csv").read().splitlines()
+decided, seen = [header], set()
+for row in suggested:
+    *record, boar, column, tag, _, note = row.split(",")
+    at = lines[",".join(record)]
+    if at in seen:
+        continue
+    seen.add(at)
+    decision = {0: "void", 1: "reject"}.get(len(seen) % 10, "accept")
+    decided.append(",".join([*record, boar, column, tag, decision, note]))
+    if decision != "reject":
+        record[1 if column == "sow" else 4] = tag
+        records[at] = ",".join(record) if decision == "accept" else ""
+
+print(*decided, sep="\n", file=open("decided.csv", "w"))
+print(*records, sep="\n", file=open("edited.csv", "w"))
+PYTHON
+test "$(wc -l < decided.csv)" -gt "$((${SOWS:-5000} / 5))"
+
+# Apart from the decisions and the suggestions, each report is that of the edited records.
+findings() {
+  sed '/^Suggested tag/,$d' | grep -vE '^$|Decision|(voided|corrected from .*) \(line'
+}
+
+counts="$(grep -c ,accept, decided.csv) corrected, $(grep -c ,void, decided.csv) voided, 0 unmatched"
+for report in history litters idle overdue problems; do
+  "$PROGRAM" "$report" barn.csv --on 2026-06-01 --decisions decided.csv > decided.txt
+  grep -qx "Decisions: $counts" decided.txt
+  "$PROGRAM" "$report" edited.csv --on 2026-06-01 | findings > edited.txt
+  findings < decided.txt | cmp - edited.txt
+done
+
+"$PROGRAM" decisions barn.csv --on 2026-06-01 --decisions decided.csv > next.csv
+head -n "$(wc -l < decided.csv)" next.csv | cmp - decided.csv
