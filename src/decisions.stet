@@ -11,9 +11,53 @@ pub type Decisions {
   taken: Map<Int, Verdict>,           // the accepts and voids, by their records' lines
   rejected: Set<(Record, Text)>,      // what a record says, and a tag that isn't its sow's
 }
+  claim every line, verdict in @taken {
+    any each in @matches { takes(each, line) and each.decision.verdict == verdict }
+  }
+
+  claim every each in @matches {
+    if each.line is some(line) {
+      match each.decision.verdict {
+        :accept(_, _) | :void => @taken.has(line)
+        :reject(column, tag) => @rejected.has((side(each.decision.record.content(), column), tag))
+      }
+    }
+  }
+
+spec fn takes(found: Match, line: Int) -> Bool {
+  found.line == line and found.decision.verdict is :accept(_, _) | :void
+}
+
+spec fn names(decision: Decision, record: Record) -> Bool {
+  named = decision.record
+  named.sow == record.sow
+    and named.event.day == record.event.day
+    and named.event.kind == record.event.kind
+    and named.event.piglets == record.event.piglets
+    and named.event.other == record.event.other
+}
+
+// A decision is on the line of a record that says just what it does, unless there's no such record.
+spec fn is_faithful(found: Match, written: [Record]) -> Bool {
+  if found.line is some(line) {
+    any record in written { record.event.line == line and names(found.decision, record) }
+  } else {
+    every record in written { not names(found.decision, record) }
+  }
+}
+
+// Returns the record of the sow whose tag is in this column of a row.
+fn side(record: Record, column: Column) -> Record {
+  if column is :to and record.event.is_transfer() { record.other_half() } else { record }
+}
 
 // Returns the lines of the identical records that each decision names, by what they say.
 fn named_lines(decided: [Decision], written: [Record]) -> Map<Record, List<Int>> {
+  claim every decision in decided { result.has(decision.record.content()) }
+  claim every content, identical in result {
+    identical == written.filter(it => it.content() == content).map(it => it.event.line)
+  }
+
   var lines = Map<Record, List<Int>>()
   for decision in decided { lines[decision.record.content()] = [] }
   for record in written {
@@ -24,12 +68,32 @@ fn named_lines(decided: [Decision], written: [Record]) -> Map<Record, List<Int>>
 }
 
 fn Decisions.new(decided: [Decision], written: [Record], edit bad: List<BadLine>) -> Decisions {
+  claim bad.size >= (old bad).size
+  claim if bad.size == (old bad).size {
+    every each in result.matches { is_faithful(each, written) }
+  }
+
   lines = named_lines(decided, written)
-  var matches = List<Match>(), takers = Map<Record, Int>()
+  var matches = List<Match>(), takers = Map<Record, Size>()
+  spec unread = bad.size
   for decision in decided {
+    invariant bad.size >= unread
+    invariant if bad.size == unread {
+      every each in matches { is_faithful(each, written) }
+    }
+
     content = decision.record.content()
     identical = lines[content]
-    turn = if decision.takes_record() { takers.get(content) else 0 } else { 0 }
+    prove every record in written { names(decision, record) == (record.content() == content) }
+    prove every line in identical {
+      any record in written { record.event.line == line and names(decision, record) }
+    }
+
+    prove every record in written {
+      if names(decision, record) { identical.has(record.event.line) }
+    }
+
+    turn: Size = if decision.takes_record() { takers.get(content) else 0 } else { 0 }
     if decision.takes_record() { takers[content] = turn + 1 }
     if 0 < identical.size <= turn {
       reason = "every record that it names is already accepted or voided by an earlier row"
@@ -42,11 +106,9 @@ fn Decisions.new(decided: [Decision], written: [Record], edit bad: List<BadLine>
   var taken = Map<Int, Verdict>(), rejected = Set<(Record, Text)>()
   for each in matches {
     line = each.line else continue
-    content = each.decision.record.content()
     match each.decision.verdict {
       :accept(_, _) | :void => taken[line] = each.decision.verdict
-      :reject(:sow, tag) => rejected.add((content, tag))
-      :reject(:to, tag) => rejected.add((content.other_half(), tag))
+      :reject(column, tag) => rejected.add((side(each.decision.record.content(), column), tag))
     }
   }
 
@@ -55,6 +117,11 @@ fn Decisions.new(decided: [Decision], written: [Record], edit bad: List<BadLine>
 
 // Reads a file of decisions about the records, which are in the order of their lines.
 pub fn parse(text: Str, written: [Record]) -> Decisions {
+  // However the records are sorted or added to, no decision is on one that says something else.
+  claim if succeeds {
+    every each in result.matches { is_faithful(each, written) }
+  }
+
   (decided, unread) = decision_file.parse(text)
   var bad = unread
   decisions = Decisions(decided, written, edit bad)
@@ -64,12 +131,37 @@ pub fn parse(text: Str, written: [Record]) -> Decisions {
 
 // Each half of a transfer has one of its tags as the sow, and the other in its event.
 fn corrected(record: Record, column: Column, tag: Str) -> Record {
+  claim result.event == Event { ..record.event, other: result.event.other }
+  claim (result.sow, result.event.other) == match (column, record.event.kind) {
+    (:sow, :moved_in) => (record.sow, tag)
+    (:to, :moved_in) => (tag, record.event.other)
+    (:sow, _) => (tag, record.event.other)
+    (:to, _) => (record.sow, tag)
+  }
+
   if (column is :to) == (record.event.kind is :moved_in) { return Record { ..record, sow: tag } }
   Record { ..record, event: Event { ..record.event, other: tag } }
 }
 
 // Returns the records as they would be if their file were edited by hand.
 pub fn Decisions.apply(self, written: [Record]) -> List<Record> {
+  // A record that nobody accepted or voided is read as it was written.
+  claim every record in written {
+    result.has(record) or any each in @matches { takes(each, record.event.line) }
+  }
+
+  // No record is made up, and only an accept changes one.
+  claim result.size <= written.size
+  claim every record in result {
+    written.has(record) or any original in written {
+      any each in @matches {
+        each.line == original.event.line
+          and each.decision.verdict is :accept(column, tag)
+          and record == corrected(original, column, tag)
+      }
+    }
+  }
+
   written.filter_map(record => match @taken.get(record.event.line) {
     some(:accept(column, tag)) => corrected(record, column, tag)
     some(:void) => none
@@ -79,8 +171,32 @@ pub fn Decisions.apply(self, written: [Record]) -> List<Record> {
 
 pub fn Decisions.has_taken(self, line: Int) -> Bool { @taken.has(line) }
 
+// The row names this record, and rejects the tag for the column that holds its sow.
+spec fn rejects(found: Match, record: Record, tag: Str) -> Bool {
+  named = found.decision.record
+  found.line is not none and match found.decision.verdict {
+    :reject(:sow, it) => it == tag and names(found.decision, record)
+    :reject(:to, it) => it == tag
+      and named.event.kind is :moved_out
+      and record.event.kind is :moved_in
+      and named.event.other == record.sow
+      and named.sow == record.event.other
+      and named.event.day == record.event.day
+      and named.event.piglets == record.event.piglets
+    else => false
+  }
+}
+
+pub spec fn leave_open(matches: [Match], record: Record, tag: Str) -> Bool {
+  every each in matches {
+    not takes(each, record.event.line) and not rejects(each, record, tag)
+  }
+}
+
 // Whether a tag may still be suggested in place of a record's sow.
 pub fn Decisions.allows(self, record: Record, tag: Str) -> Bool {
+  claim if result { leave_open(@matches, record, tag) }
+
   not (@has_taken(record.event.line) or @rejected.has((record.content(), tag)))
 }
 

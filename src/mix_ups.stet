@@ -1,6 +1,7 @@
 // Suggests records that may be under the wrong ear tag. Each doubtful record is tried under every
 // similar tag, on copies of the two sows' events, to see whether both histories make more sense.
 import ./cycles { Farm, History }
+import ./decisions
 import ./findings { Problem }
 import ./herd { Herd, Sow }
 import ./overdue
@@ -123,10 +124,14 @@ fn is_allowed(suggested: Str, sow: Sow, event: Event, herd: Herd) -> Bool {
 
 // Returns the neighbors that an event fits best, of those that the manager hasn't ruled out.
 fn candidates(sow: Sow, event: Event, neighbors: [Int], herd: Herd) -> List<Candidate> {
+  claim every each in result { is_open(each.suggestion, herd) }
+
   open = open_twin(event, sow, herd) else return []
   removed = try_without(sow, event, herd.farm) else return []
   var fits = List<Candidate>()
   for at in neighbors {
+    invariant every each in fits { is_open(each.suggestion, herd) }
+
     other = herd.sows[at]
     if not is_allowed(other.tag, sow, open, herd) { continue }
     added = try_with(other, event, herd.farm) else continue
@@ -147,6 +152,10 @@ fn candidates(sow: Sow, event: Event, neighbors: [Int], herd: Herd) -> List<Cand
 
 // Where several corrections would explain the same finding, keeps only the best.
 fn best_explanations(all: [Candidate]) -> List<Suggestion> {
+  claim every it in result {
+    any each in all { each.suggestion == it }
+  }
+
   var best_gain = Map<FindingKey, Int>(), kept = List<Suggestion>()
   for candidate in all.sorted_by(each => -each.effect.gain) {
     gain = candidate.effect.gain
@@ -161,11 +170,24 @@ fn best_explanations(all: [Candidate]) -> List<Suggestion> {
   kept
 }
 
+spec fn is_open(it: Suggestion, herd: Herd) -> Bool {
+  if herd.decisions is some(decided) {
+    decisions.leave_open(decided.matches, Record { sow: it.written, event: it.event }, it.suggested)
+  } else {
+    true
+  }
+}
+
 // Returns the suggestions in the order of their lines.
 pub fn suggest(herd: Herd) -> List<Suggestion> {
+  // None is for an accepted record, or of a tag that was rejected for it.
+  claim every it in result { is_open(it, herd) }
+
   index = similar.Index(herd.sows.map(sow => sow.tag))
   var all = List<Candidate>()
   for sow in herd.sows {
+    invariant every each in all { is_open(each.suggestion, herd) }
+
     neighbors = index.near(sow.tag)
     if neighbors.is_empty() { continue }
     for event in suspects(sow, herd.farm) { all += candidates(sow, event, neighbors, herd) }
