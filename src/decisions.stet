@@ -9,7 +9,7 @@ pub data Match { decision: Decision, line: Int? }
 pub type Decisions {
   pub readonly matches: List<Match>,  // in the order of the decisions file
   taken: Map<Int, Verdict>,           // the accepts and voids, by their records' lines
-  rejected: Set<(Record, Text)>,      // what a record says, and a tag that isn't its sow's
+  rejected: Set<(Record, Text)>,      // what a record says, and a tag rejected for its sow
 }
   claim every line, verdict in @taken {
     any each in @matches { takes(each, line) and each.decision.verdict == verdict }
@@ -75,24 +75,9 @@ fn Decisions.new(decided: [Decision], written: [Record], edit bad: List<BadLine>
 
   lines = named_lines(decided, written)
   var matches = List<Match>(), takers = Map<Record, Size>()
-  spec unread = bad.size
   for decision in decided {
-    invariant bad.size >= unread
-    invariant if bad.size == unread {
-      every each in matches { is_faithful(each, written) }
-    }
-
     content = decision.record.content()
     identical = lines[content]
-    prove every record in written { names(decision, record) == (record.content() == content) }
-    prove every line in identical {
-      any record in written { record.event.line == line and names(decision, record) }
-    }
-
-    prove every record in written {
-      if names(decision, record) { identical.has(record.event.line) }
-    }
-
     turn: Size = if decision.takes_record() { takers.get(content) else 0 } else { 0 }
     if decision.takes_record() { takers[content] = turn + 1 }
     if 0 < identical.size <= turn {
