@@ -25,7 +25,7 @@ A report is as of today, unless `--on` gives another day. `litters`, `idle` and 
 
 `likely` means that the record fills a gap in the other sow's history. `possible` means only that
 it fits her, and fits no other similar tag. If a line is listed twice, both sows fit equally well.
-To accept a suggestion, change that line of the records.
+To accept a suggestion, change that line of the records, or put it in a file of decisions.
 
 The exit code is 0 if a report was printed, even one with problems. It's 2 if the options or the
 files can't be used, and then each bad line is listed, and 3 if the output couldn't be written.
@@ -48,6 +48,40 @@ The records are a CSV file in UTF-8, with a header, and rows in any order. Each 
 | `weaning` | the rest of the litter was weaned | `piglets` |
 | `removal` | she was sold or culled, or died | |
 
+## Your decisions
+
+`decisions` prints the suggestions as a CSV file. Fill in its column `decision`, and pass it to any
+report. The workers' records stay as they are.
+
+    tmp/main decisions example/barn.csv --on 2026-10-01 > tmp/decisions.csv
+    tmp/main problems  example/barn.csv --on 2026-10-01 --decisions tmp/decisions.csv
+
+    date,sow,event,piglets,to,boar,column,tag,decision,note
+    2026-08-08,412,birth,9,,,sow,421,accept,asked the barn
+    2026-07-18,412,piglet-death,1,,,,,void,entered twice
+
+A row names a record by what the workers wrote, so you may sort the records or add to them. You can
+add rows of your own, for any record. `column` is `sow` (also if it's blank), or `to` for a transfer.
+
+| `decision` | Means |
+|-|-|
+| `accept` | read the record as if that column held `tag`, and suggest nothing more for it |
+| `reject` | never suggest `tag` for that column of it, so that the next best may appear |
+| `void` | read the record as if its line were blank |
+| blank | ignore the row |
+
+Among identical records, each accept or void takes the first one that's left, and a reject covers
+them all. The file is refused if none is left to take, or if a decided row can't be read, or gives a
+tag that the record already has. A decision that names no record is unmatched, and changes nothing.
+
+Each report's heading counts the corrected, voided and unmatched ones. `problems` lists them, and
+`history` shows the corrected and voided records under their sows.
+
+For the next round, `decisions` prints your decided rows first, and then the remaining suggestions.
+Save it under a new name, since the shell empties the file after `>` before the command can read it:
+
+    tmp/main decisions example/barn.csv --on 2026-10-01 --decisions tmp/decisions.csv > tmp/next.csv
+
 ## The farm's ranges
 
 `ranges` prints the days allowed for each stage. Save them, change them to the farm's own, and pass
@@ -60,9 +94,13 @@ the file to any report. A stage that the file leaves out keeps its default.
 
 Proved, for any records and ranges, of the histories that the reports are printed from:
 
-- **No record is lost.** Each one up to the report's day is under the tag that was written for it,
-  once, so no suggestion is ever applied. There it's a sow's entry or removal, or is in one of her
-  cycles, or is reported as set aside. The program only reads files.
+- **Decisions.** A decision is only ever on the line of a record that says just what it names, and
+  is unmatched only if there's none. A record on a line that you didn't accept or void is read as
+  written. Only an accept changes a record, and only to its tag, in its column. Nothing is suggested
+  for an accepted record, and no tag that was rejected for it. The program only reads files.
+- **No record is lost.** Once the decisions are applied, each record up to the report's day is under
+  its tag, once. There it's a sow's entry or removal, or is in one of her cycles, or is reported as
+  set aside.
 - **Births.** A birth is linked only to a mating of the same animal, within the allowed pregnancy
   length, and no mating has two births. A birth goes without a mating only if none of hers fits
   since her previous birth. A birth record is left out of her cycles only if another is less than a
@@ -80,6 +118,9 @@ Proved, for any records and ranges, of the histories that the reports are printe
 The proofs stop there, and say nothing of a run that crashes. These are only tested:
 
 - Reading the files and printing the reports, and that the order of the rows doesn't matter.
+- That each accept and void takes effect, which of several identical records it takes, and when a
+  file of decisions is refused. So that the reports equal those of records edited by hand is only
+  tested, on drawn records and on a large herd. So is the file that `decisions` prints.
 - Which entries and removals stand, and so whether a sow has left. A tag with no entry, whose
   records were all set aside, has no next step and is never overdue.
 - Which mating wins when several fit. Which litter or mating any other record belongs to, whether
@@ -100,5 +141,6 @@ late. Most of those that they miss are matings and checks. Records are tried one
 birth and its weaning that are both under the same wrong tag are flagged, but may not be suggested.
 
 A herd of 5,000 sows with 230,000 records takes about two seconds for `problems`, and half a second
-for the others. `problems` slows with the square of one tag's records: a stand-in tag that has 4,000
-takes five seconds.
+for the others. `decisions` takes as long as `problems`, and a thousand decisions add less than a
+tenth of a second. Both commands slow with the square of one tag's records: a stand-in tag that has
+4,000 takes five seconds.
