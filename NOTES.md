@@ -1,9 +1,15 @@
 # Notes
 
 ## Open questions about the spec
-- **Should a transfer with both tags wrong be correctable?** An accept takes the whole record, so a
-  second one for its other column is refused, or goes to an identical record if there is one. For
-  now, such a line has to be edited, or voided and entered again.
+- **Should a tag whose single record is an entry be left out of `overdue` and `idle` too?** The
+  ticket on stray tags says to leave out every tag with a single record. But an entry is all that a
+  new gilt has until she's mated, so no gilt with just her entry would be listed for a late first
+  mating, or have her idle days counted. That breaks rules 6 and 7, which the ticket doesn't name.
+  So for now such a tag stays in both reports, and isn't in `Not counted`. The cost is that an entry
+  under a miswritten tag stays too, until it's corrected or voided.
+- **Should strays be left out in a farm's first months of records?** A sow that was there before the
+  records began has no entry, and until her second record nothing tells her from a stray. For now
+  she's left out and counted, as the ticket says, though `problems` doesn't yet flag single records.
 
 ## Rules that must always hold
 1. A birth is linked only to a mating of that sow within the allowed pregnancy length, and no
@@ -20,6 +26,9 @@
    they were edited by hand as decided.
 9. Sorting the records, or adding late ones, never moves a decision to a record that says something
    else.
+10. No tag is left out of a report without being counted in its heading.
+11. Only strays are left out of `overdue` and `idle`, and that changes no other tag's row or days.
+    A stray is a tag with a single record that isn't an entry. It isn't taken for a sow in the herd.
 
 ## Other rules
 Reading
@@ -39,6 +48,8 @@ Decisions
   mating that has none. A row always names what the workers wrote, and never a corrected record.
 - Among identical records, each accept or void takes the first that's left, and the file is refused
   if none is. A reject covers them all, and takes none.
+- An accept takes the whole record, so a transfer with both tags wrong has to be edited, or voided
+  and entered again.
 - A row that names no record is unmatched, even a reject. A row with no decision is ignored, even if
   it can't be read as a record, and so is a void's tag.
 - An accepted record gets no more suggestions, for either column. A rejected tag counts as not
@@ -91,6 +102,11 @@ Litters
 - If a weaning wasn't recorded, or the sow left with piglets, those that remain are unaccounted for.
 
 Reports
+- To find the strays, a tag's records are counted up to the report's day, as decided, whatever
+  `--from` is. A transfer counts for both its tags. Identical rows each count, and so do records that
+  are set aside.
+- `Not counted` gives the number of strays, even those that wouldn't have been overdue or had days.
+  It comes between `Left out` and `Decisions`, only in `overdue` and `idle`, and only if there are any.
 - A sow is overdue for one thing at a time. The check and the birth are timed from the last mating
   of the heat. After an open check or an abortion, she has `return-to-heat` to be mated again.
 - A day in the herd is idle if she's neither nursing nor carrying a litter. So are all the days of a
