@@ -49,6 +49,10 @@ fn Sow.new(tag: Str, hers: [Record], farm: Farm) -> Sow {
   Sow { tag, events, history: cycles.assemble(events, farm) }
 }
 
+// A tag with a single record is taken for a miswritten number that no sow wears. But an entry is
+// all that a gilt has until she's mated, and she mustn't be forgotten.
+pub fn Sow.is_stray(self) -> Bool { @events is [only] and only.kind is not :entry }
+
 pub fn Herd.new(
   take written: List<Record>,
   take ranges: Ranges,
@@ -96,6 +100,8 @@ pub fn Herd.new(
   sows.sort_by(sow => (sow.tag.size, sow.tag[..]))
   Herd { farm, sows, later: all.filter(record => record.event.day > today), decisions: decided }
 }
+
+pub fn Herd.stray_count(self) -> Int { @sows.count(sow => sow.is_stray()) }
 
 pub fn Herd.find(self, written: Str) -> read Sow? {
   tag = records.normal_tag(written)

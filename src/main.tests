@@ -516,6 +516,100 @@ test "a suggested mating is named with its boar, so that it can be accepted" wit
   })
 }
 
+// 707 and 720 are slips for 701 and 702.
+const stray_mating = "2026-06-15,720,mating,,,Earl"
+const two_strays = """
+  {stray_death}
+  2026-06-10,702,weaning,11,,
+  2026-06-15,701,mating,,,Earl
+  {stray_mating}
+  """
+
+test "overdue leaves out tags with a single record, and counts them" with scenarios {
+  with_tool(() => {
+    write_file("x", two_strays)
+    expect run_command("overdue x --on 2026-07-25") == printed_lines("""
+      Overdue, as of 2026-07-25, by the default ranges
+      Not counted: 2 tags with a single record
+
+      Sow  Overdue for      Days late  Due by      Since
+      702  mating                  35  2026-06-20  litter ended 2026-06-10
+      701  pregnancy check          5  2026-07-20  mated 2026-06-15
+      """)
+  })
+}
+
+test "a tag's records are counted up to the report's day, and as decided" with scenarios {
+  with_tool(() => {
+    decided = "{decisions_header}\n2026-05-17,707,piglet-death,2,,,sow,701,accept,\n"
+    checked_later = "{two_strays}\n2026-07-28,720,check-pregnant,,,"
+    expect run_decided("overdue x --on 2026-07-25", checked_later, decided) == printed_lines("""
+      Overdue, as of 2026-07-25, by the default ranges
+      Left out: 1 record with a later date, the first on line 15
+      Not counted: 1 tag with a single record
+      Decisions: 1 corrected, 0 voided, 0 unmatched
+
+      Sow  Overdue for      Days late  Due by      Since
+      702  mating                  35  2026-06-20  litter ended 2026-06-10
+      701  pregnancy check          5  2026-07-20  mated 2026-06-15
+      """)
+
+    both = "{decided}{stray_mating},sow,702,accept,\n"
+    expect run_decided("overdue x --on 2026-07-25", two_strays, both) == printed_lines("""
+      Overdue, as of 2026-07-25, by the default ranges
+      Decisions: 2 corrected, 0 voided, 0 unmatched
+
+      Sow  Overdue for      Days late  Due by      Since
+      701  pregnancy check          5  2026-07-20  mated 2026-06-15
+      702  pregnancy check          5  2026-07-20  mated 2026-06-15
+      """)
+  })
+}
+
+test "two identical rows are two records" with scenarios {
+  with_tool(() => {
+    write_file("x", "{two_strays}\n{stray_mating}")
+    expect run_command("overdue x --on 2026-07-25") == printed_lines("""
+      Overdue, as of 2026-07-25, by the default ranges
+      Not counted: 1 tag with a single record
+
+      Sow  Overdue for      Days late  Due by      Since
+      702  mating                  35  2026-06-20  litter ended 2026-06-10
+      701  pregnancy check          5  2026-07-20  mated 2026-06-15
+      720  pregnancy check          5  2026-07-20  mated 2026-06-15
+      """)
+  })
+}
+
+test "a transfer is a record of the tag that it's to" with scenarios {
+  with_tool(() => {
+    rows = two_strays.replace("707,piglet-death,2,", "701,transfer,2,707").replace("720", "702")
+    write_file("x", rows)
+    expect run_command("overdue x --on 2026-07-01") == printed_lines("""
+      Overdue, as of 2026-07-01, by the default ranges
+      Not counted: 1 tag with a single record
+
+      No sow is overdue.
+      """)
+  })
+}
+
+// The tag 9 would have had no row and no days, even if it were counted.
+const unmated_gilt = "date,sow,event\n2026-01-05,703,entry\n2026-01-05,9,removal"
+
+test "a gilt that has only her entry is still overdue for her first mating" with scenarios {
+  with_tool(() => {
+    write_file("x", unmated_gilt)
+    expect run_command("overdue x --on 2026-03-16") == printed_lines("""
+      Overdue, as of 2026-03-16, by the default ranges
+      Not counted: 1 tag with a single record
+
+      Sow  Overdue for  Days late  Due by      Since
+      703  mating              10  2026-03-06  entered 2026-01-05
+      """)
+  })
+}
+
 // The rest of the tests draw records that needn't make any sense, under three similar tags.
 table Tag | text: Str {
   first   | "12"

@@ -121,23 +121,27 @@ pub fn find(animal: Animal, farm: Farm) -> Step? {
 
 pub data Late { tag: Text, step: Step }
 
-// Returns the whole herd's late steps, with the longest overdue first.
+// Returns the late steps of every tag but the strays, with the longest overdue first.
 pub fn of_herd(herd: Herd) -> List<Late> {
   claim every sow in herd.sows {
     every animal in sow.history.animals {
-      if find(animal, herd.farm) is some(step) { result.has(Late { tag: sow.tag, step }) }
+      if not sow.is_stray() and find(animal, herd.farm) is some(step) {
+        result.has(Late { tag: sow.tag, step })
+      }
     }
   }
 
   claim every late in result {
     any sow in herd.sows {
       sow.tag == late.tag
+        and not sow.is_stray()
         and any animal in sow.history.animals { find(animal, herd.farm) == late.step }
     }
   }
 
   var all = List<Late>()
   for sow in herd.sows {
+    if sow.is_stray() { continue }
     for animal in sow.history.animals {
       if find(animal, herd.farm) is some(step) { all.push(Late { tag: sow.tag, step }) }
     }

@@ -134,7 +134,7 @@ pub fn to_decide(herd: Herd) -> Text {
 
 pub fn of_overdue(herd: Herd) -> Text {
   late = overdue.of_herd(herd)
-  title = wording.heading("Overdue", herd)
+  title = wording.heading("Overdue", herd, herd.stray_count())
   if late.is_empty() { return "{title}No sow is overdue.\n" }
   var rows: List<List<Text>> = [["Sow", "Overdue for", "Days late", "Due by", "Since"]]
   for Late { tag, step } in late {

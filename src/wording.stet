@@ -98,14 +98,18 @@ pub fn finding_date(found: Finding, sow: Sow) -> Text {
   date(found.day, found.problem is :unrecorded(_, _) or not has_record)
 }
 
-// Opens a report with what it rests on.
-pub fn heading(title: Str, herd: Herd) -> Text {
+// Opens a report with what it rests on. `strays` is the number of tags that it leaves out.
+pub fn heading(title: Str, herd: Herd, strays: Int = 0) -> Text {
   source = if herd.farm.ranges == Ranges {} { "the default" } else { "the farm's" }
   var text = "{title}, as of {date_text(herd.farm.today)}, by {source} ranges\n"
   if herd.later.first() is some(first) {
     count = herd.later.count(record => record.event.kind is not :moved_in)
     left_out = count.with_noun("record", "records")
     text.add("Left out: {left_out} with a later date, the first on line {first.event.line}\n")
+  }
+
+  if strays > 0 {
+    text.add("Not counted: {strays.with_noun("tag", "tags")} with a single record\n")
   }
 
   if herd.decisions?.counts() is some(it) {
