@@ -610,6 +610,81 @@ test "a gilt that has only her entry is still overdue for her first mating" with
   })
 }
 
+test "idle has no days, shares or sows for tags with a single record" with scenarios {
+  with_tool(() => {
+    write_file("x", two_strays)
+    expect run_command("idle x --on 2026-07-25") == printed_lines("""
+      Idle days, as of 2026-07-25, by the default ranges
+      Not counted: 2 tags with a single record
+
+      Cause                     Days   Share  Sows
+      weaning to mating           50   12.4%     2
+      entry to first mating       30    7.5%     2
+
+      idle in all                 80   19.9%
+      pregnant, or presumed so   270   67.2%
+      nursing                     52   12.9%
+      in the herd                402  100.0%
+      """)
+  })
+}
+
+test "a voided record doesn't count for its tag, and one before --from does" with scenarios {
+  with_tool(() => {
+    twice = "{two_strays}\n{stray_mating}"
+    void = "{decisions_header}\n{stray_mating},,,void,entered twice\n"
+    expect run_decided("idle x --on 2026-07-25 --from 2026-06-12", twice, void) == printed_lines("""
+      Idle days from 2026-06-12, as of 2026-07-25, by the default ranges
+      Not counted: 2 tags with a single record
+      Decisions: 0 corrected, 1 voided, 0 unmatched
+
+      Cause                     Days   Share  Sows
+      weaning to mating           46   53.5%     2
+
+      idle in all                 46   53.5%
+      pregnant, or presumed so    40   46.5%
+      nursing                      0    0.0%
+      in the herd                 86  100.0%
+      """)
+  })
+}
+
+test "a gilt that has only her entry still has her idle days" with scenarios {
+  with_tool(() => {
+    write_file("x", unmated_gilt)
+    expect run_command("idle x --on 2026-03-16") == printed_lines("""
+      Idle days, as of 2026-03-16, by the default ranges
+      Not counted: 1 tag with a single record
+
+      Cause                     Days   Share  Sows
+      entry to first mating       70  100.0%     1
+
+      idle in all                 70  100.0%
+      pregnant, or presumed so     0    0.0%
+      nursing                      0    0.0%
+      in the herd                 70  100.0%
+      """)
+  })
+}
+
+test "the other reports still have the tags with a single record" with scenarios {
+  with_tool(() => {
+    write_file("x", two_strays)
+    expect run_command("litters x --on 2026-07-25") == printed_lines("""
+      Litters, as of 2026-07-25, by the default ranges
+
+      Sow        Began  Born  Received  Weaned  Moved  Dead  Nursing  Notes
+      701   2026-05-15    12         0      10      0     0        0  ! 2 piglets unaccounted for
+      702   2026-05-15    11         0      11      0     0        0
+      707  ~2026-05-17     ?         0       0      0     2        ?  birth not recorded
+      """)
+    for command in ["history", "problems", "decisions"] {
+      text = run_command("{command} x --on 2026-07-25").stdout
+      expect text.contains("707") and text.contains("720") and not text.contains("Not counted")
+    }
+  })
+}
+
 // The rest of the tests draw records that needn't make any sense, under three similar tags.
 table Tag | text: Str {
   first   | "12"

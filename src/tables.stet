@@ -13,9 +13,9 @@ import ./wording
 
 fn is_since(day: Day, from: Day?) -> Bool { day >= (from else return true) }
 
-fn heading(title: Str, herd: Herd, from: Day?) -> Text {
+fn heading(title: Str, herd: Herd, from: Day?, strays: Int = 0) -> Text {
   period = from.map(day => " from {date_text(day)}") else ""
-  wording.heading("{title}{period}", herd)
+  wording.heading("{title}{period}", herd, strays)
 }
 
 // Says where a litter's piglets came from or went, as in "3 to 421".
@@ -152,6 +152,7 @@ fn days_row(words: Str, days: Int, total: Int) -> List<Text> {
 pub fn of_idle_days(herd: Herd, from: Day?) -> Text {
   var all = List<idle.Spell>(), sows = List<Int>.filled(Activity.all.size, 0)
   for sow in herd.sows {
+    if sow.is_stray() { continue }
     for animal in sow.history.animals {
       hers = idle.spells(animal, herd.farm, from)
       for cause in idle.by_cause(hers) { sows[Int(cause.activity)] += 1 }
@@ -159,7 +160,7 @@ pub fn of_idle_days(herd: Herd, from: Day?) -> Text {
     }
   }
 
-  title = heading("Idle days", herd, from)
+  title = heading("Idle days", herd, from, herd.stray_count())
   total = all.sum(spell => spell.days)
   if total == 0 { return "{title}There are no days to count.\n" }
   var rows: List<List<Text>> = [["Cause", "Days", "Share", "Sows"]]
