@@ -207,6 +207,50 @@ test "the idle report has the true days of any period" (draw: Draw, pick: u16, f
   expect printed.sorted() == true_idle_rows(barn, from).sorted()
 }
 
+// Adds tags that no sow wears, with one record each, and returns how many. Some transfers are
+// written as one to a stray and one from another, which leaves each real sow's story as it was.
+fn add_strays(edit barn: Barn) -> Int {
+  var count = 0
+  for at in 0..barn.rows.size {
+    if barn.rows[at].kind is :moved_out and barn.roll(1, 2) == 1 {
+      barn.rows.push(Row { ..barn.rows[at], sow: "giver{at}" })
+      barn.rows[at].to = "taker{at}"
+      count += 2
+    }
+  }
+
+  for kind in Kind.all {
+    if kind is :entry | :moved_out | :moved_in { continue }
+    day = barn.roll(0, barn.today)
+    barn.rows.push(Row { day, sow: "stray{count}", kind, piglets: 2 })
+    count += 1
+  }
+
+  count
+}
+
+test "strays are all counted, and change nothing in the true overdue list or idle days" (
+  draw: Draw,
+  pick: u16,
+  from_pick: u16,
+) {
+  var barn = barn_on(some_day(pick), draw)
+  counted = "\nNot counted: {add_strays(edit barn)} tags with a single record\n"
+
+  from = some_day(from_pick) % (barn.today + 1)
+  days = tables.of_idle_days(barn.herd(), from)
+  expect days.contains(counted)
+  expect rows_of(days).map(row => without_share(row)).sorted()
+    == true_idle_rows(barn, from).sorted()
+
+  // If the work stops, every sow in the herd ends up overdue, and so would most strays.
+  for day in [barn.today, long_after] {
+    late = tables.of_overdue(Herd(records.parse(to_csv(barn.rows)), barn.ranges, day))
+    expect late.contains(counted)
+    expect rows_of(late) == true_overdue(barn, day)
+  }
+}
+
 test "a birth or a weaning that's left out is noticed" (draw: Draw, pick: u16) {
   var barn = barn_on(long_after, draw, sows: 3)
   choices = barn.rows.filter(row => row.kind is :birth | :weaning)

@@ -837,6 +837,27 @@ test "an event's date that's printed without ~ is the date of one of her records
   })
 }
 
+test "the tags that one row names, if it isn't an entry, are counted and never overdue" (
+  jumble: Jumble,
+) with scenarios {
+  with_tool(() => {
+    rows = jumble.rows()
+    so_far = rows.filter(row => row.day <= jumble.report_day())
+    strays = Tag.all.filter(tag => {
+      hers = so_far.filter(row => row.sow == tag.text or row.to == tag.text)
+      hers.size == 1 and hers[0].kind is not :entry
+    })
+
+    counted = "Not counted: {strays.size.with_noun("tag", "tags")} with a single record"
+    for command in ["overdue", "idle"] {
+      report = jumble.report(command, rows)
+      expect report.lines().filter(line => line.starts_with("Not counted")).join("\n")
+        == if strays.is_empty() { "" } else { counted }
+      expect not strays.any(tag => report.contains("\n{tag.text} "))
+    }
+  })
+}
+
 fn day_at_start(text: Str) -> Day {
   (time.Date.parse(text[..10]) else panic("a date")).day_number()
 }

@@ -49,6 +49,14 @@ grep -q ' likely ' problems.txt
 named=$(grep -oE '\(lines? [0-9, ]+\)$' history.txt | tr -cs '0-9' '\n' | sort -u | grep -c .)
 test "$named" -eq "$(($(wc -l < barn.csv) - 1))"
 
+# Stray tags add a line to the headings of idle and overdue, and change nothing else in them.
+{ cat barn.csv; seq 900 | sed 's/.*/2025-01-01,X&,mating,,/'; } > strays.csv
+for report in idle overdue; do
+  "$PROGRAM" "$report" strays.csv --on 2026-06-01 > strays.txt
+  test "$(sed -n 2p strays.txt)" = 'Not counted: 900 tags with a single record'
+  sed 2d strays.txt | cmp - "$report.txt"
+done
+
 # A round of decisions: accept, reject or void the first suggestion for each record.
 "$PROGRAM" decisions barn.csv --on 2026-06-01 > suggested.csv
 python3 - <<'PYTHON'
