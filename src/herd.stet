@@ -51,7 +51,11 @@ fn Sow.new(tag: Str, hers: [Record], farm: Farm) -> Sow {
 
 // A tag with a single record is taken for a miswritten number that no sow wears. But an entry is
 // all that a gilt has until she's mated, and she mustn't be forgotten.
-pub fn Sow.is_stray(self) -> Bool { @events is [only] and only.kind is not :entry }
+pub fn Sow.is_stray(self) -> Bool {
+  claim result == (@events.size == 1 and not @events.any(event => event.kind is :entry))
+
+  @events is [only] and only.kind is not :entry
+}
 
 pub fn Herd.new(
   take written: List<Record>,

@@ -123,6 +123,17 @@ pub data Late { tag: Text, step: Step }
 
 // Returns the late steps of every tag but the strays, with the longest overdue first.
 pub fn of_herd(herd: Herd) -> List<Late> {
+  // A sow that has entered the herd, or has more than one record, is never left off.
+  claim every sow in herd.sows {
+    every animal in sow.history.animals {
+      if (animal.life.entry is not none or sow.events.size > 1)
+          and find(animal, herd.farm) is some(step) {
+        result.has(Late { tag: sow.tag, step })
+      }
+    }
+  }
+
+  // Exactly the strays are left off.
   claim every sow in herd.sows {
     every animal in sow.history.animals {
       if not sow.is_stray() and find(animal, herd.farm) is some(step) {
