@@ -18,6 +18,16 @@ suggests which records may be under the wrong ear tag.
 A report is as of today, unless `--on` gives another day. `litters`, `idle` and `problems` take
 `--from`. A date marked `~` is an estimate for an event that nobody recorded.
 
+`overdue` and `idle` leave out strays, which are tags with a single record, since those are usually
+miswritten numbers. The heading says how many there are:
+
+    Not counted: 2 tags with a single record
+
+A tag's records are counted up to the report's day and after your decisions, and a transfer counts
+for both its tags. A tag that has just an `entry` isn't a stray, since that's all that a gilt has
+until she's mated. The other reports still have the strays, and `history` shows every one. When you
+first keep records, a sow with no entry is taken for a stray until her second record.
+
 `problems` ends with its suggestions:
 
     Line  Column  Written  Suggested  Fit     Record
@@ -113,7 +123,8 @@ Proved, for any records and ranges, of the histories that the reports are printe
   if she has one, to the day on which she's found to have left, or else to the report's day.
 - **Overdue.** A sow in the herd is listed for her first mating, a check, a birth, a weaning, or a
   mating after a litter or a loss, exactly when the farm's last day for it has passed. That's counted
-  from her entry, or from the last litter or mating in her history. Nobody else is listed.
+  from her entry, or from the last litter or mating in her history. Nobody else is listed, and no
+  stray is. A sow that has an entry, or more than one record, is never left off as a stray.
 
 The proofs stop there, and say nothing of a run that crashes. These are only tested:
 
@@ -121,6 +132,7 @@ The proofs stop there, and say nothing of a run that crashes. These are only tes
 - That each accept and void takes effect, which of several identical records it takes, and when a
   file of decisions is refused. So that the reports equal those of records edited by hand is only
   tested, on drawn records and on a large herd. So is the file that `decisions` prints.
+- That `idle` leaves out just the strays, and the number of them in the two headings.
 - Which entries and removals stand, and so whether a sow has left. A tag with no entry, whose
   records were all set aside, has no next step and is never overdue.
 - Which mating wins when several fit. Which litter or mating any other record belongs to, whether
@@ -131,8 +143,9 @@ The proofs stop there, and say nothing of a run that crashes. These are only tes
 
 The tests compare the printed litters, differences, idle days and overdue list with the true story
 of a made-up farm (src/barn.tests), on days along the way. It has its own ranges, several matings in
-a heat, transfers, nurse sows, part-weanings and late workers. Other tests run the command on records
-that make no sense, and look for every row in what it prints.
+a heat, transfers, nurse sows, part-weanings and late workers. Its idle days and overdue list are
+also compared with strays added. Other tests run the command on records that make no sense, and look
+for every row in what it prints.
 
 Suggestions are guesses. On the made-up farm, with consecutive tags and one record in a hundred
 wrong, nearly nine in ten of them are right. They find about four in five of the wrong records if
