@@ -102,44 +102,50 @@ the file to any report. A stage that the file leaves out keeps its default.
 
 ## What's proved, and what's tested
 
-Proved, for any records and ranges, of the histories that the reports are printed from:
+The program reads your files, works out each sow's history, and prints reports from that. These
+rules are proved of the middle step, for any records and ranges:
 
-- **Decisions.** A decision is only ever on the line of a record that says just what it names, and
-  is unmatched only if there's none. A record on a line that you didn't accept or void is read as
-  written. Only an accept changes a record, and only to its tag, in its column. Nothing is suggested
-  for an accepted record, and no tag that was rejected for it. The program only reads files.
-- **No record is lost.** Once the decisions are applied, each record up to the report's day is under
-  its tag, once. There it's a sow's entry or removal, or is in one of her cycles, or is reported as
-  set aside.
+- **Decisions.** A decision is only ever matched to a record that says just what it names, and is
+  unmatched only if there's none. A record that you didn't accept or void is read as written. An
+  accept changes only the tag in the column that you named, to the tag that you gave. Nothing is
+  suggested for an accepted record, and a tag that you rejected for a record isn't suggested for it.
+- **No record is lost once it has been read.** After your decisions, each record up to the report's
+  day is under its tag, once. There it's a sow's entry or removal, or is in one of her cycles, or is
+  reported as set aside.
 - **Births.** A birth is linked only to a mating of the same animal, within the allowed pregnancy
   length, and no mating has two births. A birth goes without a mating only if none of hers fits
   since her previous birth. A birth record is left out of her cycles only if another is less than a
-  pregnancy away, or if the tag's last animal had been removed, and no other had yet entered.
+  pregnancy away, or if it falls after a removal and before the tag's next entry.
 - **Piglets.** Every birth has a litter. In each litter, piglets born alive plus those received
   equal those weaned, moved, dead or still nursing, or there's a problem that gives the difference.
-  If the birth wasn't recorded, that's the fewest that can be missing, however many she bore.
+  Until the litter has ended, any that are missing count as still nursing. If the birth wasn't
+  recorded, the problem gives the fewest that can be missing, and there's none for too many.
   A transfer's row is read as two matching records, one for each sow.
-- **Days.** A sow's pregnant, nursing and idle days add up to her days in the herd, from her entry,
-  if she has one, to the day on which she's found to have left, or else to the report's day.
-- **Overdue.** A sow in the herd is listed for her first mating, a check, a birth, a weaning, or a
-  mating after a litter or a loss, exactly when the farm's last day for it has passed. That's counted
-  from her entry, or from the last litter or mating in her history. Nobody else is listed, and no
-  stray is. A sow that has an entry, or more than one record, is never left off as a stray.
+- **Days.** A sow's pregnant, nursing and idle days add up to her days in the herd. Those run from
+  her entry, if she has one, until she left, or else until the report's day.
+- **Overdue.** A sow in the herd is listed exactly when the farm's last day for her next step has
+  passed, unless she's a stray. That step is a mating, a check, a birth or a weaning, and follows
+  from her entry, or from the last litter or mating in her history. Nobody else is listed. A sow
+  that has an entry, or more than one record, is never taken for a stray.
 
-The proofs stop there, and say nothing of a run that crashes. These are only tested:
+It's also proved that the program never writes to your files. The proofs say nothing of a run that
+crashes. These are only tested:
 
-- Reading the files and printing the reports, and that the order of the rows doesn't matter.
-- That each accept and void takes effect, which of several identical records it takes, and when a
-  file of decisions is refused. So that the reports equal those of records edited by hand is only
-  tested, on drawn records and on a large herd. So is the file that `decisions` prints.
-- That `idle` leaves out just the strays, and the number of them in the two headings.
-- Which entries and removals stand, and so whether a sow has left. A tag with no entry, whose
+- Reading the files, including that no row is skipped, and printing the reports and their totals.
+  That the order of the rows doesn't matter.
+- That each accept and void takes effect, so that the reports equal those of records edited by hand.
+  Which of several identical records it takes, when a file of decisions is refused, and the file
+  that `decisions` prints.
+- That `idle` leaves out just the strays, and the number in `Not counted`.
+- Which entries and removals are believed, and so whether a sow has left. A tag with no entry, whose
   records were all set aside, has no next step and is never overdue.
 - Which mating wins when several fit. Which litter or mating any other record belongs to, whether
-  it's set aside, and that it isn't in two places. So that both halves of a transfer reach the right
-  litters is only tested.
-- Failed matings, unrecorded events and when a litter has ended, which decide what a sow is waiting
-  for. The cause of each idle day, and the first day of a sow that has no entry.
+  it's set aside, and that it isn't in two places. That both halves of a transfer reach the right
+  litters.
+- Finding failed matings, unrecorded events and the end of a litter. These decide a sow's next step,
+  and when missing piglets are flagged.
+- Whether a day counts as pregnant, nursing or idle, and so how many are idle, and for what cause.
+  The first day of a sow that has no entry.
 
 The tests compare the printed litters, differences, idle days and overdue list with the true story
 of a made-up farm (src/barn.tests), on days along the way. It has its own ranges, several matings in
