@@ -95,3 +95,119 @@ README.md or NOTES.md names each of these, but they could hurt.
   any column that the manager has added.
 - **A stand-in tag slows `problems`.** With 11,600 of 232,000 records under one, it took 40 seconds,
   and under one second without.
+
+## 2027-01-07, second review
+
+Five more bugs were found, and each was seen in the built program, with the default ranges. The code
+hasn't changed since the review above, so its four are still open.
+
+What was tried:
+- Stories in which two rules meet: what a set-aside record or an estimated date does to later
+  records, checks that disagree, nurse sows, sows bought pregnant, and `--from`.
+- A made-up farm of 5,000 sows and 240,000 correct records, which gave no problems. Then the same
+  with its first 500 days cut off, with all the matings, pregnant checks, births, deaths or weanings
+  left out, with a nursing range that doesn't fit, and with every row twice. None crashed.
+- One record taken from each of 5,000 sows. Of the 1,643 spans that were then given for unrecorded
+  events, all but one held the true date.
+- Notes of several lines, invisible characters in tags, a file with no rows, decisions that outlive
+  a change to the records, and time zones.
+
+### Bugs, worst first
+
+**1. A recorded weaning is set aside, and its whole litter is called missing.** Run `litters` and
+`problems`, `--on 2026-06-05`:
+
+    date,sow,event,piglets
+    2026-01-01,1,mating
+    2026-04-26,1,birth,10
+    2026-05-29,1,mating
+    2026-06-01,1,weaning,10
+
+- Right: 10 born and 10 weaned, with flags for the 36 days and for the mating while nursing
+  (NOTES.md, Matings and births). The weaning counts if it's a day sooner, or without that mating.
+- Seen: 0 weaned, "weaning not recorded" and "10 piglets unaccounted for". A weaning on 23 May is
+  made up, and the real one is set aside because "she had no litter then".
+- Another sow's check does it too. Put `2026-05-06,1,check-pregnant` in place of the second mating.
+  The check is set aside, but so is the weaning, again for "no litter". Meanwhile `litters` shows 10
+  nursing, and she's overdue for a weaning.
+
+**2. Two checks that disagree on one day make her not pregnant, with no flag.** Here sow 12's open
+check is under 11. Run `overdue` and `problems`, `--on 2026-09-01`:
+
+    date,sow,event
+    2026-06-20,11,entry
+    2026-06-20,12,entry
+    2026-07-01,11,mating
+    2026-07-01,12,mating
+    2026-07-29,11,check-open
+    2026-07-29,11,check-pregnant
+
+- Right: 11 stays pregnant, or at least the clash is flagged. NOTES.md says that a pregnant check
+  overrules an open one if there wasn't time for a new pregnancy between them. Sows that were mated
+  together are checked together, so this is how such a mix-up would often look, and 12 lacks a check.
+- Seen: "There are no problems", and no suggestion. The pregnant sow is listed as 10 days late for a
+  mating, "found not pregnant". She isn't listed if the pregnant check is a day later.
+
+**3. An estimated mating date turns one pregnancy into two.** Run `history --on 2026-06-01`:
+
+    date,sow,event
+    2025-11-02,1,entry
+    2026-01-22,1,check-pregnant
+    2026-04-25,1,abortion
+
+- Right: one unrecorded mating, which ended in the abortion. Any day from 26 December to 1 January
+  fits both records within the ranges. That's the answer if the abortion is a day sooner.
+- Seen: the mating is put on 25 December, and so `problems` reports an "unrecorded loss of a checked
+  pregnancy" and a second mating, on 28 March. No record calls for either.
+- With a pregnant check in place of the abortion, she's also missing from `overdue`, though her birth
+  was due by 1 May at the latest.
+
+**4. A sow that was bought pregnant loses her entry, if an earlier mating failed.** Run `problems` and
+`idle`, `--on 2026-05-10`:
+
+    date,sow,event
+    2026-01-01,1,mating
+    2026-01-22,1,mating
+    2026-02-20,1,check-pregnant
+    2026-05-05,1,entry
+
+- Right: no problems, and 5 days in the herd, none idle. She arrived 103 days pregnant, and NOTES.md
+  allows such a sow "matings and checks before her entry". The entry stands if it's on 1 May.
+- Seen: the entry is set aside, as "she was already in the herd". She has 129 days, 21 of them idle.
+
+**5. A note of several lines can get a short file refused.** Run any report:
+
+    date;sow;event;note
+    2026-01-01;1;entry;"Vaccines:
+    parvo, 1 Dec
+    ery, 8 Dec
+    flu, 15 Dec"
+
+- Right: read it. NOTES.md allows semicolons, and a quoted cell of several lines.
+- Seen: exit 2, "the header has no column 'date'". A comma file with semicolons in the note fails
+  too. This is minor, since it was only seen where the note had more lines than the file had rows.
+
+### For the owner to decide
+
+These follow from README.md or NOTES.md, or look deliberate, but they could hurt.
+
+- **`problems --from` hides new problems whose estimated date is old.** A gilt entered on 2025-12-01,
+  and gave birth on 2026-04-26 with no mating. April's report says "There are no problems", since the
+  flag is dated in January. A manager who reads each month's problems never sees it.
+- **A void outlives its duplicate.** If a row that was entered twice is voided, and a worker later
+  deletes one copy, the void takes the real one. A mated gilt is then listed as late for a mating.
+  `problems` lists the void, but nothing says that it now takes the last copy.
+- **A decision that's a comma short is ignored without a word.** In `2026-01-05,7,mating,,,,,void`,
+  the word lands in `tag`. It isn't counted as unmatched, and `decisions` drops the row.
+- **An open check that's overruled isn't flagged.** If the pregnant check a week later was another
+  sow's, the empty sow drops off `overdue`, and there are "no problems".
+- **In the first weeks, a piglet record under a gilt's tag gives her a litter, with no flag.** With
+  an entry on 2026-01-01 and a death on 01-11, `problems` is empty. Her real mating on 01-21 and her
+  check on 02-18 are then set aside as "still nursing", and she's overdue for a weaning.
+- **A pregnant check may not end a litter that was lost with no record.** With a birth on 2026-01-01,
+  a mating on 01-13 and a pregnant check on 02-07, both are set aside. On 20 May she's 104 days late
+  for a weaning, and not listed for the birth.
+- **One heat under a culled sow's tag brings her back.** Its two matings set aside her removal of 81
+  days before, which `problems` shows. Six months on she's overdue, with 273 idle days instead of 9.
+- **A file that holds every row twice slows `problems`.** It took 23 seconds on 241,000 such rows,
+  and under one on as many correct ones.
