@@ -685,6 +685,41 @@ test "the other reports still have the tags with a single record" with scenarios
   })
 }
 
+test "a sow with one record is overdue like any other, until problems flags her tag"
+    with scenarios {
+  with_tool(() => {
+    write_file("x", "date,sow,event\n2026-01-01,11,mating")
+    expect run_command("overdue x --on 2026-03-12").stdout.contains("\n11   pregnancy check ")
+    expect run_command("idle x --on 2026-03-12").stdout.contains(" 70  100.0%\n")
+
+    write_file(
+      "x",
+      """
+        date,sow,event,piglets
+        2026-01-01,11,mating,
+        2026-01-20,22,birth,10
+        2026-01-10,33,removal,
+        2026-02-01,44,entry,
+        """,
+    )
+    expect run_command("overdue x --on 2026-05-01") == printed_lines("""
+      Overdue, as of 2026-05-01, by the default ranges
+
+      Sow  Overdue for      Days late  Due by      Since
+      11   pregnancy check         85  2026-02-05  mated 2026-01-01
+      22   weaning                 66  2026-02-24  litter began 2026-01-20
+      44   mating                  29  2026-04-02  entered 2026-02-01
+      """)
+    expect run_command("overdue x --on 2026-05-02") == printed_lines("""
+      Overdue, as of 2026-05-02, by the default ranges
+      Not counted: 2 tags with a single record
+
+      Sow  Overdue for  Days late  Due by      Since
+      44   mating              30  2026-04-02  entered 2026-02-01
+      """)
+  })
+}
+
 // The rest of the tests draw records that needn't make any sense, under three similar tags.
 table Tag | text: Str {
   first   | "12"
