@@ -6,6 +6,8 @@ import server/scenarios {
 import unicode
 import ./barn as made_up { Row, line_of }
 import ./helpers { AnyRanges, Step }
+import ./idle
+import ./overdue
 import ./records { date_text }
 
 const barn: [u8] = embed "../example/barn.csv"
@@ -890,6 +892,47 @@ test "the tags that one row names, if it isn't an entry, are counted and never o
         == if strays.is_empty() { "" } else { counted }
       expect not strays.any(tag => report.contains("\n{tag.text} "))
     }
+  })
+}
+
+// The jumble's tags get one record each, so that they're at the edge of being strays.
+test "overdue and idle leave out, and count, just the tags that problems flags for a single record" (
+  drawn: Jumble,
+) with scenarios {
+  with_tool(() => {
+    steps = Tag.all.filter_map(tag => drawn.steps.first_where(((each, _)) => each == tag))
+    jumble = Jumble { ..drawn, steps }
+    rows = jumble.rows()
+    problems = jumble.report("problems", rows).lines().map(line => "{line}")
+    flagged = Tag.all.filter(tag => problems.any(line => {
+      line.starts_with("{tag.text} ") and line.contains("is the only record under this tag")
+    }))
+
+    counted = "Not counted: {flagged.size.with_noun("tag", "tags")} with a single record"
+    for command in ["overdue", "idle"] {
+      expect jumble.report(command, rows)
+          .lines()
+          .filter(line => line.starts_with("Not counted"))
+          .join("\n")
+        == if flagged.is_empty() { "" } else { counted }
+    }
+
+    herd = Herd(records.parse(made_up.to_csv(rows)), jumble.chosen.ranges(), jumble.report_day())
+    late = jumble.report("overdue", rows)
+    var days = 0
+    for sow in herd.sows {
+      is_counted = not flagged.any(tag => tag.text == sow.tag)
+      [animal] = sow.history.animals else panic("no tag is used twice")
+      is_late = overdue.find(animal, herd.farm) is not none
+      expect late.contains("\n{sow.tag} ") == (is_counted and is_late)
+      if is_counted {
+        days += idle.spells(animal, herd.farm, none).sum(spell => spell.days)
+      }
+    }
+
+    expect jumble.report("idle", rows).ends_with(
+      if days == 0 { "There are no days to count.\n" } else { " {days.with_commas()}  100.0%\n" }
+    )
   })
 }
 

@@ -133,6 +133,16 @@ pub fn of_herd(herd: Herd) -> List<Late> {
     }
   }
 
+  // Nobody is left off without a word: if a late sow isn't listed, her tag is flagged.
+  claim every sow in herd.sows {
+    every animal in sow.history.animals {
+      if find(animal, herd.farm) is some(step) {
+        result.has(Late { tag: sow.tag, step })
+          or any finding in sow.history.findings { finding.problem is :lone_record(_) }
+      }
+    }
+  }
+
   // Exactly the strays are left off.
   claim every sow in herd.sows {
     every animal in sow.history.animals {
