@@ -1,15 +1,7 @@
 # Notes
 
 ## Open questions about the spec
-- **Should a tag whose single record is an entry be left out of `overdue` and `idle` too?** The
-  ticket on stray tags says to leave out every tag with a single record. But an entry is all that a
-  new gilt has until she's mated, so no gilt with just her entry would be listed for a late first
-  mating, or have her idle days counted. That breaks rules 6 and 7, which the ticket doesn't name.
-  So for now such a tag stays in both reports, and isn't in `Not counted`. The cost is that an entry
-  under a miswritten tag stays too, until it's corrected or voided.
-- **Should strays be left out in a farm's first months of records?** A sow that was there before the
-  records began has no entry, and until her second record nothing tells her from a stray. For now
-  she's left out and counted, as the ticket says, though `problems` doesn't yet flag single records.
+None.
 
 ## Rules that must always hold
 1. A birth is linked only to a mating of that sow within the allowed pregnancy length, and no
@@ -28,7 +20,8 @@
    else.
 10. No tag is left out of a report without being counted in its heading.
 11. Only strays are left out of `overdue` and `idle`, and that changes no other tag's row or days.
-    A stray is a tag with a single record that isn't an entry. It isn't taken for a sow in the herd.
+    A stray is a tag that `problems`, without `--from`, flags for having only one record. So every
+    tag that's left out is flagged. A stray isn't taken for a sow in the herd.
 
 ## Other rules
 Reading

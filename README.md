@@ -18,15 +18,15 @@ suggests which records may be under the wrong ear tag.
 A report is as of today, unless `--on` gives another day. `litters`, `idle` and `problems` take
 `--from`. A date marked `~` is an estimate for an event that nobody recorded.
 
-`overdue` and `idle` leave out strays, which are tags with a single record, since those are usually
-miswritten numbers. The heading says how many there are:
+`overdue` and `idle` leave out strays, which are the tags that `problems` flags for having only one
+record, since those are usually miswritten numbers. The heading says how many there are:
 
     Not counted: 2 tags with a single record
 
 A tag's records are counted up to the report's day and after your decisions, and a transfer counts
 for both its tags. A tag that has just an `entry` isn't a stray, since that's all that a gilt has
-until she's mated. The other reports still have the strays, and `history` shows every one. When you
-first keep records, a sow with no entry is taken for a stray until her second record.
+until she's mated. Nor is any tag until your records go back more than the longest pregnancy, or
+one with just a removal from that first stretch. The other reports still have the strays.
 
 `problems` ends with its suggestions:
 
@@ -126,7 +126,8 @@ rules are proved of the middle step, for any records and ranges:
 - **Overdue.** A sow in the herd is listed exactly when the farm's last day for her next step has
   passed, unless she's a stray. That step is a mating, a check, a birth or a weaning, and follows
   from her entry, or from the last litter or mating in her history. Nobody else is listed. A sow
-  that has an entry, or more than one record, is never taken for a stray.
+  that has an entry, or more than one record, is never taken for a stray, and every stray's tag is
+  flagged as having only one record.
 
 It's also proved that the program never writes to your files. The proofs say nothing of a run that
 crashes. These are only tested:
@@ -136,7 +137,8 @@ crashes. These are only tested:
 - That each accept and void takes effect, so that the reports equal those of records edited by hand.
   Which of several identical records it takes, when a file of decisions is refused, and the file
   that `decisions` prints.
-- That `idle` leaves out just the strays, and the number in `Not counted`.
+- That `idle` leaves out just the strays, that no other tag is flagged as one, and the number in
+  `Not counted`.
 - Which entries and removals are believed, and so whether a sow has left. A tag with no entry, whose
   records were all set aside, has no next step and is never overdue.
 - Which mating wins when several fit. Which litter or mating any other record belongs to, whether

@@ -175,9 +175,9 @@ fn predates_records(finding: Finding, farm: Farm) -> Bool {
   finding.problem is :unrecorded(:mating | :birth, when) and when.earliest < farm.first_day
 }
 
-// A tag with a single record is often a slip of the pen. While the records are young, every tag
-// has one, and a sow that left in those days never gets another.
-fn lone_record(events: [Event], farm: Farm) -> Finding? {
+// A tag with a single record is often a slip of the pen, unless that's a gilt's entry. While the
+// records are young, every tag has one, and a sow that left in those days never gets another.
+pub fn lone_record(events: [Event], farm: Farm) -> Finding? {
   [event] = events else return none
   last_day = if event.kind is :removal { event.day } else { farm.today }
   if event.kind is :entry or last_day - farm.first_day <= farm.ranges.pregnancy.max { return none }
@@ -254,12 +254,17 @@ spec fn is_hers(event: Event, animal: Animal) -> Bool {
     or any cycle in animal.cycles { is_in_cycle(event, cycle) }
 }
 
+pub spec fn flags_lone_record(history: History, events: [Event], farm: Farm) -> Bool {
+  if lone_record(events, farm) is some(finding) { history.findings.has(finding) } else { true }
+}
+
 // `events` are one tag's, and none is after `farm.today`.
 pub fn assemble(events: [Event], farm: Farm) -> History {
   proved require records.is_in_order(events)
   claim is_sound(result, events, farm.ranges)
   claim shares_no_mating(result)
   claim drops_nothing(result, events)
+  claim flags_lone_record(result, events, farm)
 
   var found = List<Finding>(), animals = List<Animal>()
   all_lives = lives.split(events, farm.ranges, edit found)

@@ -21,6 +21,7 @@ pub type Herd {
   claim every sow in @sows { cycles.is_sound(sow.history, sow.events, @farm.ranges) }
   claim every sow in @sows { cycles.drops_nothing(sow.history, sow.events) }
   claim every sow in @sows { cycles.shares_no_mating(sow.history) }
+  claim every sow in @sows { cycles.flags_lone_record(sow.history, sow.events, @farm) }
 
 spec fn is_as_written(sow: Sow, all: [Record]) -> Bool {
   every event in sow.events {
@@ -43,18 +44,24 @@ fn Sow.new(tag: Str, hers: [Record], farm: Farm) -> Sow {
   claim cycles.is_sound(result.history, result.events, farm.ranges)
     and cycles.shares_no_mating(result.history)
   claim cycles.drops_nothing(result.history, result.events)
+  claim cycles.flags_lone_record(result.history, result.events, farm)
 
   var events = hers.map(record => record.event)
   records.sort_events(edit events)
   Sow { tag, events, history: cycles.assemble(events, farm) }
 }
 
-// A tag with a single record is taken for a miswritten number that no sow wears. But an entry is
-// all that a gilt has until she's mated, and she mustn't be forgotten.
-pub fn Sow.is_stray(self) -> Bool {
-  claim result == (@events.size == 1 and not @events.any(event => event.kind is :entry))
+// A tag that's flagged for having a single record is taken for a miswritten number that no sow
+// wears.
+pub fn Sow.is_stray(self, farm: Farm) -> Bool {
+  claim result
+    == (@events is [only] and match only.kind {
+      :entry => false
+      :removal => only.day > farm.first_day + farm.ranges.pregnancy.max
+      else => farm.today > farm.first_day + farm.ranges.pregnancy.max
+    })
 
-  @events is [only] and only.kind is not :entry
+  cycles.lone_record(@events, farm) is not none
 }
 
 pub fn Herd.new(
@@ -105,7 +112,7 @@ pub fn Herd.new(
   Herd { farm, sows, later: all.filter(record => record.event.day > today), decisions: decided }
 }
 
-pub fn Herd.stray_count(self) -> Int { @sows.count(sow => sow.is_stray()) }
+pub fn Herd.stray_count(self) -> Int { @sows.count(sow => sow.is_stray(@farm)) }
 
 pub fn Herd.find(self, written: Str) -> read Sow? {
   tag = records.normal_tag(written)

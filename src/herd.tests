@@ -209,8 +209,10 @@ test "the idle report has the true days of any period" (draw: Draw, pick: u16, f
 
 // Adds tags that no sow wears, with one record each, and returns how many. Some transfers are
 // written as one to a stray and one from another, which leaves each real sow's story as it was.
+// The first makes the records old enough for a single one to be doubted.
 fn add_strays(edit barn: Barn) -> Int {
-  var count = 0
+  barn.rows.push(Row { day: -barn.ranges.pregnancy.max - 1, sow: "first", kind: :mating })
+  var count = 1
   for at in 0..barn.rows.size {
     if barn.rows[at].kind is :moved_out and barn.roll(1, 2) == 1 {
       barn.rows.push(Row { ..barn.rows[at], sow: "giver{at}" })

@@ -596,8 +596,15 @@ test "a transfer is a record of the tag that it's to" with scenarios {
   })
 }
 
-// The tag 9 would have had no row and no days, even if it were counted.
-const unmated_gilt = "date,sow,event\n2026-01-05,703,entry\n2026-01-05,9,removal"
+// The tag 9 would have had no row and no days, even if it were counted. Sow 8 only makes the
+// records old enough to have strays.
+const unmated_gilt = """
+  date,sow,event
+  2025-01-05,8,entry
+  2025-01-05,8,removal
+  2026-01-05,703,entry
+  2026-01-05,9,removal
+  """
 
 test "a gilt that has only her entry is still overdue for her first mating" with scenarios {
   with_tool(() => {
@@ -874,7 +881,7 @@ test "an event's date that's printed without ~ is the date of one of her records
   })
 }
 
-test "the tags that one row names, if it isn't an entry, are counted and never overdue" (
+test "once the records are old enough, the tags that one row names are counted and never overdue" (
   jumble: Jumble,
 ) with scenarios {
   with_tool(() => {
@@ -882,7 +889,10 @@ test "the tags that one row names, if it isn't an entry, are counted and never o
     so_far = rows.filter(row => row.day <= jumble.report_day())
     strays = Tag.all.filter(tag => {
       hers = so_far.filter(row => row.sow == tag.text or row.to == tag.text)
-      hers.size == 1 and hers[0].kind is not :entry
+      [only] = hers else return false
+      day = if only.kind is :removal { only.day } else { jumble.report_day() }
+      only.kind is not :entry
+        and rows.any(row => day - row.day > jumble.chosen.ranges().pregnancy.max)
     })
 
     counted = "Not counted: {strays.size.with_noun("tag", "tags")} with a single record"

@@ -146,7 +146,7 @@ pub fn of_herd(herd: Herd) -> List<Late> {
   // Exactly the strays are left off.
   claim every sow in herd.sows {
     every animal in sow.history.animals {
-      if not sow.is_stray() and find(animal, herd.farm) is some(step) {
+      if not sow.is_stray(herd.farm) and find(animal, herd.farm) is some(step) {
         result.has(Late { tag: sow.tag, step })
       }
     }
@@ -155,14 +155,14 @@ pub fn of_herd(herd: Herd) -> List<Late> {
   claim every late in result {
     any sow in herd.sows {
       sow.tag == late.tag
-        and not sow.is_stray()
+        and not sow.is_stray(herd.farm)
         and any animal in sow.history.animals { find(animal, herd.farm) == late.step }
     }
   }
 
   var all = List<Late>()
   for sow in herd.sows {
-    if sow.is_stray() { continue }
+    if sow.is_stray(herd.farm) { continue }
     for animal in sow.history.animals {
       if find(animal, herd.farm) is some(step) { all.push(Late { tag: sow.tag, step }) }
     }

@@ -152,7 +152,7 @@ fn days_row(words: Str, days: Int, total: Int) -> List<Text> {
 pub fn of_idle_days(herd: Herd, from: Day?) -> Text {
   var all = List<idle.Spell>(), sows = List<Int>.filled(Activity.all.size, 0)
   for sow in herd.sows {
-    if sow.is_stray() { continue }
+    if sow.is_stray(herd.farm) { continue }
     for animal in sow.history.animals {
       hers = idle.spells(animal, herd.farm, from)
       for cause in idle.by_cause(hers) { sows[Int(cause.activity)] += 1 }
