@@ -111,6 +111,22 @@ test "a row that ditto marks have made into a note isn't lost without a word" wi
   })
 }
 
+test "ditto marks are noticed whatever else the two rows hold" with scenarios {
+  with_tool(() => {
+    weighed = "date;sow;weight;event;note\n2026-03-02;1;141,5;entry;bought"
+    named = "date,who,sow,event,note\n2026-03-02,Ann,1,entry,bought"
+    for rows in [
+      "{weighed}\n2026-03-02;2;138,5;entry;\"\n2026-03-02;3;150,5;entry;\"\n",
+      "{weighed}\n2026-03-02;2;138.5;entry;\"\n2026-3-2;3;150.5;entry;\"\n",
+      "{named}\n2026-03-02,\"Ann, Bob\",2,entry,\"\n2026-03-02,Ann,3,entry,\"\n",
+    ] {
+      write_file("x", rows)
+      expect run_command("overdue x --on 2026-10-01")
+        == refused("sowcycles: x:3: {sheet.runs_on}\n")
+    }
+  })
+}
+
 test "--from leaves out earlier litters and problems" with scenarios {
   with_tool(() => {
     expect run_command("litters barn.csv --on 2026-10-01 --from 2026-09-10").stdout.lines().size
