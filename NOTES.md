@@ -27,7 +27,8 @@ None.
 Reading
 - Tags ignore the case of A to Z, but not leading zeros. Unknown columns, and cells that an event
   doesn't use, are ignored. Commas, semicolons, tabs or bars may separate the cells.
-- A quoted cell may have several lines, but the file is refused if one of them reads as another row.
+- The rule on quoted cells of several lines holds for headers and decisions too. In a file of ranges,
+  a line looks like a row if it has a stage, or else both its numbers.
 - Counts of piglets and days in a range go up to 65,535.
 - A late record's date is the day on which the event happened. Dates are never shifted to fit.
 - Records dated after the report's day are left out, and the report's heading counts them.
@@ -51,7 +52,7 @@ Decisions
 - The heading counts the whole file. `problems` and `history` list decisions by date and then in the
   order of the decisions file, even those after the report's day. A matched reject isn't listed.
 - `decisions` prints each decided row's cells as they were typed, under its own ten columns, and
-  drops any other column. It joins a note's lines only if one would be read back as another row.
+  drops any other column. It joins a note's lines only if they would be refused when read back.
 
 Animals
 - An entry after a removal, or more than a pregnancy after the tag's last record, is a new animal.

@@ -58,6 +58,15 @@ The records are a CSV file in UTF-8, with a header, and rows in any order. Each 
 | `weaning` | the rest of the litter was weaned | `piglets` |
 | `removal` | she was sold or culled, or died | |
 
+A note in quote marks may have several lines. But two stray quote marks also make one cell of all
+that's between them, and would hide a row. So the file is refused if:
+
+- each of the two marks stands alone in its cell, as a ditto does, or
+- a second line looks like a row. It does if it has cells for `date`, `sow` and `event`, and either
+  the event is one of those above, or the date is right and the tag has a digit and no space.
+
+Anything else is read as a note. If a real note is refused, reword it or put it on one line.
+
 ## Your decisions
 
 `decisions` prints the suggestions as a CSV file. Fill in its column `decision`, and pass it to any

@@ -68,14 +68,9 @@ pub fn parse(text: Str) -> (List<Decision>, List<BadLine>) {
     text,
     ["date", "sow", "event", "decision"],
     ["piglets", "to", "boar", "column", "tag", "note"],
-    records.is_record,
+    records.looks_like_record,
     row => {
-      if not row.cell("decision").is_empty() {
-        decided.push(read_decision(row))
-      } else if row.rows_within(records.is_record) > 0 and not records.is_record(row) {
-        // Ignoring this row would lose the one inside it.
-        fail BadRow { reason: sheet.runs_on }
-      }
+      if not row.cell("decision").is_empty() { decided.push(read_decision(row)) }
     },
     known_separator(text),
   ) catch e {
@@ -104,4 +99,4 @@ pub fn proposal(record: Record, tag: Str, note: Str) -> List<Text> {
 }
 
 // Writes a file that `parse` reads.
-pub fn to_csv(rows: [List<Text>]) -> Text { sheet.to_csv(columns, rows, records.is_record) }
+pub fn to_csv(rows: [List<Text>]) -> Text { sheet.to_csv(columns, rows, records.looks_like_record) }

@@ -108,6 +108,10 @@ test "a row that ditto marks have made into a note isn't lost without a word" wi
     expect run_command("history x") == refused("sowcycles: x:2: {reason}\n")
     write_file("x", "stage,min,max,meaning\nheat,0,2,\"\npregnancy,112,118,\"\n")
     expect run_command("ranges --ranges x") == refused("sowcycles: x:2: {reason}\n")
+    for slip in ["pregnacy,112,118", "pregnancy,112d,118"] {
+      write_file("x", "stage,min,max,meaning\nheat,0,2,\"as usual\n{slip},Ann's\"\n")
+      expect run_command("ranges --ranges x") == refused("sowcycles: x:2: {reason}\n")
+    }
   })
 }
 
@@ -118,6 +122,7 @@ test "ditto marks are noticed whatever else the two rows hold" with scenarios {
     for rows in [
       "{weighed}\n2026-03-02;2;138,5;entry;\"\n2026-03-02;3;150,5;entry;\"\n",
       "{weighed}\n2026-03-02;2;138.5;entry;\"\n2026-3-2;3;150.5;entry;\"\n",
+      "{weighed}\n2026-03-02;2;138.5;entry;\"\n2026-03-02,3,150.5,entry,\"\n",
       "{named}\n2026-03-02,\"Ann, Bob\",2,entry,\"\n2026-03-02,Ann,3,entry,\"\n",
     ] {
       write_file("x", rows)

@@ -53,15 +53,19 @@ fn read_stage(row: Row) -> Stage {
   }
 }
 
-fn is_range(row: Row) -> Bool {
-  _ = (read_stage(row), row.number("min")) catch _ { return false }
-  true
+// A range with a slip still has its stage, or else both its numbers.
+fn looks_like_range(row: Row) -> Bool {
+  _ = read_stage(row) catch _ {
+    return ["min", "max"].all(column => row.cell(column).to_int() is not none)
+  }
+
+  row.reaches("min")
 }
 
 // A stage that the file leaves out keeps its default.
 pub fn parse(text: Str) -> Ranges {
   var ranges = Ranges {}, seen = List<Stage>()
-  sheet.each_row(text, ["stage", "min", "max"], [], is_range, row => {
+  sheet.each_row(text, ["stage", "min", "max"], [], looks_like_range, row => {
     stage = read_stage(row)
     if seen.has(stage) { fail BadRow { reason: "{stage.word} is given twice" } }
     seen.push(stage)

@@ -86,8 +86,15 @@ fn read_kind(row: Row) -> Kind {
   }
 }
 
-pub fn is_record(row: Row) -> Bool {
-  _ = (read_day(row), read_kind(row)) catch _ { return false }
+// A record with a slip still has its event, or else its date and its tag.
+pub fn looks_like_record(row: Row) -> Bool {
+  if not ["date", "sow", "event"].all(column => row.reaches(column)) { return false }
+  _ = read_kind(row) catch _ {
+    sow = row.cell("sow")
+    is_tag = sow.bytes.any(byte => byte.is_digit()) and not sow.has(' ')
+    return is_tag and time.Date.parse(row.cell("date")) is not none
+  }
+
   true
 }
 
@@ -138,7 +145,7 @@ pub fn parse(text: Str) -> List<Record> {
     text,
     ["date", "sow", "event"],
     ["piglets", "to", "boar"],
-    is_record,
+    looks_like_record,
     row => read_row(row, edit records),
   )
 

@@ -18,6 +18,11 @@ pub fn Row.cell(self, column: Str) -> Str {
   unicode.trim(@cells.get(at) else return "")
 }
 
+// Whether the row has a cell in this column, even a blank one.
+pub fn Row.reaches(self, column: Str) -> Bool {
+  @names.first_items(@cells.size).any(name => name == column)
+}
+
 pub fn Row.required(self, column: Str) -> Str {
   text = @cell(column)
   if text.is_empty() { fail BadRow { reason: "the column '{column}' is blank" } }
@@ -51,31 +56,60 @@ fn header_fault(names: [Text], required: [Str], optional: [Str]) -> Text? {
 }
 
 const separators = ascii_set(",;\t|")
+const padding = ascii_set(" \r")
 
 pub const runs_on = "a quoted cell runs on over another row, so look for a stray quote mark"
 
-// Two stray quote marks, such as dittos in the notes, make one cell of all that's between them. So
-// if a cell has several lines, this counts the row's lines that read as rows by themselves.
-pub fn Row.rows_within(self, is_row: fn(Row) -> Bool) -> Int {
-  if not @cells.any(cell => cell.has('\n')) { return 0 }
-  joined = @cells.join(",")
-  joined.lines().count(text => {
-    cells = text.split_in(separators).map(cell => "{cell}")
-    is_row(Row { line: @line, names: @names, cells })
+// A ditto mark has a cell to itself, so the text between two of them has a separator at one end,
+// and a separator or a line break at the other. One of the two rows may have the wrong separator.
+fn is_between_dittos(cell: Str, separator: csv.Separator) -> Bool {
+  [first, .., last] = cell.trim_chars(padding).bytes else return false
+  cell.has('\n') and [(first, last), (last, first)].any(((one, other)) => {
+    separators.has(one) and (other == separator or other == '\n')
   })
 }
 
+// Returns the cells that each of the row's lines would have, if no quote mark joined it to the
+// next.
+fn Row.cells_by_line(self, separator: csv.Separator) -> List<List<Text>> {
+  var lines = List<List<Text>>(), line = List<Text>()
+  for cell in @cells {
+    if not cell.has('\n') {
+      line.push(cell)
+      continue
+    }
+
+    for at, text in cell.split('\n').list() {
+      if at > 0 { lines.push(replace(edit line, [])) }
+      line += text.split(separator).map(part => "{part}")
+    }
+  }
+
+  lines + [line]
+}
+
+// Two stray quote marks, such as dittos in the notes, make one cell of all that's between them.
+// Then more of a row's lines look like rows than the one that it is.
+fn Row.hides_a_row(self, separator: csv.Separator, is_row: fn(Row) -> Bool) -> Bool {
+  if not @cells.any(cell => cell.has('\n')) { return false }
+  rows = @cells_by_line(separator).count(cells => is_row(Row { line: @line, names: @names, cells }))
+  own = if is_row(self) { 1 } else { 0 }
+  rows > own or @cells.any(cell => is_between_dittos(cell, separator))
+}
+
 // Passes on each row below the header that isn't blank. Columns may come in any order, and those
-// that aren't named here are ignored. `is_row` tells a row from a line of someone's note.
+// that aren't named here are ignored. `is_row` tells a row, even one with a slip, from a line of
+// someone's note.
 pub fn each_row(
   text: Str,
   required: [Str],
   optional: [Str],
   is_row: fn(Row) -> Bool,
   handle: fn(Row) fails BadRow,
-  separator: csv.Separator? = none,
+  known_separator: csv.Separator? = none,
 ) {
-  var reader = csv.reader(text, separator else csv.guess_separator(text)), bad = List<BadLine>()
+  separator = known_separator else csv.guess_separator(text)
+  var reader = csv.reader(text, separator), bad = List<BadLine>()
   var names = List<Text>()
   loop {
     has_row = reader.next() catch e {
@@ -86,10 +120,12 @@ pub fn each_row(
     if not has_row { break }
     if reader.row.all(cell => cell.is_blank()) { continue }
     line = reader.line
-    if names.is_empty() {
+    is_header = names.is_empty()
+    if is_header {
       names = reader.row.map(name => unicode.trim(name).lower_ascii())
-      reason = header_fault(names, required, optional) else continue
-      fail Unreadable { lines: [BadLine { line, reason }] }
+      if header_fault(names, required, optional) is some(reason) {
+        fail Unreadable { lines: [BadLine { line, reason }] }
+      }
     }
 
     if reader.row.size > names.size and reader.row[names.size..].any(cell => not cell.is_blank()) {
@@ -98,12 +134,11 @@ pub fn each_row(
     }
 
     row = Row { line, names, cells: reader.row }
-    if row.rows_within(is_row) > 1 {
+    if row.hides_a_row(separator, is_row) {
       bad.push(BadLine { line, reason: runs_on })
-      continue
+    } else if not is_header {
+      handle(row) catch e { bad.push(BadLine { line, reason: e.reason }) }
     }
-
-    handle(row) catch e { bad.push(BadLine { line, reason: e.reason }) }
   }
 
   if names.is_empty() and bad.is_empty() {
@@ -120,7 +155,7 @@ pub fn to_csv(names: [Text], rows: [List<Text>], is_row: fn(Row) -> Bool) -> Tex
   writer.write_row(names)
   for at, cells in rows {
     row = Row { line: at + 2, names, cells }
-    if row.rows_within(is_row) > 1 {
+    if row.hides_a_row(',', is_row) {
       writer.write_row(cells.map(cell => cell.lines().join(" ")))
     } else {
       writer.write_row(cells)
