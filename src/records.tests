@@ -169,6 +169,11 @@ test "a real note of several lines is read, wherever it is" (
   expect parse(text).size == rows.size
 }
 
+test "the commas in a long note aren't taken for the separator of a short file" {
+  note = "Vaccines:\nparvo, 1 Dec\nery, 8 Dec\nflu, 15 Dec"
+  expect parse("date;sow;event;note\n2026-01-01;1;entry;\"{note}\"\n").size == 1
+}
+
 test "the events of one day are put in the order of a cycle" {
   expect helpers.events("5 mating; 5 moved_in 9; 5 weaning 10; 4 removal").map(event => event.kind)
     == [:removal, :weaning, :moved_in, :mating]
