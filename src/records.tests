@@ -149,6 +149,9 @@ table Remark | text: Str {
   heading    | "Vaccines:"
   list       | "parvo_ ery_ flu_ worming"
   item       | "parvo_"
+  commas     | "parvo, 1 Dec"
+  semicolons | "left; hind"
+  bars       | "left | hind"
   event      | "weaning"
   dated      | "2026-03-05 mating planned"
   weighed    | "2026-03-05_ 141"
