@@ -1,5 +1,4 @@
 // The file in which the manager accepts or rejects tags, and voids records.
-import csv
 import ./records { Record }
 import ./sheet { BadLine, BadRow, Row }
 
@@ -56,11 +55,6 @@ fn read_decision(row: Row) -> Decision {
   Decision { record, verdict, cells: columns.map(name => "{row.cell(name)}") }
 }
 
-// Notes can mislead the guess at a separator, which mustn't happen to a file that `to_csv` wrote.
-fn known_separator(text: Str) -> csv.Separator? {
-  if text.trim_prefix("\u{feff}").starts_with(columns.join(",")) { ',' } else { none }
-}
-
 // The bad lines are returned, so that they can be listed with those that only the records reveal.
 pub fn parse(text: Str) -> (List<Decision>, List<BadLine>) {
   var decided = List<Decision>()
@@ -72,7 +66,6 @@ pub fn parse(text: Str) -> (List<Decision>, List<BadLine>) {
     row => {
       if not row.cell("decision").is_empty() { decided.push(read_decision(row)) }
     },
-    known_separator(text),
   ) catch e {
     return (decided, e.lines)
   }

@@ -55,7 +55,28 @@ fn header_fault(names: [Text], required: [Str], optional: [Str]) -> Text? {
   none
 }
 
-const separators = ascii_set(",;\t|")
+fn column_names(header: [Text]) -> List<Text> {
+  header.map(name => unicode.trim(name).lower_ascii())
+}
+
+fn has_header(text: Str, separator: csv.Separator, required: [Str]) -> Bool {
+  var reader = csv.reader(text, separator)
+  while (reader.next() catch _ { false }) {
+    if reader.row.all(cell => cell.is_blank()) { continue }
+    return header_fault(column_names(reader.row), required, []) is none
+  }
+
+  false
+}
+
+const separators: [csv.Separator; 4] = [',', ';', '\t', '|']
+
+// The header decides, since notes can mislead a guess. That's only used to say what a header lacks.
+fn find_separator(text: Str, required: [Str]) -> csv.Separator {
+  separators.first_where(separator => has_header(text, separator, required))
+    else csv.guess_separator(text)
+}
+
 const padding = ascii_set(" \r")
 
 pub const runs_on = "a quoted cell runs on over another row, so look for a stray quote mark"
@@ -65,7 +86,7 @@ pub const runs_on = "a quoted cell runs on over another row, so look for a stray
 fn is_between_dittos(cell: Str, separator: csv.Separator) -> Bool {
   [first, .., last] = cell.trim_chars(padding).bytes else return false
   cell.has('\n') and [(first, last), (last, first)].any(((one, other)) => {
-    separators.has(one) and (other == separator or other == '\n')
+    separators.any(each => each == one) and (other == separator or other == '\n')
   })
 }
 
@@ -106,9 +127,8 @@ pub fn each_row(
   optional: [Str],
   is_row: fn(Row) -> Bool,
   handle: fn(Row) fails BadRow,
-  known_separator: csv.Separator? = none,
 ) {
-  separator = known_separator else csv.guess_separator(text)
+  separator = find_separator(text, required)
   var reader = csv.reader(text, separator), bad = List<BadLine>()
   var names = List<Text>()
   loop {
@@ -122,7 +142,7 @@ pub fn each_row(
     line = reader.line
     is_header = names.is_empty()
     if is_header {
-      names = reader.row.map(name => unicode.trim(name).lower_ascii())
+      names = column_names(reader.row)
       if header_fault(names, required, optional) is some(reason) {
         fail Unreadable { lines: [BadLine { line, reason }] }
       }
