@@ -164,6 +164,57 @@ test "piglets that go missing are flagged though the litter's birth wasn't recor
   })
 }
 
+test "a late weaning isn't lost to a mating or a check that came while she was nursing"
+    with scenarios {
+  with_tool(() => {
+    write_file(
+      "x",
+      """
+        date,sow,event,piglets
+        2026-01-01,11,mating,
+        2026-04-26,11,birth,10
+        2026-05-29,11,mating,
+        2026-06-01,11,weaning,10
+        """,
+    )
+    expect run_command("problems x --on 2026-06-05") == printed_lines("""
+      Problems in the records, as of 2026-06-05, by the default ranges
+
+      Sow        Date  Problem
+      11   2026-05-29  'mated' was set aside: she was still nursing (line 4)
+      11   2026-06-01  weaned 36 days after the birth, outside 18 to 35 days (lines 3, 5)
+      """)
+
+    write_file(
+      "x",
+      """
+        date,sow,event,piglets
+        2026-01-01,11,mating,
+        2026-04-26,11,birth,10
+        2026-05-29,11,mating,
+        2026-06-05,11,piglet-death,1
+        2026-06-10,11,weaning,9
+        2026-01-01,22,mating,
+        2026-04-26,22,birth,10
+        2026-05-29,22,mating,
+        2026-06-11,22,weaning,10
+        2026-01-01,33,mating,
+        2026-04-26,33,birth,10
+        2026-05-06,33,check-pregnant,
+        2026-06-15,33,weaning,10
+        """,
+    )
+    expect run_command("litters x --on 2026-06-20") == printed_lines("""
+      Litters, as of 2026-06-20, by the default ranges
+
+      Sow       Began  Born  Received  Weaned  Moved  Dead  Nursing  Notes
+      11   2026-04-26    10         0       9      0     1        0
+      22   2026-04-26    10         0       0      0     0        0  weaning not recorded; ! 10 piglets unaccounted for
+      33   2026-04-26    10         0      10      0     0        0
+      """)
+  })
+}
+
 test "a checked pregnancy that ends with no record is a problem, however late that shows"
     with scenarios {
   with_tool(() => {
