@@ -1,4 +1,6 @@
 import ./helpers { AnyRanges, Step, brief, events, events_of, farm_on }
+import ./ranges { Range }
+import ./records { Kind }
 
 test "two cycles, the first with a failed mating" {
   history = assemble(
@@ -102,5 +104,78 @@ test "whatever shows a pregnancy is put with a mating that could have begun it" 
         expect sign.kind is :abortion and sign.day - lost < ranges.pregnancy_check.min
       }
     }
+  }
+}
+
+table Breeding   | kind: Kind {
+  mating         | :mating
+  check_pregnant | :check_pregnant
+  check_open     | :check_open
+  abortion       | :abortion
+}
+
+table Care | kind: Kind {
+  died     | :piglet_death
+  given    | :moved_out
+  weaned   | :part_weaning
+  received | :moved_in
+}
+
+// A sow bears 9 on day 0. These are her records of the next months, and perhaps her next birth.
+data Nursing { bred: List<(u8, Breeding)>, cared: Cared, next_birth: u8? }
+
+// Each is of one piglet, so she never runs out.
+type Cared = List<(u8, Care)> where it.size <= 8
+
+// Puts all but the next birth before the day `end`.
+fn Nursing.script(self, end: Int) -> Text {
+  var parts: List<Text> = ["0 birth 9"]
+  for (day, breeding) in @bred { parts.push("{day % end} {breeding.kind.name}") }
+  for (day, care) in @cared { parts.push("{day % end} {care.kind.name} 1") }
+  if @next_birth is some(day) { parts.push("{110 + day % 70} birth 9") }
+  parts.join("; ")
+}
+
+fn set_aside_in(history: History) -> List<Event> {
+  history.findings.filter_map(finding => if finding.problem is :set_aside(event, _) {
+    event
+  } else {
+    none
+  })
+}
+
+test "a weaning that's at most a rest late counts with all before it, whatever breeding came first" (
+  nursing: Nursing,
+  early: u8,
+  is_organic: Bool,
+) {
+  ranges = if is_organic {
+    Ranges { nursing: Range { min: 42, max: 56 }, weaning_to_mating: Range { min: 4, max: 14 } }
+  } else {
+    Ranges {}
+  }
+
+  day = ranges.nursing.max + ranges.weaning_to_mating.max - early % 30
+  weaned = 9 + nursing.cared.sum(((_, care)) => if care is :received { 1 } else { -1 })
+  all = events("{nursing.script(day)}; {day} weaning {weaned}")
+  litter = assemble(all, farm_on(200, ranges)).animals[0].cycles[0].litters[0]
+  expect litter.events == all.filter(event => event.changes_litter())
+  expect litter.end == :weaned(day) and litter.difference() is none
+}
+
+// The second weaning may be of piglets that she took in as a nurse sow.
+test "a weaning that's set aside would be without the other records that are" (
+  nursing: Nursing,
+  weanings: [u8; 2],
+) {
+  all = events(
+    "{nursing.script(60)}; {weanings[0] % 70} weaning 9; {30 + weanings[1] % 70} weaning 1"
+  )
+  misfits = set_aside_in(assemble(all, farm_on(200)))
+  lost = misfits.filter(event => event.kind is :weaning)
+  others = misfits.filter(event => event.kind is not :weaning)
+  for dropped in others.chunks(1).map(one => copy one) + [others] {
+    without = assemble(all.filter(event => not dropped.has(event)), farm_on(200))
+    expect lost.all(weaning => set_aside_in(without).has(weaning))
   }
 }
