@@ -92,7 +92,12 @@ Litters
   litter has ended, and a surplus shows at once.
 - Piglets received within `weaning-to-mating` of a weaning, before she's mated, are a nurse sow's
   litter, which is balanced apart. Weanings on one day add up, and a later one is set aside.
-- Receiving piglets restarts the time until weaning is due.
+- Receiving piglets restarts the time until weaning is due. After a mating or a check, a piglet record
+  that's past the due day is set aside, unless a weaning that counts follows it. So piglets received
+  then don't put off the last day for that weaning.
+- Where a weaning would be lost, that birth's piglet records are all judged without the matings and
+  checks that are set aside. That goes for a nurse sow's litter too. Whether there was a birth that
+  nobody recorded is settled before that.
 - If a weaning wasn't recorded, or the sow left with piglets, those that remain are unaccounted for.
 
 Reports

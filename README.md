@@ -109,6 +109,14 @@ the file to any report. A stage that the file leaves out keeps its default.
     tmp/main ranges > tmp/ranges.csv
     tmp/main overdue example/barn.csv --on 2026-10-01 --ranges tmp/ranges.csv
 
+Two kinds of record count even though they're outside their range, and `problems` flags them:
+
+- **A late weaning.** It's due by `nursing`'s max after the birth, or after she last received piglets.
+  While she still has piglets, a weaning up to `weaning-to-mating`'s max after that counts, with the
+  piglet records before it, even if she was mated or checked first. By default that's until day 45. A
+  later one is set aside if a mating, a check or an abortion came between her litter's last record
+  and it, unless that record is itself set aside.
+
 ## What's proved, and what's tested
 
 The program reads your files, works out each sow's history, and prints reports from that. These

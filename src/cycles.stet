@@ -71,6 +71,12 @@ fn check_first_mating(first: Service, previous: Cycle?, life: Life, ranges: Rang
   early_mating(first, entered, :entry_to_mating, ranges.entry_to_mating)
 }
 
+// `litter` is the last that she nursed before `birth`.
+fn setting_after(litter: Litter?, birth: Birth?, life: Life, farm: Farm) -> Setting {
+  free_from = litter.map(it => it.end_day() else (farm.today + 1))
+  Setting { free_from, birth, last_day: life.left else farm.today, has_left: life.left is not none }
+}
+
 // Returns the services that follow the cycle `previous`, and lead up to `birth`.
 fn services_after(
   previous: Cycle?,
@@ -88,9 +94,7 @@ fn services_after(
 
   claim keeps(found, old found)
 
-  free_from = previous?.litters.last().map(litter => litter.end_day() else (farm.today + 1))
-  last_day = life.left else farm.today
-  setting = Setting { free_from, birth, last_day, has_left: life.left is not none }
+  setting = setting_after(previous?.litters.last(), birth, life, farm)
   events = between_births(life.events, previous?.birth, birth)
   served = services.find(events, setting, farm.ranges, edit found)
   if served.first() is some(first)
@@ -99,6 +103,48 @@ fn services_after(
   }
 
   served
+}
+
+// Returns the stretch's events, less the matings and checks that are set aside if `last` is its
+// last litter.
+fn without_misfits(stretch: Stretch, last: Litter?, life: Life, farm: Farm) -> List<Event> {
+  claim every event in stretch.events { event.is_breeding() or result.has(event) }
+
+  var found = List<Finding>()
+  setting = setting_after(last, stretch.next_birth, life, farm)
+  _ = services.find(stretch.events, setting, farm.ranges, edit found)
+  misfits = Set.of(findings.lines_of(findings.set_aside_events(found)))
+  stretch.events.filter(event => not (event.is_breeding() and misfits.has(event.line)))
+}
+
+// A mating or a check that's set aside mustn't cost her a weaning. But which are set aside depends
+// on when her litter ended. So if a weaning is lost, this finds them, and tries again without them.
+fn follow_litters(
+  stretch: Stretch,
+  life: Life,
+  farm: Farm,
+  edit found: List<Finding>,
+) -> List<Litter> {
+  claim litters.are_of_birth(result, stretch.birth)
+  claim every event in stretch.events {
+    not event.changes_litter()
+      or is_set_aside(event, found)
+      or any litter in result { litter.events.has(event) }
+  }
+
+  claim keeps(found, old found)
+
+  var of_litters = List<Finding>()
+  nursed = litters.follow(stretch, farm.ranges, edit of_litters)
+  if findings.set_aside_events(of_litters).any(event => event.kind is :weaning) {
+    events = without_misfits(stretch, nursed.last(), life, farm)
+    if events.size < stretch.events.size {
+      return follow_litters(Stretch { ..stretch, events }, life, farm, edit found)
+    }
+  }
+
+  found += of_litters
+  nursed
 }
 
 spec fn has_its_litters(cycle: Cycle) -> Bool {
@@ -158,7 +204,7 @@ fn cycles_of(life: Life, farm: Farm, edit found: List<Finding>) -> List<Cycle> {
     cycles.push(Cycle {
       services: served,
       birth,
-      litters: litters.follow(stretch, farm.ranges, edit found),
+      litters: follow_litters(stretch, life, farm, edit found),
     })
   }
 

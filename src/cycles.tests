@@ -163,6 +163,31 @@ test "a weaning that's at most a rest late counts with all before it, whatever b
   expect litter.end == :weaned(day) and litter.difference() is none
 }
 
+test "a later weaning is lost only to a record that stands" {
+  bore = "-115 mating; 0 birth 9"
+  expect findings_of("{bore}; 10 mating; 90 weaning 9")
+    == ["while_nursing [3]", "nursing 90 [4, 2]"]
+  expect findings_of("{bore}; 40 check_pregnant; 46 weaning 9").has("no_litter [4]")
+  expect findings_of("{bore}; 10 check_open; 40 piglet_death 1; 42 check_pregnant; 60 weaning 8")
+    == ["while_nursing [3]", "while_nursing [5]", "nursing 60 [4, 6, 2]"]
+  expect findings_of("{bore}; 21 weaning 9; 22 check_pregnant; 23 moved_in 8; 45 weaning 8")
+    == ["while_nursing [4]"]
+}
+
+test "a litter that has no piglets left takes no weaning once she's mated" {
+  expect findings_of("-115 mating; 0 birth 9; 2 moved_out 9; 8 mating; 40 weaning 9")
+    == ["no_litter [5]"]
+}
+
+// Without the open check, she takes in a piglet and loses it, and the pregnant check ends that
+// litter.
+test "a record that's set aside doesn't decide which records go with a lost weaning" {
+  nursed = "0 birth 9; 0 weaning 9; 2 piglet_death 1; 2 moved_in 1; 30 weaning 1"
+  all = events("{nursed}; 1 check_open; 2 check_pregnant; 110 birth 9")
+  expect set_aside_in(assemble(all, farm_on(200))).map(event => event.kind)
+    == [:check_open, :weaning]
+}
+
 // The second weaning may be of piglets that she took in as a nurse sow.
 test "a weaning that's set aside would be without the other records that are" (
   nursing: Nursing,
@@ -176,6 +201,7 @@ test "a weaning that's set aside would be without the other records that are" (
   others = misfits.filter(event => event.kind is not :weaning)
   for dropped in others.chunks(1).map(one => copy one) + [others] {
     without = assemble(all.filter(event => not dropped.has(event)), farm_on(200))
-    expect lost.all(weaning => set_aside_in(without).has(weaning))
+    still_lost = set_aside_in(without)
+    expect lost.all(weaning => still_lost.has(weaning))
   }
 }

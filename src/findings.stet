@@ -59,6 +59,10 @@ pub fn unrecorded(missing: Missing, when: Estimate, evidence: [Event]) -> Findin
   Finding { day: when.day, problem: :unrecorded(missing, when), lines: lines_of(evidence) }
 }
 
+pub fn set_aside_events(found: [Finding]) -> List<Event> {
+  found.filter_map(finding => if finding.problem is :set_aside(event, _) { event } else { none })
+}
+
 pub spec fn is_set_aside(event: Event, found: [Finding]) -> Bool {
   any finding in found { finding.problem is :set_aside(it, _) and it == event }
 }

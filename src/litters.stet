@@ -168,10 +168,13 @@ fn is_bred_between(events: [Event], first: Day, last: Day) -> Bool {
 }
 
 // Once she has been bred again, a litter takes records only while it could still be with her.
+// That's until it's due to be weaned, or until a weaning that's late by no more than a sow's rest.
 fn Litter.accepts(self, event: Event, events: [Event], ranges: Ranges) -> Bool {
   if @end is :weaned(day) { return event.kind is :weaning and event.day == day }
-  not is_bred_between(events, @last_day(), event.day - 1)
-    or (event.day <= @weaning_due(ranges) and not @is_empty())
+  if not is_bred_between(events, @last_day(), event.day - 1) { return true }
+  due = @weaning_due(ranges)
+  in_time = between(events, event.day, due + ranges.weaning_to_mating.max)
+  not @is_empty() and (event.day <= due or in_time.any(each => each.kind is :weaning))
 }
 
 // A day's deaths and transfers out are sorted before its arrivals, so one of those may be the first
