@@ -228,6 +228,36 @@ test "a checked pregnancy that ends with no record is a problem, however late th
   })
 }
 
+test "of two checks that disagree on one day, the pregnant one stands and the other is reported"
+    with scenarios {
+  with_tool(() => {
+    write_file(
+      "x",
+      """
+        date,sow,event,piglets
+        2026-06-20,11,entry,
+        2026-07-01,11,mating,
+        2026-07-29,11,check-open,
+        2026-07-29,11,check-pregnant,
+        """,
+    )
+    expect run_command("history x --on 2026-09-01") == printed_lines("""
+      Cycle histories, as of 2026-09-01, by the default ranges
+
+      Sow 11
+           2026-06-20  entered the herd (line 2)
+        Cycle 1
+           2026-07-01  mated (line 3)
+           2026-07-29  checked pregnant (line 5)
+                       = pregnant, 62 days after mating
+        Idle for 11 days: 11 entry to first mating
+        Problems
+           2026-07-29  'checked not pregnant' was set aside: she was checked pregnant that day (lines 4, 5)
+      """)
+    expect run_command("overdue x --on 2026-09-01").stdout.ends_with("No sow is overdue.\n")
+  })
+}
+
 test "an estimated date is marked in the overdue list and in the problems" with scenarios {
   with_tool(() => {
     expect run_command("overdue barn.csv --on 2027-01-07").stdout.contains("mated ~2026-09-04\n")
