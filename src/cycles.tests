@@ -205,3 +205,28 @@ test "a weaning that's set aside would be without the other records that are" (
     expect lost.all(weaning => still_lost.has(weaning))
   }
 }
+
+test "an open check on the day of a pregnant one that stands is reported, and changes nothing" (
+  steps: List<Step>,
+  chosen: AnyRanges,
+  wait: u8,
+) {
+  all = events_of(steps)
+  farm = farm_on((all.last()?.day else 0) + wait, chosen.ranges())
+  without = assemble(all, farm)
+  for check in all.filter(event => event.kind is :check_pregnant) {
+    // Two records after a removal show that she's still there, whatever they say.
+    is_after_removal = all.any(event => event.kind is :removal and event.day < check.day)
+    if is_after_removal or set_aside_in(without).has(check) { continue }
+
+    open = Event { ..check, line: 0, kind: :check_open }
+    var both = all + [open]
+    records.sort_events(edit both)
+    history = assemble(both, farm)
+    expect set_aside_in(history).has(open)
+    expect history.animals.map(animal => animal.cycles)
+      == without.animals.map(animal => animal.cycles)
+    expect history.findings.filter(finding => not finding.lines.has(open.line))
+      == without.findings.filter(finding => finding.problem is not :lone_record(_))
+  }
+}
