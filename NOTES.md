@@ -76,6 +76,8 @@ Matings and births
 - A birth overrules an open check, an abortion or a later mating during its pregnancy.
 - A check sooner than the farm's range counts for nothing. A pregnant check overrules an open one
   if there wasn't time for a new pregnancy between them.
+- Of a pregnant and an open check on one day, the pregnant one stands, and the open one is set aside
+  with both lines. If either is set aside for another reason, only that is reported.
 - An abortion ends her last mating only within the longest pregnancy. A second one shows a new
   mating, unless it's sooner after the first than a check could be.
 - A birth is inferred from piglet records, or from a mating a whole cycle after a checked pregnancy.

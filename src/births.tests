@@ -87,6 +87,10 @@ test "a check that's overruled or too soon neither hides a birth nor shows one" 
   expect outcome("0 mating; 3 check_open; 5 mating; 116 birth") == ["116 from 0"]
 }
 
+test "an open check on the day of a pregnant one hides no birth" {
+  expect outcome("0 mating; 28 check_open; 28 check_pregnant; 140 weaning 9") == ["~115 from 0"]
+}
+
 test "a mating a whole cycle after a checked pregnancy shows a birth" {
   expect outcome("0 mating; 28 check_pregnant; 145 mating") == ["~115 from 0"]
   expect outcome("0 mating; 145 mating").is_empty()

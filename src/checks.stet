@@ -36,11 +36,19 @@ pub fn shows_pregnancy(event: Event, events: [Event], ranges: Ranges) -> Bool {
   event.kind is :check_pregnant and not is_too_soon(event, events, ranges)
 }
 
+// Of two checks that disagree on one day, the pregnant one stands.
+pub fn is_contradicted(event: Event, events: [Event], ranges: Ranges) -> Bool {
+  event.kind is :check_open
+    and between(events, event.day, event.day).any(other => shows_pregnancy(other, events, ranges))
+}
+
 // Whether one of a sow's events shows that her last mating failed.
 pub fn shows_loss(event: Event, events: [Event], ranges: Ranges) -> Bool {
   match event.kind {
     :abortion => true
-    :check_open => not (is_too_soon(event, events, ranges) or is_overruled(event, events, ranges))
+    :check_open => not (is_too_soon(event, events, ranges)
+      or is_overruled(event, events, ranges)
+      or is_contradicted(event, events, ranges))
     else => false
   }
 }

@@ -215,6 +215,11 @@ test "an open check on the day of a pregnant one that stands is reported, and ch
   farm = farm_on((all.last()?.day else 0) + wait, chosen.ranges())
   without = assemble(all, farm)
   for check in all.filter(event => event.kind is :check_pregnant) {
+    // Checks that are too soon after a mating are set aside for that.
+    just_before =
+      records.between(all, check.day - farm.ranges.pregnancy_check.min + 1, check.day - 1)
+    if just_before.any(event => event.kind is :mating) { continue }
+
     // Two records after a removal show that she's still there, whatever they say.
     is_after_removal = all.any(event => event.kind is :removal and event.day < check.day)
     if is_after_removal or set_aside_in(without).has(check) { continue }
@@ -226,7 +231,11 @@ test "an open check on the day of a pregnant one that stands is reported, and ch
     expect set_aside_in(history).has(open)
     expect history.animals.map(animal => animal.cycles)
       == without.animals.map(animal => animal.cycles)
-    expect history.findings.filter(finding => not finding.lines.has(open.line))
-      == without.findings.filter(finding => finding.problem is not :lone_record(_))
+
+    // A finding may name either check as her last record, so the lines aren't compared.
+    others =
+      history.findings.filter(it => not (it.problem is :set_aside(event, _) and event == open))
+    before = without.findings.filter(it => it.problem is not :lone_record(_))
+    expect others.map(it => (it.day, it.problem)) == before.map(it => (it.day, it.problem))
   }
 }

@@ -21,6 +21,7 @@ pub table Misfit     | reason: Str {
   while_nursing      | "she was still nursing"
   while_pregnant     | "she was already carrying the litter that was born next"
   disproved_by_birth | "she went on to give birth"
+  checked_pregnant   | "she was checked pregnant that day"
   too_soon_to_check  | "it's too soon after her mating"
   no_time_for_mating | "she can't have been mated in time for it"
 }

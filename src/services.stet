@@ -6,7 +6,7 @@ import ./findings {
   Estimate, Finding, Misfit, estimate, is_set_aside, keeps, set_aside, unrecorded,
 }
 import ./ranges { Ranges }
-import ./records { Day, Event }
+import ./records { Day, Event, between }
 
 pub type Outcome =
   | pending
@@ -141,6 +141,8 @@ fn Walk.add_result(edit self, event: Event) {
   } else if @services.last() is some(last) and is_about(last, event, @ranges) {
     if is_too_soon(last, event, @ranges) {
       @found.push(set_aside(event, :too_soon_to_check, last.events))
+    } else if contradicting(last, event) is some(pregnant) {
+      @found.push(set_aside(event, :checked_pregnant, [pregnant]))
     } else {
       @current().add_result(event)
     }
@@ -174,6 +176,12 @@ fn is_too_soon(service: Service, event: Event, ranges: Ranges) -> Bool {
   event.kind is not :abortion
     and service.estimate is none
     and event.day - service.day < ranges.pregnancy_check.min
+}
+
+// Returns the service's pregnant check of the same day, if this is an open one.
+fn contradicting(service: Service, event: Event) -> Event? {
+  if event.kind is not :check_open { return none }
+  between(service.events, event.day, event.day).first_where(each => each.kind is :check_pregnant)
 }
 
 fn Service.add_result(edit self, event: Event) {
@@ -211,9 +219,11 @@ fn conception(birth: Birth, events: [Event], free_from: Day?, ranges: Ranges) ->
   latest = birth.day - ranges.pregnancy.min
   var earliest = birth.day - ranges.pregnancy.max
   if free_from is some(free) and free <= latest { earliest = max(earliest, free) }
-  if events.last_where(event => event.is_loss() and event.day < latest) is some(loss) {
-    earliest = max(earliest, loss.day + 1)
-  }
+  last_loss = events.last_where(event => {
+    event.is_loss() and event.day < latest and not checks.is_contradicted(event, events, ranges)
+  })
+
+  if last_loss is some(loss) { earliest = max(earliest, loss.day + 1) }
 
   estimate(birth.day - ranges.pregnancy.typical(), earliest, latest)
     else panic("earliest never passes latest")

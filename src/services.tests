@@ -85,6 +85,18 @@ test "a second check may overrule the first, and one that's too soon counts for 
   expect outcome("0 mating; 20 check_open") == ["0 pending [1]", "too_soon_to_check [2, 1]"]
 }
 
+test "an open check on the day of a pregnant one is set aside, unless either already is" {
+  expect outcome("0 mating; 28 check_open; 28 check_pregnant; 28 check_open")
+    == ["0 pending [1, 3]", "checked_pregnant [2, 3]", "checked_pregnant [4, 3]"]
+  expect outcome("0 mating; 28 check_pregnant; 29 check_open") == ["0 checked_open(29) [1, 2, 3]"]
+  expect outcome("0 mating; 20 check_open; 20 check_pregnant")
+    == ["0 pending [1]", "too_soon_to_check [3, 1]", "too_soon_to_check [2, 1]"]
+  expect outcome("0 mating; 28 check_open; 28 check_pregnant; 115 birth")
+    == ["0 birth [1, 3]", "disproved_by_birth [2]"]
+  expect outcome("0 mating; 50 abortion; 60 check_open; 60 check_pregnant")
+    == ["0 aborted(50) [1, 2, 3]", "no_time_for_mating [4]"]
+}
+
 test "a mating while she's nursing is set aside, unless a birth bears it out" {
   expect outcome("5 mating; 6 check_pregnant", free_from: 21)
     == ["while_nursing [1]", "while_nursing [2]"]
