@@ -239,3 +239,40 @@ test "an open check on the day of a pregnant one that stands is reported, and ch
     expect others.map(it => (it.day, it.problem)) == before.map(it => (it.day, it.problem))
   }
 }
+
+test "a recorded birth gets an estimated mating only if none of hers is within a week of the range" (
+  steps: List<Step>,
+  chosen: AnyRanges,
+) {
+  all = events_of(steps)
+  ranges = chosen.ranges()
+  history = assemble(all, farm_on(all.last()?.day else 0, ranges))
+  for animal in history.animals {
+    var previous = Int.min_value()
+    for cycle in animal.cycles {
+      birth = cycle.birth else continue
+      matings = animal.life.events.filter(
+        event => event.kind is :mating and previous <= event.day < birth.day
+      )
+      previous = birth.day
+      if birth.record() is none { continue }
+
+      misses = matings.map(mating => {
+        days = birth.day - mating.day
+        max(max(ranges.pregnancy.min - days, days - ranges.pregnancy.max), 0)
+      })
+
+      service = cycle.services.last() else panic("a birth has a service")
+      least = misses.min() else 8
+      expect (service.estimate is none) == (least <= 7) and (birth.mating is none) == (least > 0)
+      if 1 <= least <= 7 {
+        nearest = matings[misses.find(least) else panic("it's one of them")]
+        expect service.outcome is :birth and service.events.has(nearest)
+        expect history.findings.any(finding => {
+          finding.problem == :no_mating_in_range(birth.day - nearest.day)
+            and finding.lines == [birth.evidence().line, nearest.line]
+        })
+      }
+    }
+  }
+}

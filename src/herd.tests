@@ -3,6 +3,7 @@ import ./barn { Barn, Draw, Row, TrueLitter, line_of, long_after, to_csv }
 import ./history_report
 import ./idle { Activity }
 import ./mix_ups
+import ./ranges { Range }
 import ./records { Kind, date_text }
 import ./similar
 import ./tables
@@ -316,6 +317,31 @@ test "an open check that's too soon or is overruled changes no birth, recorded o
   }
 
   expect links(barn.herd()) == without
+}
+
+// The pregnancy range is cut down to its middle day, which the true pregnancies miss by up to six.
+test "births just outside the range are flagged and not linked, and the true story stands" (
+  draw: Draw,
+) {
+  var barn = barn_on(long_after, draw)
+  length = barn.ranges.pregnancy.typical()
+  barn.ranges.pregnancy = Range { min: length, max: length }
+  herd = barn.herd()
+  for at, sow in herd.sows {
+    [animal] = sow.history.animals else panic("no tag is used twice")
+    spells = idle.spells(animal, herd.farm, none)
+    for activity in Activity.all {
+      expect idle.days_of(spells, activity) == barn.days_of(barn.sows[at], activity)
+    }
+
+    outside = barn.sows[at].births
+      .filter(birth => not birth.heat.has(birth.day - length))
+      .map(birth => birth.day)
+    births = animal.cycles.filter_map(cycle => cycle.birth)
+    expect births.filter(birth => birth.mating is none).map(birth => birth.day) == outside
+    expect sow.history.findings.map(finding => finding.day) == outside
+    expect sow.history.findings.all(finding => finding.problem is :no_mating_in_range(_))
+  }
 }
 
 // Writes about one record in `odds` under a similar tag, and returns the true tag of each by line.
