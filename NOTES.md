@@ -69,6 +69,9 @@ Animals
 Matings and births
 - If several matings fit a birth, one that no open check or abortion follows wins, then the one
   nearest the middle of the range, then the earliest. It's flagged if they're from different heats.
+- Of two matings that miss the range equally, by seven days or less, she's pregnant from the earlier
+  one's heat. That heat stands even if she was still nursing, and the birth overrules what came during
+  the pregnancy, as a linked one does. A birth that wasn't recorded has no such leeway.
 - Of two births less than a pregnancy apart, the one with a fitting mating stands, then the one
   with a fitting weaning, then the earlier.
 - A mating while she's still nursing is set aside until a birth bears it out, and meanwhile she may

@@ -116,6 +116,10 @@ Two kinds of record count even though they're outside their range, and `problems
   piglet records before it, even if she was mated or checked first. By default that's until day 45. A
   later one is set aside if a mating, a check or an abortion came between her litter's last record
   and it, unless that record is itself set aside.
+- **An early or late birth.** If no mating fits a recorded birth, but one since her previous birth
+  misses `pregnancy` by seven days or less, she's counted as pregnant from the nearest such mating's
+  heat. By default that's from 103 to 127 days. The birth is still linked to no mating. After a larger
+  miss, she's taken to have had a mating that nobody recorded.
 
 ## What's proved, and what's tested
 

@@ -7,7 +7,15 @@ import ./records { Day, Event, between }
 
 pub type Source = recorded(Event) | inferred(Estimate, evidence: Event)
 
-pub data Birth { day: Day, source: Source, mating: Event? = none }
+pub data Birth {
+  day: Day,
+  source: Source,
+  mating: Event? = none,     // the one that it's linked to
+  near_miss: Event? = none,  // if there's none, one that's just outside the range
+}
+
+// The mating whose heat she's counted as pregnant from.
+pub fn Birth.pregnant_from(self) -> Event? { @mating else @near_miss }
 
 pub fn Birth.record(self) -> Event? {
   if @source is :recorded(event) { event } else { none }
@@ -40,6 +48,18 @@ fn best_mating(events: [Event], day: Day, previous_birth: Day?, ranges: Ranges) 
 }
 
 fn is_after(event: Event, day: Day?) -> Bool { event.day > (day else return true) }
+
+// A birth that's outside the range by this many days or fewer is taken to be early or late.
+const longest_miss = 7
+
+// Returns the mating that misses the range by least, or the earlier of two, if it's near enough.
+fn nearest_miss(events: [Event], day: Day, previous_birth: Day?, pregnancy: Range) -> Event? {
+  earliest = day - pregnancy.max - longest_miss
+  latest = min(day - pregnancy.min + longest_miss, day - 1)
+  between(events, max(earliest, previous_birth else earliest), latest)
+    .filter(event => event.kind is :mating)
+    .min_by(event => max(pregnancy.min - (day - event.day), day - event.day - pregnancy.max))
+}
 
 // Counts the things that bear a birth out, with its mating worth more than its weaning.
 fn support(birth: Event, events: [Event], ranges: Ranges) -> Int {
@@ -254,8 +274,15 @@ pub fn find(events: [Event], left: Day?, ranges: Ranges, edit found: List<Findin
       births[i].day == chosen[i].day and births[i].source == chosen[i].source
     }
 
-    mating = best_mating(events, birth.day, births.last()?.day, ranges)
-    births.push(Birth { ..birth, mating })
+    previous = births.last()?.day
+    mating = best_mating(events, birth.day, previous, ranges)
+    near_miss = if mating is none and birth.source is :recorded(_) {
+      nearest_miss(events, birth.day, previous, ranges.pregnancy)
+    } else {
+      none
+    }
+
+    births.push(Birth { ..birth, mating, near_miss })
   }
 
   births

@@ -28,6 +28,11 @@ test "a birth with no weaning and no mating after it, before the next birth" {
     == ["unrecorded weaning 141 [3, 2]", "missing 9 [2]", "unrecorded mating 145 [3]"]
 }
 
+test "an unrecorded weaning is put before a mating that just misses the range" {
+  expect findings_of("-115 mating; 0 birth 9; 10 mating; 135 birth 9")
+    == ["unrecorded weaning 10 [4, 2]", "missing 9 [2]", "nearest mating 125 [4, 3]"]
+}
+
 test "what came before the first record isn't missed" {
   farm = Farm { ..farm_on(400), first_day: 0 }
   expect findings_of("10 weaning 9", Farm { ..farm, today: 120 }).is_empty()
@@ -96,7 +101,9 @@ test "whatever shows a pregnancy is put with a mating that could have begun it" 
   for cycle in history.animals.flat_map(animal => animal.cycles) {
     for service in cycle.services {
       signs = service.events.filter(event => event.kind is :check_pregnant | :abortion)
-      expect signs.all(sign => sign.day - service.last_mating_day() <= ranges.pregnancy.max)
+      is_near_miss = service.outcome is :birth and cycle.birth?.near_miss is not none
+      longest = ranges.pregnancy.max + if is_near_miss { 7 } else { 0 }
+      expect signs.all(sign => sign.day - service.last_mating_day() <= longest)
 
       // Once the pregnancy is lost, all that can follow is another record of that loss.
       lost = signs.first_where(sign => sign.kind is :abortion)?.day else continue

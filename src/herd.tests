@@ -328,6 +328,10 @@ test "births just outside the range are flagged and not linked, and the true sto
   barn.ranges.pregnancy = Range { min: length, max: length }
   herd = barn.herd()
   for at, sow in herd.sows {
+    // Of two births less than a pregnancy apart, only one stands.
+    days = barn.sows[at].births.map(birth => birth.day)
+    if days.any(one => days.any(other => 0 < other - one < length)) { continue }
+
     [animal] = sow.history.animals else panic("no tag is used twice")
     spells = idle.spells(animal, herd.farm, none)
     for activity in Activity.all {

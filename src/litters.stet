@@ -221,7 +221,7 @@ fn end_unweaned(
 
   typical = max(last, litter.start + ranges.nursing.typical())
   if stretch.next_birth is some(next) {
-    mated = max(last, next.mating?.day else (next.day - ranges.pregnancy.typical()))
+    mated = max(last, next.pregnant_from()?.day else (next.day - ranges.pregnancy.typical()))
     latest = min(mated, due)
     when = Estimate { day: min(typical, latest), earliest: min(earliest, latest), latest }
     return unrecorded_weaning(litter, when, [next.evidence()], edit found)

@@ -109,7 +109,7 @@ fn Walk.is_same_heat(self, mating: Event) -> Bool {
 fn Walk.add_mating(edit self, mating: Event) {
   claim @keeps(old self) and @has(mating)
 
-  is_linked = @setting.birth?.mating is some(linked) and linked.line == mating.line
+  has_taken = @setting.birth?.pregnant_from() is some(taken) and taken.line == mating.line
   if @is_same_heat(mating) {
     @current().events.push(mating)
   } else if @is_carrying() {
@@ -119,13 +119,17 @@ fn Walk.add_mating(edit self, mating: Event) {
     } else {
       @reject(mating, :while_pregnant)
     }
-  } else if @is_nursing(mating.day) and not is_linked {
+  } else if @is_nursing(mating.day) and not (has_taken or @leads_to_near_miss(mating)) {
     @reject(mating, :while_nursing)
   } else {
     @begin(Service { day: mating.day, events: [mating] }, mating)
   }
 
-  if is_linked { @current().outcome = :birth }
+  if has_taken { @current().outcome = :birth }
+}
+
+fn Walk.leads_to_near_miss(self, mating: Event) -> Bool {
+  @setting.birth?.near_miss is some(near) and 0 <= near.day - mating.day <= @ranges.heat.max
 }
 
 fn Walk.fits_birth(self, event: Event) -> Bool {
@@ -229,6 +233,11 @@ fn conception(birth: Birth, events: [Event], free_from: Day?, ranges: Ranges) ->
     else panic("earliest never passes latest")
 }
 
+fn outside_range(birth: Birth, nearest: Event) -> Finding {
+  problem: findings.Problem = :no_mating_in_range(birth.day - nearest.day)
+  Finding { day: birth.day, problem, lines: [birth.evidence().line, nearest.line] }
+}
+
 fn Walk.begin_unlinked(edit self, birth: Birth, when: Estimate, events: [Event]) {
   claim @keeps(old self)
 
@@ -243,8 +252,7 @@ fn Walk.begin_unlinked(edit self, birth: Birth, when: Estimate, events: [Event])
       .min_by(event => (event.day - typical_day).abs())
     else return
   if (nearest.day - typical_day).abs() < @ranges.return_to_heat.min {
-    problem: findings.Problem = :no_mating_in_range(birth.day - nearest.day)
-    @found.push(Finding { day: birth.day, problem, lines: [birth.evidence().line, nearest.line] })
+    @found.push(outside_range(birth, nearest))
   }
 }
 
@@ -291,7 +299,7 @@ pub fn find(
   claim keeps(found, old found)
 
   var walk = Walk { setting, ranges }, rest = events
-  if setting.birth is some(birth) and birth.mating is none {
+  if setting.birth is some(birth) and birth.pregnant_from() is none {
     when = conception(birth, events, setting.free_from, ranges)
     at = events.partition_point(event => event.day < when.day)
     walk.add_all(events[..at])
@@ -300,6 +308,10 @@ pub fn find(
   }
 
   walk.add_all(rest)
+  if setting.birth is some(birth) and birth.near_miss is some(mating) {
+    walk.found.push(outside_range(birth, mating))
+  }
+
   walk.report_rivals()
   walk.settle_last()
   found += walk.found

@@ -52,13 +52,28 @@ test "a birth with no mating in range gets an estimated one" {
   expect outcome("30 check_pregnant; 115 birth") == ["~0 birth [1]", "unrecorded mating 0 [2]"]
   expect outcome("0 mating; 136 birth")
     == ["0 returned(21) [1]", "~21 birth []", "unrecorded mating 21 [2]"]
-  expect outcome("0 mating; 108 birth") == [
-    "~-7 birth []",
-    "unrecorded mating -7 [2]",
-    "nearest mating 108 [2, 1]",
+  expect outcome("0 mating; 102 birth") == [
+    "~-13 birth []",
+    "unrecorded mating -13 [2]",
+    "nearest mating 102 [2, 1]",
     "while_pregnant [1]",
   ]
   expect outcome("115 birth", free_from: 3)[0] == "~3 birth []"
+}
+
+test "a mating that misses the range by a week or less stands, with its whole heat" {
+  expect outcome("0 mating; 108 birth") == ["0 birth [1]", "nearest mating 108 [2, 1]"]
+  expect outcome("0 mating; 2 mating; 28 check_open; 124 check_pregnant; 129 birth")
+    == ["0 birth [1, 2, 4]", "disproved_by_birth [3]", "nearest mating 127 [5, 2]"]
+  expect outcome("0 mating; 1 mating; 123 birth", free_from: 9)
+    == ["0 birth [1, 2]", "nearest mating 122 [3, 2]"]
+}
+
+test "of two heats that just miss the range, the nearer stands, and then the earlier" {
+  expect outcome("0 mating; 18 mating; 125 birth")
+    == ["0 returned(18) [1]", "18 birth [2]", "nearest mating 107 [3, 2]"]
+  expect outcome("0 mating; 18 mating; 124 birth")
+    == ["0 birth [1]", "while_pregnant [2]", "nearest mating 124 [3, 1]"]
 }
 
 test "a check with no mating shows one, if there was time for it" {
