@@ -10,7 +10,8 @@ None.
    difference is flagged.
 3. Only records that the manager accepts or voids are read differently from how they were written.
    Every report says so, and no file is ever changed.
-4. No record is dropped without a word. It's in a cycle, or it's reported, as set aside or as voided.
+4. No row is lost without a word. Its record is in a cycle, or it's reported, as set aside or as
+   voided, or the file is refused.
 5. A record that's entered late gives the same result as one that's entered on time.
 6. Each of a sow's days in the herd is counted once: as pregnant, as nursing, or as idle for one cause.
 7. A sow in the herd who is past the farm's limit for her next step is on the overdue list.
@@ -69,9 +70,9 @@ Animals
 Matings and births
 - If several matings fit a birth, one that no open check or abortion follows wins, then the one
   nearest the middle of the range, then the earliest. It's flagged if they're from different heats.
-- Of two matings that miss the range equally, by seven days or less, she's pregnant from the earlier
-  one's heat. That heat stands even if she was still nursing, and the birth overrules what came during
-  the pregnancy, as a linked one does. A birth that wasn't recorded has no such leeway.
+- A heat that misses the range by seven days or less stands even if she was still nursing, and the
+  birth overrules what came during that pregnancy. Of two matings that miss equally, the earlier
+  wins. A birth that wasn't recorded has no such leeway.
 - Of two births less than a pregnancy apart, the one with a fitting mating stands, then the one
   with a fitting weaning, then the earlier.
 - A mating while she's still nursing is set aside until a birth bears it out, and meanwhile she may
@@ -97,9 +98,9 @@ Litters
   litter has ended, and a surplus shows at once.
 - Piglets received within `weaning-to-mating` of a weaning, before she's mated, are a nurse sow's
   litter, which is balanced apart. Weanings on one day add up, and a later one is set aside.
-- Receiving piglets restarts the time until weaning is due. After a mating or a check, a piglet record
-  that's past the due day is set aside, unless a weaning that counts follows it. So piglets received
-  then don't put off the last day for that weaning.
+- Receiving piglets restarts the time until weaning is due.
+- If she was mated or checked since her litter's last record, a piglet record past the due day is set
+  aside, unless a weaning that counts follows it. Piglets received then can't make that weaning count.
 - Where a weaning would be lost, that birth's piglet records are all judged without the matings and
   checks that are set aside. That goes for a nurse sow's litter too. Whether there was a birth that
   nobody recorded is settled before that.

@@ -25,8 +25,8 @@ record, since those are usually miswritten numbers. The heading says how many th
 
 A tag's records are counted up to the report's day and after your decisions, and a transfer counts
 for both its tags. A tag that has just an `entry` isn't a stray, since that's all that a gilt has
-until she's mated. Nor is any tag until your records go back more than the longest pregnancy, or
-one with just a removal from that first stretch. The other reports still have the strays.
+until she's mated. There are no strays until your records go back more than the longest pregnancy,
+and a removal from that first stretch never makes one. The other reports still have the strays.
 
 `problems` ends with its suggestions:
 
@@ -65,7 +65,8 @@ that's between them, and would hide a row. So the file is refused if:
 - a second line looks like a row. It does if it has cells for `date`, `sow` and `event`, and either
   the event is one of those above, or the date is right and the tag has a digit and no space.
 
-Anything else is read as a note. If a real note is refused, reword it or put it on one line.
+Anything else is read as a note, even a row that has slips in both its event and its date or tag. If
+a real note is refused, reword it or put it on one line.
 
 ## Your decisions
 
@@ -109,7 +110,8 @@ the file to any report. A stage that the file leaves out keeps its default.
     tmp/main ranges > tmp/ranges.csv
     tmp/main overdue example/barn.csv --on 2026-10-01 --ranges tmp/ranges.csv
 
-Two kinds of record count even though they're outside their range, and `problems` flags them:
+A weaning or a birth that's outside its range is flagged in `problems`. These limits say what else
+is made of it:
 
 - **A late weaning.** It's due by `nursing`'s max after the birth, or after she last received piglets.
   While she still has piglets, a weaning up to `weaning-to-mating`'s max after that counts, with the
@@ -153,8 +155,8 @@ rules are proved of the middle step, for any records and ranges:
 It's also proved that the program never writes to your files. The proofs say nothing of a run that
 crashes. These are only tested:
 
-- Reading the files, including that no row is skipped, and printing the reports and their totals.
-  That the order of the rows doesn't matter.
+- Reading the files, including that no row is skipped or hidden by stray quote marks, and printing
+  the reports and their totals. That the order of the rows doesn't matter.
 - That each accept and void takes effect, so that the reports equal those of records edited by hand.
   Which of several identical records it takes, when a file of decisions is refused, and the file
   that `decisions` prints.
@@ -165,6 +167,8 @@ crashes. These are only tested:
 - Which mating wins when several fit. Which litter or mating any other record belongs to, whether
   it's set aside, and that it isn't in two places. That both halves of a transfer reach the right
   litters.
+- The limits on a late weaning and on an early or late birth, and that a pregnant check stands
+  against an open one of the same day.
 - Finding failed matings, unrecorded events and the end of a litter. These decide a sow's next step,
   and when missing piglets are flagged.
 - Whether a day counts as pregnant, nursing or idle, and so how many are idle, and for what cause.
@@ -185,4 +189,4 @@ birth and its weaning that are both under the same wrong tag are flagged, but ma
 A herd of 5,000 sows with 230,000 records takes about two seconds for `problems`, and half a second
 for the others. `decisions` takes as long as `problems`, and a thousand decisions add less than a
 tenth of a second. Both commands slow with the square of one tag's records: a stand-in tag that has
-4,000 takes five seconds.
+4,000 takes about eight seconds.
