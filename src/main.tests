@@ -1077,7 +1077,7 @@ test "once the records are old enough, the tags that one row names are counted a
   })
 }
 
-// The jumble's tags get one record each, so that they're at the edge of being strays.
+// Only each tag's first row is kept, so that many have a single record.
 test "overdue and idle leave out, and count, just the tags that problems flags for a single record" (
   drawn: Jumble,
 ) with scenarios {
@@ -1104,11 +1104,11 @@ test "overdue and idle leave out, and count, just the tags that problems flags f
     var days = 0
     for sow in herd.sows {
       is_counted = not flagged.any(tag => tag.text == sow.tag)
-      [animal] = sow.history.animals else panic("no tag is used twice")
-      is_late = overdue.find(animal, herd.farm) is not none
+      animals = sow.history.animals
+      is_late = animals.any(animal => overdue.find(animal, herd.farm) is not none)
       expect late.contains("\n{sow.tag} ") == (is_counted and is_late)
       if is_counted {
-        days += idle.spells(animal, herd.farm, none).sum(spell => spell.days)
+        days += animals.sum(animal => idle.spells(animal, herd.farm, none).sum(spell => spell.days))
       }
     }
 
