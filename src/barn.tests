@@ -14,12 +14,12 @@ const last_breeding_day = 600
 pub const long_after = 5000
 
 // One line of the records.
-pub data Row { day: Day, sow: Text, kind: Kind, piglets: Int = 0, to: Text = "" }
+pub data BarnRow { day: Day, sow: Text, kind: Kind, piglets: Int = 0, to: Text = "" }
 
 // The line on which `to_csv` puts the row at an index.
 pub fn line_of(at: Int) -> Int { at + 2 }
 
-pub fn to_csv(rows: [Row]) -> Text {
+pub fn to_csv(rows: [BarnRow]) -> Text {
   var text = "date,sow,event,piglets,to\n"
   for row in rows {
     text.add("{date_text(row.day)},{row.sow},{row.kind.word},{row.piglets},{row.to}\n")
@@ -49,7 +49,7 @@ pub data TrueSpell { start: Day, activity: Activity }
 // What the manager would expect of her next, counted from one day and due by another.
 pub data TrueWait { task: Task, since: Day, due: Day }
 
-pub type Step =
+pub type Action =
   | enter
   | mate
   | mate_again
@@ -63,7 +63,7 @@ pub type Step =
 
 pub data TrueSow {
   tag: Text,
-  next: Step = :enter,
+  next: Action = :enter,
   next_day: Day,
   heat: List<Day> = [],  // the days of the matings in her latest heat
   births: List<TrueBirth> = [],
@@ -73,8 +73,8 @@ pub data TrueSow {
   left: Day? = none,
 }
 
-fn TrueSow.plan(edit self, step: Step, day: Day) {
-  @next = step
+fn TrueSow.plan(edit self, action: Action, day: Day) {
+  @next = action
   @next_day = day
 }
 
@@ -99,7 +99,7 @@ pub data Barn {
   ranges: Ranges = Ranges {},
   today: Day = -1,
   sows: List<TrueSow> = [],
-  rows: List<Row> = [],
+  rows: List<BarnRow> = [],
 }
 
 // The tags are consecutive, so each is similar to many others.
@@ -148,13 +148,15 @@ fn Barn.expect_within(edit self, at: Int, task: Task, range: Range) {
 }
 
 fn Barn.write(edit self, at: Int, kind: Kind, piglets: Int = 0, to: Str = "") {
-  @rows.push(Row { day: @today, sow: @sows[at].tag, kind, piglets, to })
+  @rows.push(BarnRow { day: @today, sow: @sows[at].tag, kind, piglets, to })
 }
 
 // Notes that the last row is about a sow's present litter.
 fn Barn.note_row(edit self, at: Int) { @sows[at].litter().rows.push(@rows.size - 1) }
 
-fn Barn.plan_in(edit self, at: Int, step: Step, days: Int) { @sows[at].plan(step, @today + days) }
+fn Barn.plan_in(edit self, at: Int, action: Action, days: Int) {
+  @sows[at].plan(action, @today + days)
+}
 
 fn Barn.enter(edit self, at: Int) {
   @write(at, :entry)
@@ -240,8 +242,8 @@ fn Barn.wean_some(edit self, at: Int, kind: Kind, count: Int) {
 }
 
 fn Barn.rest(edit self, at: Int) {
-  step: Step = if @today < last_breeding_day { :mate } else { :leave }
-  @plan_in(at, step, @days_or_late(@ranges.weaning_to_mating))
+  action: Action = if @today < last_breeding_day { :mate } else { :leave }
+  @plan_in(at, action, @days_or_late(@ranges.weaning_to_mating))
 }
 
 fn Barn.wean(edit self, at: Int) {
@@ -276,7 +278,7 @@ fn Barn.leave(edit self, at: Int) {
   sow.next = :gone
 }
 
-fn Barn.take_step(edit self, at: Int) {
+fn Barn.act(edit self, at: Int) {
   match @sows[at].next {
     :enter => @enter(at)
     :mate => @mate(at)
@@ -287,7 +289,7 @@ fn Barn.take_step(edit self, at: Int) {
     :wean => @wean(at)
     :foster => @foster(at)
     :leave => @leave(at)
-    :gone => panic("a sow that has left takes no steps")
+    :gone => panic("a sow that has left does nothing")
   }
 }
 
@@ -341,7 +343,7 @@ pub fn Barn.run_until(edit self, last: Day) {
   while @today < last and @sows.any(sow => sow.left is none) {
     @today += 1
     while @sows.find_where(sow => sow.left is none and sow.next_day == @today) is some(at) {
-      @take_step(at)
+      @act(at)
     }
 
     @tend_litters()

@@ -1,4 +1,4 @@
-import ./helpers { AnyRanges, Step, brief, events, events_of, farm_on }
+import ./helpers { AnyRanges, DrawnEvent, brief, events, events_of, farm_on }
 import ./ranges { Range }
 import ./records { Kind }
 
@@ -73,11 +73,11 @@ fn placed_lines(history: History) -> List<Int> {
 }
 
 test "every record is in one cycle or is reported, and each birth has one service" (
-  steps: List<Step>,
+  drawn: List<DrawnEvent>,
   chosen: AnyRanges,
   wait: u8,
 ) {
-  all = events_of(steps)
+  all = events_of(drawn)
   history = assemble(all, farm_on((all.last()?.day else 0) + wait, chosen.ranges()))
   expect placed_lines(history) == findings.lines_of(all).sorted()
   var linked = Set<Int>()
@@ -92,10 +92,10 @@ test "every record is in one cycle or is reported, and each birth has one servic
 }
 
 test "whatever shows a pregnancy is put with a mating that could have begun it" (
-  steps: List<Step>,
+  drawn: List<DrawnEvent>,
   chosen: AnyRanges,
 ) {
-  all = events_of(steps)
+  all = events_of(drawn)
   ranges = chosen.ranges()
   history = assemble(all, farm_on(all.last()?.day else 0, ranges))
   for cycle in history.animals.flat_map(animal => animal.cycles) {
@@ -214,11 +214,11 @@ test "a weaning that's set aside would be without the other records that are" (
 }
 
 test "an open check on the day of a pregnant one that stands is reported, and changes nothing" (
-  steps: List<Step>,
+  drawn: List<DrawnEvent>,
   chosen: AnyRanges,
   wait: u8,
 ) {
-  all = events_of(steps)
+  all = events_of(drawn)
   farm = farm_on((all.last()?.day else 0) + wait, chosen.ranges())
   without = assemble(all, farm)
   for check in all.filter(event => event.kind is :check_pregnant) {
@@ -248,10 +248,10 @@ test "an open check on the day of a pregnant one that stands is reported, and ch
 }
 
 test "a recorded birth gets an estimated mating only if none of hers is within a week of the range" (
-  steps: List<Step>,
+  drawn: List<DrawnEvent>,
   chosen: AnyRanges,
 ) {
-  all = events_of(steps)
+  all = events_of(drawn)
   ranges = chosen.ranges()
   history = assemble(all, farm_on(all.last()?.day else 0, ranges))
   for animal in history.animals {

@@ -1,4 +1,4 @@
-const barn = """
+const one_sow = """
   date,sow,event,piglets,to,boar,note
   2026-01-01,A7,mating,,,Duke
   2026-04-26,A7,piglet-death,1,,,in the morning
@@ -8,7 +8,7 @@ const barn = """
 
 fn decide(rows: [Str]) -> Decisions {
   header = "date,sow,event,piglets,to,boar,decision,tag,column"
-  parse("{header}\n{rows.join("\n")}\n", records.parse(barn))
+  parse("{header}\n{rows.join("\n")}\n", records.parse(one_sow))
 }
 
 fn lines_named(rows: [Str]) -> List<Int?> { decide(rows).matches.map(it => it.line) }

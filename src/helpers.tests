@@ -40,7 +40,7 @@ pub fn brief(found: [Finding]) -> List<Text> {
   })
 }
 
-// A generated sow, whose events fall in any order. The gaps are those that matter to the rules.
+// The days from one drawn event to the next. These are the gaps that matter to the rules.
 pub table Gap | days: Int {
   same_day    | 0
   next_day    | 1
@@ -51,14 +51,15 @@ pub table Gap | days: Int {
   term        | 115
 }
 
-pub data Step { gap: Gap, kind: Kind, piglets: u8 }
+// A list of these is a generated sow, whose events needn't make any sense.
+pub data DrawnEvent { gap: Gap, kind: Kind, piglets: u8 }
 
-pub fn events_of(steps: [Step]) -> List<Event> {
+pub fn events_of(drawn: [DrawnEvent]) -> List<Event> {
   var found = List<Event>(), day = 0
-  for at, step in steps {
-    day += step.gap.days
-    piglets = if step.kind.counts_piglets { step.piglets % 4 } else { 0 }
-    found.push(Event { line: at + 1, day, kind: step.kind, piglets })
+  for at, event in drawn {
+    day += event.gap.days
+    piglets = if event.kind.counts_piglets { event.piglets % 4 } else { 0 }
+    found.push(Event { line: at + 1, day, kind: event.kind, piglets })
   }
 
   records.sort_events(edit found)
@@ -66,8 +67,8 @@ pub fn events_of(steps: [Step]) -> List<Event> {
 }
 
 // The ranges that a farm might have: the defaults, or any that a file can give.
-pub type AnyRanges = usual | short(Days, Days, Days, Days) | other(Ranges)
-pub type Days = Int where 0 <= it <= 30
+pub type AnyRanges = usual | short(FewDays, FewDays, FewDays, FewDays) | other(Ranges)
+pub type FewDays = Int where 0 <= it <= 30
 
 pub fn AnyRanges.ranges(self) -> Ranges {
   match self {

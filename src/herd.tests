@@ -1,5 +1,5 @@
 // Compares what is rebuilt from the made-up farm's records with its true story.
-import ./barn { Barn, Draw, Row, TrueLitter, line_of, long_after, to_csv }
+import ./barn { Barn, Draw, BarnRow, TrueLitter, line_of, long_after, to_csv }
 import ./history_report
 import ./idle { Activity }
 import ./mix_ups
@@ -80,11 +80,11 @@ test "the litters report follows each transfer from one litter into the other" (
 }
 
 // A litter whose rows don't add up, with the words for its difference and its rows' lines.
-data Difference { tag: Text, words: Text, lines: List<Int> }
+data TrueDifference { tag: Text, words: Text, lines: List<Int> }
 
 // Adds up the rows of each true litter.
-fn true_differences(barn: Barn) -> List<Difference> {
-  var found = List<Difference>()
+fn true_differences(barn: Barn) -> List<TrueDifference> {
+  var found = List<TrueDifference>()
   for sow in barn.sows {
     for litter in sow.litters {
       left_over = litter.rows.sum(at => {
@@ -95,7 +95,7 @@ fn true_differences(barn: Barn) -> List<Difference> {
       if left_over == 0 or (left_over > 0 and litter.nursing > 0) { continue }
       count = left_over.abs().with_noun("piglet", "piglets")
       words = if left_over > 0 { "{count} unaccounted for" } else { "{count} more than she had" }
-      found.push(Difference { tag: sow.tag, words, lines: litter.rows.map(at => line_of(at)) })
+      found.push(TrueDifference { tag: sow.tag, words, lines: litter.rows.map(at => line_of(at)) })
     }
   }
 
@@ -107,7 +107,7 @@ fn is_flagged(row: Str) -> Bool {
 }
 
 // Each of the three reports has to show these differences, and no others.
-fn expect_differences(herd: Herd, truth: [Difference]) {
+fn expect_differences(herd: Herd, truth: [TrueDifference]) {
   litters = rows_of(tables.of_litters(herd, none)).filter(row => is_flagged(row))
   problems = rows_of(tables.of_problems(herd, none)).filter(row => is_flagged(row))
   var sums = List<Text>()
@@ -212,11 +212,11 @@ test "the idle report has the true days of any period" (draw: Draw, pick: u16, f
 // written as one to a stray and one from another, which leaves each real sow's story as it was.
 // The first makes the records old enough for a single one to be doubted.
 fn add_strays(edit barn: Barn) -> Int {
-  barn.rows.push(Row { day: -barn.ranges.pregnancy.max - 1, sow: "first", kind: :mating })
+  barn.rows.push(BarnRow { day: -barn.ranges.pregnancy.max - 1, sow: "first", kind: :mating })
   var count = 1
   for at in 0..barn.rows.size {
     if barn.rows[at].kind is :moved_out and barn.roll(1, 2) == 1 {
-      barn.rows.push(Row { ..barn.rows[at], sow: "giver{at}" })
+      barn.rows.push(BarnRow { ..barn.rows[at], sow: "giver{at}" })
       barn.rows[at].to = "taker{at}"
       count += 2
     }
@@ -225,7 +225,7 @@ fn add_strays(edit barn: Barn) -> Int {
   for kind in Kind.all {
     if kind is :entry | :moved_out | :moved_in { continue }
     day = barn.roll(0, barn.today)
-    barn.rows.push(Row { day, sow: "stray{count}", kind, piglets: 2 })
+    barn.rows.push(BarnRow { day, sow: "stray{count}", kind, piglets: 2 })
     count += 1
   }
 
@@ -313,7 +313,7 @@ test "an open check that's too soon or is overruled changes no birth, recorded o
   without = links(barn.herd())
   for check in barn.rows.filter(row => row.kind is :check_pregnant) {
     day = check.day - barn.roll(1, barn.ranges.pregnancy_check.min - 1)
-    barn.rows.push(Row { ..check, day, kind: :check_open })
+    barn.rows.push(BarnRow { ..check, day, kind: :check_open })
   }
 
   expect links(barn.herd()) == without
@@ -369,7 +369,7 @@ test "a stray removal before her last birth costs a sow no birth" (draw: Draw) {
   without = links(barn.herd())
   last_birth = barn.sows[0].births.last()?.day else panic("a sow only leaves after a litter")
   for row in barn.rows.filter(each => each.day < last_birth) {
-    barn.rows.push(Row { day: row.day, sow: row.sow, kind: :removal })
+    barn.rows.push(BarnRow { day: row.day, sow: row.sow, kind: :removal })
     expect links(barn.herd()) == without
     _ = barn.rows.pop()
   }

@@ -61,7 +61,7 @@ test "a day on which she's both nursing and mated is counted once" {
 }
 
 // What happens to a litter on one day. No more piglets leave than she has.
-data Care { received: u8, lost: u8, how: Loss }
+data LitterDay { received: u8, lost: u8, how: Loss }
 
 table Loss | kind: Kind {
   died     | :piglet_death
@@ -69,11 +69,14 @@ table Loss | kind: Kind {
   weaned   | :part_weaning
 }
 
-test "she's nursing on just those days that she ends with piglets" (born: u8, days: List<Care?>) {
+test "she's nursing on just those days that she ends with piglets" (
+  born: u8,
+  days: List<LitterDay?>,
+) {
   var count = Int(born % 4), script = "0 birth {count}", nursed = 0
   until = min(days.size, Ranges {}.nursing.max)
   for day, care in days[..until] {
-    if care is some(Care { received, lost, how }) {
+    if care is some(LitterDay { received, lost, how }) {
       gone = min(Int(lost % 8), count + received % 3)
       if received % 3 > 0 { script.add("; {day} moved_in {received % 3}") }
       script.add("; {day} {how.kind.name} {gone}")

@@ -4,13 +4,13 @@ import server/scenarios {
   CommandResult, read_file, read_file_bytes, run_command, start_command, write_file,
 }
 import unicode
-import ./barn as made_up { Row, line_of }
-import ./helpers { AnyRanges, Step }
+import ./barn { BarnRow, line_of }
+import ./helpers { AnyRanges, DrawnEvent }
 import ./idle
 import ./overdue
 import ./records { date_text }
 
-const barn: [u8] = embed "../example/barn.csv"
+const example: [u8] = embed "../example/barn.csv"
 const expected_history: [u8] = embed "../test/expected/history.txt"
 const expected_litters: [u8] = embed "../test/expected/litters.txt"
 const expected_overdue: [u8] = embed "../test/expected/overdue.txt"
@@ -18,7 +18,7 @@ const expected_idle: [u8] = embed "../test/expected/idle.txt"
 const expected_problems: [u8] = embed "../test/expected/problems.txt"
 
 fn with_tool(scene: fn()) {
-  scenarios.run(main, autostart: false, files: [("barn.csv", barn)], scene)
+  scenarios.run(main, autostart: false, files: [("barn.csv", example)], scene)
 }
 
 fn printed(stdout: [u8]) -> CommandResult { CommandResult { stdout: stdout.utf8_lossy() } }
@@ -355,10 +355,10 @@ test "a mistyped tag is suggested in the farm's first months of records too" wit
 test "a suggestion changes nothing until the manager edits the line" with scenarios {
   with_tool(() => {
     expect run_command("problems barn.csv --on 2026-10-01").stdout.contains("412      421")
-    expect read_file_bytes("barn.csv") == copy barn
+    expect read_file_bytes("barn.csv") == copy example
     expect run_command("history barn.csv --on 2026-10-01") == printed(expected_history)
 
-    write_file("barn.csv", barn.utf8_lossy().replace("2026-08-08,412", "2026-08-08,421"))
+    write_file("barn.csv", example.utf8_lossy().replace("2026-08-08,412", "2026-08-08,421"))
     text = run_command("problems barn.csv --on 2026-10-01").stdout
     expect not (text.contains("412") or text.contains("421") or text.contains("Suggested"))
   })
@@ -908,15 +908,21 @@ table Tag | text: Str {
   third   | "2"
 }
 
-data Jumble { steps: List<(Tag, Step)>, chosen: AnyRanges, today: u8 }
+data Jumble { events: List<(Tag, DrawnEvent)>, chosen: AnyRanges, today: u8 }
 
-fn Jumble.rows(self) -> List<Row> {
-  var rows = List<Row>(), days = [0; 3]
-  for (tag, step) in @steps {
-    days[Int(tag)] += step.gap.days
-    var row = Row { day: days[Int(tag)], sow: tag.text, kind: step.kind, piglets: step.piglets % 4 }
-    if step.kind is :moved_out | :moved_in {
-      row.to = Tag.all[(Int(tag) + if step.kind is :moved_out { 1 } else { 2 }) % 3].text
+fn Jumble.rows(self) -> List<BarnRow> {
+  var rows = List<BarnRow>(), days = [0; 3]
+  for (tag, event) in @events {
+    days[Int(tag)] += event.gap.days
+    var row = BarnRow {
+      day: days[Int(tag)],
+      sow: tag.text,
+      kind: event.kind,
+      piglets: event.piglets % 4,
+    }
+
+    if event.kind is :moved_out | :moved_in {
+      row.to = Tag.all[(Int(tag) + if event.kind is :moved_out { 1 } else { 2 }) % 3].text
     }
 
     rows.push(row)
@@ -931,8 +937,8 @@ fn Jumble.report_day(self) -> Day {
   if @today % 2 == 0 { last + @today } else { last * @today / 255 }
 }
 
-fn Jumble.report(self, command: Str, rows: [Row]) -> Text {
-  write_file("rows.csv", made_up.to_csv(rows))
+fn Jumble.report(self, command: Str, rows: [BarnRow]) -> Text {
+  write_file("rows.csv", barn.to_csv(rows))
   write_file("farm.csv", @chosen.ranges().to_csv())
   result = run_command("{command} rows.csv --ranges farm.csv --on {date_text(@report_day())}")
   expect result.exit_code == 0
@@ -953,7 +959,7 @@ fn lines_by_tag(history: Str) -> List<(Text, Text)> {
 // What a row says of one sow, in the words of the reports.
 data Mention { tag: Text, date: Text, words: Text, line: Int }
 
-fn mentions(row: Row, line: Int) -> List<Mention> {
+fn mentions(row: BarnRow, line: Int) -> List<Mention> {
   count = row.piglets.with_noun("piglet", "piglets")
   words = match row.kind {
     :entry => "entered the herd"
@@ -1082,8 +1088,8 @@ test "overdue and idle leave out, and count, just the tags that problems flags f
   drawn: Jumble,
 ) with scenarios {
   with_tool(() => {
-    steps = Tag.all.filter_map(tag => drawn.steps.first_where(((each, _)) => each == tag))
-    jumble = Jumble { ..drawn, steps }
+    events = Tag.all.filter_map(tag => drawn.events.first_where(((each, _)) => each == tag))
+    jumble = Jumble { ..drawn, events }
     rows = jumble.rows()
     problems = jumble.report("problems", rows).lines().map(line => "{line}")
     flagged = Tag.all.filter(tag => problems.any(line => {
@@ -1099,7 +1105,7 @@ test "overdue and idle leave out, and count, just the tags that problems flags f
         == if flagged.is_empty() { "" } else { counted }
     }
 
-    herd = Herd(records.parse(made_up.to_csv(rows)), jumble.chosen.ranges(), jumble.report_day())
+    herd = Herd(records.parse(barn.to_csv(rows)), jumble.chosen.ranges(), jumble.report_day())
     late = jumble.report("overdue", rows)
     var days = 0
     for sow in herd.sows {
@@ -1154,9 +1160,9 @@ data Round { jumble: Jumble, repeats: Repeats, choices: List<Choice> }
 type Repeats = List<u8> where it.size <= 30
 
 // One row of the decisions, and the index of the record that it's about, if there is one.
-data Decided { row: Row, word: Word, is_to: Bool, tag: Text, at: Int? }
+data Decided { row: BarnRow, word: Word, is_to: Bool, tag: Text, at: Int? }
 
-fn Round.rows(self) -> List<Row> {
+fn Round.rows(self) -> List<BarnRow> {
   var rows = @jumble.rows()
   for pick in @repeats {
     if not rows.is_empty() { rows.push(copy rows[pick % rows.size]) }
@@ -1165,13 +1171,13 @@ fn Round.rows(self) -> List<Row> {
   rows
 }
 
-fn says_the_same(a: Row, b: Row) -> Bool {
+fn says_the_same(a: BarnRow, b: BarnRow) -> Bool {
   (a.day, a.sow, a.kind.word, a.to) == (b.day, b.sow, b.kind.word, b.to)
     and (a.piglets == b.piglets or not a.kind.counts_piglets)
 }
 
 // Works out by hand which record each choice is about. It leaves out those that would be refused.
-fn Round.decided(self, rows: [Row]) -> List<Decided> {
+fn Round.decided(self, rows: [BarnRow]) -> List<Decided> {
   var all = List<Decided>(), taken = List<Int>()
   drawn = @rows()
   if drawn.is_empty() { return [] }
@@ -1199,7 +1205,7 @@ fn Round.decided(self, rows: [Row]) -> List<Decided> {
 }
 
 fn decisions_csv(decided: [Decided]) -> Text {
-  lines = made_up.to_csv(decided.map(it => it.row)).lines().map(line => "{line}")
+  lines = barn.to_csv(decided.map(it => it.row)).lines().map(line => "{line}")
   var text = "{lines[0]},column,tag,decision\n"
   for at, it in decided {
     text.add("{lines[at + 1]},{if it.is_to { "to" } else { "sow" }},{it.tag},{it.word.name}\n")
@@ -1208,7 +1214,7 @@ fn decisions_csv(decided: [Decided]) -> Text {
   text
 }
 
-fn edited_by_hand(rows: [Row], decided: [Decided]) -> Text {
+fn edited_by_hand(rows: [BarnRow], decided: [Decided]) -> Text {
   var edited = copy rows
   for it in decided {
     if it.word is :accept and it.at is some(at) {
@@ -1216,7 +1222,7 @@ fn edited_by_hand(rows: [Row], decided: [Decided]) -> Text {
     }
   }
 
-  var lines = made_up.to_csv(edited).lines().map(line => "{line}")
+  var lines = barn.to_csv(edited).lines().map(line => "{line}")
   for it in decided {
     if it.word is :void and it.at is some(at) { lines[at + 1] = "" }
   }
@@ -1224,7 +1230,7 @@ fn edited_by_hand(rows: [Row], decided: [Decided]) -> Text {
   lines.join("\n")
 }
 
-fn Round.report(self, command: Str, rows: [Row], decided: Str) -> Text {
+fn Round.report(self, command: Str, rows: [BarnRow], decided: Str) -> Text {
   write_file("decisions.csv", decided)
   @jumble.report("{command} --decisions decisions.csv", rows)
 }
@@ -1344,7 +1350,13 @@ test "so do records that were entered again under a wrong tag, and then correcte
     round = Round { jumble, repeats, choices: [] }
     own = jumble.rows()
     again = round.rows()[own.size..].map(row => {
-      Decided { row: Row { ..row, sow: "99" }, word: :accept, is_to: false, tag: row.sow, at: none }
+      Decided {
+        row: BarnRow { ..row, sow: "99" },
+        word: :accept,
+        is_to: false,
+        tag: row.sow,
+        at: none,
+      }
     })
 
     strays = again.map(it => it.row)

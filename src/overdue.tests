@@ -1,52 +1,52 @@
-import ./helpers { AnyRanges, events, events_of, farm_on }
+import ./helpers { AnyRanges, DrawnEvent, events, events_of, farm_on }
 
 fn task_on(today: Day, script: Str) -> Task? {
   farm = farm_on(today)
   find(cycles.assemble(events(script), farm).animals[0], farm)?.task
 }
 
-fn falls_due(script: Str, last_day: Day, task: Task) -> Bool {
+fn is_late_after(script: Str, last_day: Day, task: Task) -> Bool {
   task_on(last_day, script) is none and task_on(last_day + 1, script) == task
 }
 
 test "each step is overdue from the day after the farm's limit" {
-  expect falls_due("0 entry", 60, :first_mating)
-  expect falls_due("0 mating; 2 mating", 37, :check)
-  expect falls_due("0 mating; 21 mating", 56, :check)
-  expect falls_due("0 mating; 28 check_pregnant", 120, :birth)
-  expect falls_due("0 mating; 28 check_open", 52, :mating_after_loss)
-  expect falls_due("0 mating; 50 abortion", 74, :mating_after_loss)
-  expect falls_due("0 birth 9", 35, :weaning)
-  expect falls_due("0 birth 9; 21 weaning 9", 31, :mating)
-  expect falls_due("0 birth 9; 21 weaning 9; 21 moved_in 8", 56, :weaning)
-  expect falls_due("0 birth 9; 2 moved_out 9", 12, :mating)
+  expect is_late_after("0 entry", 60, :first_mating)
+  expect is_late_after("0 mating; 2 mating", 37, :check)
+  expect is_late_after("0 mating; 21 mating", 56, :check)
+  expect is_late_after("0 mating; 28 check_pregnant", 120, :birth)
+  expect is_late_after("0 mating; 28 check_open", 52, :mating_after_loss)
+  expect is_late_after("0 mating; 50 abortion", 74, :mating_after_loss)
+  expect is_late_after("0 birth 9", 35, :weaning)
+  expect is_late_after("0 birth 9; 21 weaning 9", 31, :mating)
+  expect is_late_after("0 birth 9; 21 weaning 9; 21 moved_in 8", 56, :weaning)
+  expect is_late_after("0 birth 9; 2 moved_out 9", 12, :mating)
 }
 
 test "a check that was too soon doesn't count, and a missed check gives way to a missed birth" {
-  expect falls_due("0 mating; 10 check_pregnant", 35, :check)
+  expect is_late_after("0 mating; 10 check_pregnant", 35, :check)
   expect task_on(121, "0 mating") == :birth
 }
 
 test "a sow that's found pregnant soon after a second open check is waiting for a birth" {
-  expect falls_due("0 mating; 28 check_open; 45 check_open; 55 check_pregnant", 148, :birth)
+  expect is_late_after("0 mating; 28 check_open; 45 check_open; 55 check_pregnant", 148, :birth)
 }
 
 test "no sow in the herd is forgotten for ever, and none that has left is listed" (
-  steps: List<helpers.Step>,
+  drawn: List<DrawnEvent>,
   chosen: AnyRanges,
 ) {
   farm = farm_on(2_000_000, chosen.ranges())
-  for animal in cycles.assemble(events_of(steps), farm).animals {
+  for animal in cycles.assemble(events_of(drawn), farm).animals {
     is_known = animal.life.entry is not none or not animal.cycles.is_empty()
     expect (find(animal, farm) is not none) == (is_known and animal.life.left is none)
   }
 }
 
 test "a sow in the herd is listed once her last record is older than the farm's longest limit" (
-  steps: List<helpers.Step>,
+  drawn: List<DrawnEvent>,
   chosen: AnyRanges,
 ) {
-  all = events_of(steps)
+  all = events_of(drawn)
   ranges = chosen.ranges()
   limits = [
     ranges.entry_to_mating,
