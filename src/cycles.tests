@@ -1,4 +1,4 @@
-import ./helpers { AnyRanges, DrawnEvent, brief, events, events_of, farm_on }
+import ./helpers { AnyRanges, DrawnEvent, LitterChange, brief, events, events_of, farm_on }
 import ./ranges { Range }
 import ./records { Kind }
 
@@ -53,8 +53,16 @@ test "a mating too soon after weaning is flagged" {
   expect findings_of("0 mating; 115 birth 9; 140 weaning 9; 143 mating").is_empty()
 }
 
+fn set_aside_in(history: History) -> List<Event> {
+  history.findings.filter_map(finding => if finding.problem is :set_aside(event, _) {
+    event
+  } else {
+    none
+  })
+}
+
 fn placed_lines(history: History) -> List<Int> {
-  var placed = List<Event>()
+  var placed = set_aside_in(history)
   for animal in history.animals {
     if animal.life.entry is some(entry) { placed.push(entry) }
     if animal.life.removal is some(removal) { placed.push(removal) }
@@ -63,10 +71,6 @@ fn placed_lines(history: History) -> List<Int> {
       if cycle.birth?.record() is some(birth) { placed.push(birth) }
       for litter in cycle.litters { placed += litter.events }
     }
-  }
-
-  for finding in history.findings {
-    if finding.problem is :set_aside(event, _) { placed.push(event) }
   }
 
   findings.lines_of(placed).sorted()
@@ -121,34 +125,19 @@ table Breeding   | kind: Kind {
   abortion       | :abortion
 }
 
-table Care | kind: Kind {
-  died     | :piglet_death
-  given    | :moved_out
-  weaned   | :part_weaning
-  received | :moved_in
-}
-
 // A sow bears 9 on day 0. These are her records of the next months, and perhaps her next birth.
-data Nursing { bred: List<(u8, Breeding)>, cared: Cared, next_birth: u8? }
+data Nursing { bred: List<(u8, Breeding)>, changes: Changes, next_birth: u8? }
 
 // Each is of one piglet, so she never runs out.
-type Cared = List<(u8, Care)> where it.size <= 8
+type Changes = List<(u8, LitterChange)> where it.size <= 8
 
 // Puts all but the next birth before the day `end`.
 fn Nursing.script(self, end: Int) -> Text {
   var parts: List<Text> = ["0 birth 9"]
   for (day, breeding) in @bred { parts.push("{day % end} {breeding.kind.name}") }
-  for (day, care) in @cared { parts.push("{day % end} {care.kind.name} 1") }
+  for (day, change) in @changes { parts.push("{day % end} {change.kind.name} 1") }
   if @next_birth is some(day) { parts.push("{110 + day % 70} birth 9") }
   parts.join("; ")
-}
-
-fn set_aside_in(history: History) -> List<Event> {
-  history.findings.filter_map(finding => if finding.problem is :set_aside(event, _) {
-    event
-  } else {
-    none
-  })
 }
 
 test "a weaning that's at most a rest late counts with all before it, whatever breeding came first" (
@@ -163,7 +152,7 @@ test "a weaning that's at most a rest late counts with all before it, whatever b
   }
 
   day = ranges.nursing.max + ranges.weaning_to_mating.max - early % 30
-  weaned = 9 + nursing.cared.sum(((_, care)) => if care is :received { 1 } else { -1 })
+  weaned = 9 + nursing.changes.sum(((_, change)) => if change is :received { 1 } else { -1 })
   all = events("{nursing.script(day)}; {day} weaning {weaned}")
   litter = assemble(all, farm_on(200, ranges)).animals[0].cycles[0].litters[0]
   expect litter.events == all.filter(event => event.changes_litter())

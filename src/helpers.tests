@@ -66,6 +66,14 @@ pub fn events_of(drawn: [DrawnEvent]) -> List<Event> {
   found
 }
 
+// What can happen to some of a litter's piglets before its weaning.
+pub table LitterChange | kind: Kind {
+  died                 | :piglet_death
+  given                | :moved_out
+  weaned               | :part_weaning
+  received             | :moved_in
+}
+
 // The ranges that a farm might have: the defaults, or any that a file can give.
 pub type AnyRanges = usual | short(FewDays, FewDays, FewDays, FewDays) | other(Ranges)
 pub type FewDays = Int where 0 <= it <= 30

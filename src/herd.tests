@@ -1,5 +1,6 @@
 // Compares what is rebuilt from the made-up farm's records with its true story.
-import ./barn { Barn, Draw, BarnRow, TrueLitter, line_of, long_after, to_csv }
+import ./barn { Barn, Draw, BarnRow, TrueLitter, TrueSow, line_of, long_after, to_csv }
+import ./cycles { Animal }
 import ./history_report
 import ./idle { Activity }
 import ./mix_ups
@@ -24,6 +25,13 @@ fn rows_of(report: Str) -> List<Text> {
   (table else panic("a report has a heading")).lines()[1..].map(row => row.words().list().join(" "))
 }
 
+fn expect_true_days(animal: Animal, farm: Farm, barn: Barn, truth: TrueSow) {
+  spells = idle.spells(animal, farm, none)
+  for activity in Activity.all {
+    expect idle.days_of(spells, activity) == barn.days_of(truth, activity)
+  }
+}
+
 test "complete records give back the true story, with nothing flagged" (draw: Draw) {
   barn = barn_on(long_after, draw)
   herd = barn.herd()
@@ -31,10 +39,7 @@ test "complete records give back the true story, with nothing flagged" (draw: Dr
   for at, sow in herd.sows {
     expect sow.history.findings.is_empty()
     [animal] = sow.history.animals else panic("no tag is used twice")
-    spells = idle.spells(animal, herd.farm, none)
-    for activity in Activity.all {
-      expect idle.days_of(spells, activity) == barn.days_of(barn.sows[at], activity)
-    }
+    expect_true_days(animal, herd.farm, barn, barn.sows[at])
 
     expect animal.cycles.size == barn.sows[at].births.size
     for number, truth in barn.sows[at].births {
@@ -333,10 +338,7 @@ test "births just outside the range are flagged and not linked, and the true sto
     if days.any(one => days.any(other => 0 < other - one < length)) { continue }
 
     [animal] = sow.history.animals else panic("no tag is used twice")
-    spells = idle.spells(animal, herd.farm, none)
-    for activity in Activity.all {
-      expect idle.days_of(spells, activity) == barn.days_of(barn.sows[at], activity)
-    }
+    expect_true_days(animal, herd.farm, barn, barn.sows[at])
 
     outside = barn.sows[at].births
       .filter(birth => not birth.heat.has(birth.day - length))

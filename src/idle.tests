@@ -1,5 +1,4 @@
-import ./helpers { events, farm_on }
-import ./records { Kind }
+import ./helpers { LitterChange, events, farm_on }
 import ./ranges { Ranges }
 
 fn spent(script: Str, today: Day, from: Day? = none) -> Text {
@@ -63,11 +62,7 @@ test "a day on which she's both nursing and mated is counted once" {
 // What happens to a litter on one day. No more piglets leave than she has.
 data LitterDay { received: u8, lost: u8, how: Loss }
 
-table Loss | kind: Kind {
-  died     | :piglet_death
-  moved    | :moved_out
-  weaned   | :part_weaning
-}
+type Loss = LitterChange where it is not :received
 
 test "she's nursing on just those days that she ends with piglets" (
   born: u8,

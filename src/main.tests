@@ -1059,6 +1059,13 @@ test "an event's date that's printed without ~ is the date of one of her records
   })
 }
 
+// The report has one line that gives the number of strays, or no such line if there are none.
+fn expect_not_counted(report: Str, strays: Int) {
+  counted = "Not counted: {strays.with_noun("tag", "tags")} with a single record"
+  expect report.lines().filter(line => line.starts_with("Not counted")).join("\n")
+    == if strays == 0 { "" } else { counted }
+}
+
 test "once the records are old enough, the tags that one row names are counted and never overdue" (
   jumble: Jumble,
 ) with scenarios {
@@ -1073,11 +1080,9 @@ test "once the records are old enough, the tags that one row names are counted a
         and rows.any(row => day - row.day > jumble.chosen.ranges().pregnancy.max)
     })
 
-    counted = "Not counted: {strays.size.with_noun("tag", "tags")} with a single record"
     for command in ["overdue", "idle"] {
       report = jumble.report(command, rows)
-      expect report.lines().filter(line => line.starts_with("Not counted")).join("\n")
-        == if strays.is_empty() { "" } else { counted }
+      expect_not_counted(report, strays.size)
       expect not strays.any(tag => report.contains("\n{tag.text} "))
     }
   })
@@ -1096,13 +1101,8 @@ test "overdue and idle leave out, and count, just the tags that problems flags f
       line.starts_with("{tag.text} ") and line.contains("is the only record under this tag")
     }))
 
-    counted = "Not counted: {flagged.size.with_noun("tag", "tags")} with a single record"
     for command in ["overdue", "idle"] {
-      expect jumble.report(command, rows)
-          .lines()
-          .filter(line => line.starts_with("Not counted"))
-          .join("\n")
-        == if flagged.is_empty() { "" } else { counted }
+      expect_not_counted(jumble.report(command, rows), flagged.size)
     }
 
     herd = Herd(records.parse(barn.to_csv(rows)), jumble.chosen.ranges(), jumble.report_day())
