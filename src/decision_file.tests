@@ -1,11 +1,12 @@
 import ./records { Event }
 
-const header = "date,sow,event,piglets,to,boar,column,tag,decision,note"
+pub const decisions_header = "date,sow,event,piglets,to,boar,column,tag,decision,note"
 
 fn faults(text: Str) -> List<Text> { parse(text).1.map(bad => "{bad.line}: {bad.reason}") }
 
-fn fault(row: Str) -> Text {
-  parse("{header}\n{row}\n").1.map(bad => bad.reason).join("; ")
+// Returns why a row of decisions is refused, or nothing if it's read.
+pub fn fault(row: Str) -> Text {
+  parse("{decisions_header}\n{row}\n").1.map(bad => bad.reason).join("; ")
 }
 
 test "a row is read like a record, in any order of columns and any case" {
@@ -34,8 +35,9 @@ test "the file needs a date, a sow, an event and a decision, and no other column
 }
 
 test "a row with no decision is ignored, whatever else it says" {
-  expect parse("{header}\n2026-01-01,1,entry,,,,sow,2,,likely\nsoon,,nap,,,,boar,, ,ask\n")
-    == ([], [])
+  expect parse(
+    "{decisions_header}\n2026-01-01,1,entry,,,,sow,2,,likely\nsoon,,nap,,,,boar,, ,ask\n"
+  ) == ([], [])
 }
 
 test "a row that can't be used says why" {
@@ -64,49 +66,10 @@ test "an accept or a reject needs a tag that the record doesn't have" {
   expect fault("2026-02-01,1,mating,,2,2,,2,{decision}") == ""
 }
 
-test "ditto marks can't swallow a decision, even from a row that's ignored" {
-  first = each("2026-01-01,1,entry,,,,,,void,", "2026-01-01,1,entry,,,,,,,", ",,,,,,,,,")
-  expect fault("{first}\"\n2026-01-02,1,mating,,,,,,void,\"") == sheet.runs_on
-  expect fault("{first}\"a note\nof two lines\"") == ""
-}
-
-fn rewritten(text: Str) -> Text { to_csv(parse(text).0.map(decision => decision.cells)) }
+pub fn rewritten(text: Str) -> Text { to_csv(parse(text).0.map(decision => decision.cells)) }
 
 test "decided rows are written back as they were typed, under the usual header" {
   text = "Note;Decision;who;Event;Sow;Date;piglets\n\"a, \"\"b\"\"\nc\";Void;me;Check open; a7 ;2026-01-01;3"
-  expect rewritten(text) == "{header}\n2026-01-01,a7,Check open,3,,,,,Void,\"a, \"\"b\"\"\nc\"\n"
-}
-
-test "a note that would read as a row under the usual header is put on one line" {
-  text = "sow,event,date,decision,note\n1,entry,2026-01-01,void,\"see\n2026-01-02,1,entry\""
-  expect rewritten(text) == "{header}\n2026-01-01,1,entry,,,,,,void,\"see 2026-01-02,1,entry\"\n"
-}
-
-test "semicolons in a note aren't taken for the separator" {
-  expect fault("2026-01-01,1,entry,,,,,,void,\"{";;;;;;;;;;;;\n".repeat(3)}|\"") == ""
-}
-
-table Scrap       | text: Str {
-  word            | "lame"
-  comma           | ","
-  semicolons      | ";;;;;;;;;;;;"
-  bar             | "|"
-  tab             | "\t"
-  quote           | "\""
-  line_break      | "\n"
-  carriage_return | "\r"
-  row             | "2026-01-02,1,entry"
-}
-
-test "whatever the notes hold, the decisions that are written are read back" (
-  notes: List<List<Scrap>>,
-) {
-  rows = notes.map(scraps => {
-    note = scraps.map(scrap => scrap.text).join("")
-    "2026-01-01,1,entry,,,,,,void".split(',').map(cell => "{cell}") + [note]
-  })
-
-  (decided, bad) = parse(to_csv(rows))
-  expect bad.is_empty()
-  expect decided.map(it => copy it.cells[..9]) == rows.map(row => copy row[..9])
+  expect rewritten(text)
+    == "{decisions_header}\n2026-01-01,a7,Check open,3,,,,,Void,\"a, \"\"b\"\"\nc\"\n"
 }

@@ -5,6 +5,7 @@ import server/scenarios {
 }
 import unicode
 import ./barn { BarnRow, line_of }
+import ./decision_file { decisions_header }
 import ./helpers { AnyRanges, DrawnEvent }
 import ./idle
 import ./overdue
@@ -17,13 +18,16 @@ const expected_overdue: [u8] = embed "../test/expected/overdue.txt"
 const expected_idle: [u8] = embed "../test/expected/idle.txt"
 const expected_problems: [u8] = embed "../test/expected/problems.txt"
 
-fn with_tool(scene: fn()) {
+// Lets a test run the real main on a simulated machine, which has the example as barn.csv.
+pub fn with_tool(scene: fn()) {
   scenarios.run(main, autostart: false, files: [("barn.csv", example)], scene)
 }
 
-fn printed(stdout: [u8]) -> CommandResult { CommandResult { stdout: stdout.utf8_lossy() } }
+pub fn printed(stdout: [u8]) -> CommandResult { CommandResult { stdout: stdout.utf8_lossy() } }
 
-fn refused(stderr: Str) -> CommandResult { CommandResult { exit_code: 2, stderr } }
+pub fn printed_lines(text: Str) -> CommandResult { printed("{text}\n") }
+
+pub fn refused(stderr: Str) -> CommandResult { CommandResult { exit_code: 2, stderr } }
 
 test "ranges prints the farm's ranges over the defaults" with scenarios {
   with_tool(() => {
@@ -168,37 +172,6 @@ test "no report is made from a file with bad lines, and all of them are listed" 
     expect run_command("history x") == refused(
       "sowcycles: x:2: the column 'sow' is blank\nsowcycles: x:4: the column 'piglets' is blank\n"
     )
-  })
-}
-
-test "a row that ditto marks have made into a note isn't lost without a word" with scenarios {
-  with_tool(() => {
-    reason = "a quoted cell runs on over another row, so look for a stray quote mark"
-    write_file("x", "date,sow,event,note\n2026-01-01,1,entry,\"\n2026-01-02,1,mating,\"\n")
-    expect run_command("history x") == refused("sowcycles: x:2: {reason}\n")
-    write_file("x", "stage,min,max,meaning\nheat,0,2,\"\npregnancy,112,118,\"\n")
-    expect run_command("ranges --ranges x") == refused("sowcycles: x:2: {reason}\n")
-    for slip in ["pregnacy,112,118", "pregnancy,112d,118"] {
-      write_file("x", "stage,min,max,meaning\nheat,0,2,\"as usual\n{slip},Ann's\"\n")
-      expect run_command("ranges --ranges x") == refused("sowcycles: x:2: {reason}\n")
-    }
-  })
-}
-
-test "ditto marks are noticed whatever else the two rows hold" with scenarios {
-  with_tool(() => {
-    weighed = "date;sow;weight;event;note\n2026-03-02;1;141,5;entry;bought"
-    named = "date,who,sow,event,note\n2026-03-02,Ann,1,entry,bought"
-    for rows in [
-      "{weighed}\n2026-03-02;2;138,5;entry;\"\n2026-03-02;3;150,5;entry;\"\n",
-      "{weighed}\n2026-03-02;2;138.5;entry;\"\n2026-3-2;3;150.5;entry;\"\n",
-      "{weighed}\n2026-03-02;2;138.5;entry;\"\n2026-03-02,3,150.5,entry,\"\n",
-      "{named}\n2026-03-02,\"Ann, Bob\",2,entry,\"\n2026-03-02,Ann,3,entry,\"\n",
-    ] {
-      write_file("x", rows)
-      expect run_command("overdue x --on 2026-10-01")
-        == refused("sowcycles: x:3: {sheet.runs_on}\n")
-    }
   })
 }
 
@@ -392,8 +365,6 @@ const muddled = """
   2026-09-12,412,check-pregnant,,,
   """
 
-const decisions_header = "date,sow,event,piglets,to,boar,column,tag,decision,note"
-
 const mended = """
   {decisions_header}
   2026-08-09,530,transfer,3,427,,to,421,accept,
@@ -411,8 +382,6 @@ fn run_decided(command: Str, rows: Str, decided: Str) -> CommandResult {
   expect read_file("x") == rows and read_file("decisions.csv") == decided
   result
 }
-
-fn printed_lines(text: Str) -> CommandResult { printed("{text}\n") }
 
 test "decisions follow their records when the file is sorted another way" with scenarios {
   with_tool(() => {

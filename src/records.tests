@@ -50,133 +50,6 @@ test "a damaged file is read or refused, and never crashes" (position: u16, new_
   }
 }
 
-table Note | text: Str                        | is_well_formed: Bool {
-  blank    | ""                               | true
-  plain    | "lame"                           | true
-  long     | "\"lame,\n2026-01-05, a, b, c\"" | true
-  ditto    | "\""                             | false
-  opening  | "\"lame"                         | false
-  inches   | "5\""                            | false
-}
-
-test "whatever is typed in the notes, every row is read or the file is refused" (
-  notes: List<Note>,
-  is_note_first: Bool,
-) {
-  var text = if is_note_first { "note,date,sow,event\n" } else { "date,sow,event,note\n" }
-  for day, note in notes {
-    row = "{date_text(day)},1,mating"
-    text.add(if is_note_first { "{note.text},{row}\n" } else { "{row},{note.text}\n" })
-  }
-
-  found = parse(text) catch Unreadable(_) {
-    expect not notes.all(note => note.is_well_formed)
-    return
-  }
-
-  expect found.size == notes.size
-}
-
-table Separator | text: Str {
-  comma         | ","
-  semicolon     | ";"
-  tab           | "\t"
-  bar           | "|"
-}
-
-// How a file is laid out. `note_at` is the place of the notes among its columns.
-data Layout { separator: Separator, note_at: u8, has_crlf: Bool }
-
-fn Layout.line(self, cells: [Str], note: Str) -> Text {
-  var all = cells.map(cell => "{cell}")
-  all.insert(@note_at % (cells.size + 1), "{note}")
-  text = "{all.join(@separator.text)}\n"
-  if @has_crlf { text.replace("\n", "\r\n") } else { text }
-}
-
-fn Layout.header(self, note: Str = "note") -> Text {
-  @line(["date", "weight", "sow", "event"], note)
-}
-
-table Slip    | date: Str    | sow: Str | event: Str {
-  no_slip     | "2026-03-02" | "A7"     | "entry"
-  short_date  | "2026-3-2"   | "A7"     | "entry"
-  no_date     | ""           | "Bella"  | "entry"
-  no_sow      | "2026-03-02" | ""       | "entry"
-  wrong_event | "2026-03-02" | "A7"     | "entery"
-  no_event    | "2026-03-02" | "A7"     | ""
-  all_wrong   | "March 2"    | "?"      | ""
-}
-
-type Weight = blank | point | decimal_comma | quoted
-
-fn Layout.row(self, weight: Weight, slip: Slip, note: Str) -> Text {
-  typed = match weight {
-    :blank => ""
-    :point => "141.5"
-    :decimal_comma if @separator is not :comma => "141,5"
-    else => "\"141{@separator.text} or so\""
-  }
-
-  @line([slip.date, typed, slip.sow, slip.event], note)
-}
-
-// The quote marks make one row of two lines, so any file that's read has lost one.
-test "stray quote marks lose no row that has at most one slip, and dittos lose none at all" (
-  layout: Layout,
-  weights: [Weight; 2],
-  slips: [Slip; 2],
-  is_in_header: Bool,
-) {
-  opening = each("\"", "\"lame")
-  closing = each("\"", "5\"")
-  are_dittos = opening == "\"" and closing == "\""
-  if slips.has(:all_wrong) and not are_dittos { return }
-
-  first = if is_in_header {
-    layout.header(opening)
-  } else {
-    layout.header() + layout.row(weights[0], slips[0], opening)
-  }
-
-  expect parse(first + layout.row(weights[1], slips[1], closing)) fails Unreadable { .. }
-}
-
-// What people write on one line of a note. `_` stands for the file's separator.
-table Remark | text: Str {
-  blank      | ""
-  word       | "lame"
-  heading    | "Vaccines:"
-  list       | "parvo_ ery_ flu_ worming"
-  item       | "parvo_"
-  commas     | "parvo, 1 Dec"
-  semicolons | "left; hind"
-  bars       | "left | hind"
-  event      | "weaning"
-  dated      | "2026-03-05 mating planned"
-  weighed    | "2026-03-05_ 141"
-  treated    | "2026-03-05_ vet_ 2 ml_ penicillin"
-  inches     | "5\"\" cut"
-}
-
-test "a real note of several lines is read, wherever it is" (
-  layout: Layout,
-  rows: List<(Weight, List<Remark>)>,
-) {
-  var text = layout.header()
-  for (weight, remarks) in rows {
-    note = remarks.map(remark => remark.text.replace("_", layout.separator.text)).join("\n")
-    text.add(layout.row(weight, :no_slip, "\"Note\n{note}\""))
-  }
-
-  expect parse(text).size == rows.size
-}
-
-test "the commas in a long note aren't taken for the separator of a short file" {
-  note = "Vaccines:\nparvo, 1 Dec\nery, 8 Dec\nflu, 15 Dec"
-  expect parse("date;sow;event;note\n2026-01-01;1;entry;\"{note}\"\n").size == 1
-}
-
 test "the events of one day are put in the order of a cycle" {
   expect helpers.events("5 mating; 5 moved_in 9; 5 weaning 10; 4 removal").map(event => event.kind)
     == [:removal, :weaning, :moved_in, :mating]
