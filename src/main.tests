@@ -6,10 +6,11 @@ import server/scenarios {
 import unicode
 import ./barn { BarnRow, line_of }
 import ./decision_file { decisions_header }
-import ./helpers { AnyRanges, DrawnEvent }
 import ./idle
+import ./jumble { Jumble, Tag }
 import ./overdue
 import ./records { date_text }
+import ./reports { mentions, without_line_numbers }
 
 const example: [u8] = embed "../example/barn.csv"
 const expected_history: [u8] = embed "../test/expected/history.txt"
@@ -870,164 +871,6 @@ test "a sow with one record is overdue like any other, until problems flags her 
   })
 }
 
-// The rest of the tests draw records that needn't make any sense, under three similar tags.
-table Tag | text: Str {
-  first   | "12"
-  second  | "13"
-  third   | "2"
-}
-
-data Jumble { events: List<(Tag, DrawnEvent)>, chosen: AnyRanges, today: u8 }
-
-fn Jumble.rows(self) -> List<BarnRow> {
-  var rows = List<BarnRow>(), days = [0; 3]
-  for (tag, event) in @events {
-    days[Int(tag)] += event.gap.days
-    var row = BarnRow {
-      day: days[Int(tag)],
-      sow: tag.text,
-      kind: event.kind,
-      piglets: event.piglets % 4,
-    }
-
-    if event.kind is :moved_out | :moved_in {
-      row.to = Tag.all[(Int(tag) + if event.kind is :moved_out { 1 } else { 2 }) % 3].text
-    }
-
-    rows.push(row)
-  }
-
-  rows
-}
-
-// It's a day up to the last record's for half of the draws.
-fn Jumble.report_day(self) -> Day {
-  last = @rows().map(row => row.day).max() else 0
-  if @today % 2 == 0 { last + @today } else { last * @today / 255 }
-}
-
-fn Jumble.report(self, command: Str, rows: [BarnRow]) -> Text {
-  write_file("rows.csv", barn.to_csv(rows))
-  write_file("farm.csv", @chosen.ranges().to_csv())
-  result = run_command("{command} rows.csv --ranges farm.csv --on {date_text(@report_day())}")
-  expect result.exit_code == 0
-  result.stdout
-}
-
-// Returns the lines of a history, each with the tag that it's printed under.
-fn lines_by_tag(history: Str) -> List<(Text, Text)> {
-  var found = List<(Text, Text)>(), tag = ""
-  for line in history.lines() {
-    if line.words().list() is ["Sow", heading, ..] { tag = "{heading}" }
-    found.push((tag, line.trim()))
-  }
-
-  found
-}
-
-// What a row says of one sow, in the words of the reports.
-data Mention { tag: Text, date: Text, words: Text, line: Int }
-
-fn mentions(row: BarnRow, line: Int) -> List<Mention> {
-  count = row.piglets.with_noun("piglet", "piglets")
-  words = match row.kind {
-    :entry => "entered the herd"
-    :mating => "mated"
-    :check_pregnant => "checked pregnant"
-    :check_open => "checked not pregnant"
-    :abortion => "aborted"
-    :birth => "{count} born alive"
-    :piglet_death => "{count} died"
-    :moved_out | :moved_in => "{count} moved to {row.to}"
-    :part_weaning => "{count} weaned ahead of the rest"
-    :weaning => "{count} weaned"
-    :removal => "left the herd"
-  }
-
-  hers = Mention { tag: row.sow, date: date_text(row.day), words, line }
-  if row.to.is_empty() { return [hers] }
-  [hers, Mention { ..hers, tag: row.to, words: "{count} received from {row.sow}" }]
-}
-
-fn Mention.is_in_cycle(self, text: Str) -> Bool {
-  record = text.strip_suffix(" (line {@line})") else return false
-  record.cut(',').0 == "{@date}  {@words}"  // A birth's link follows a comma.
-}
-
-fn Mention.is_set_aside(self, text: Str) -> Bool {
-  text.contains("{@date}  '{@words}' was set aside: ")
-    and [" {@line},", " {@line})"].any(number => text.contains(number))
-}
-
-test "each row is printed under its tag, in a cycle or as set aside, or is counted as later" (
-  jumble: Jumble,
-) with scenarios {
-  with_tool(() => {
-    rows = jumble.rows()
-    history = jumble.report("history", rows)
-    problems = jumble.report("problems", rows).lines().map(line => "{line}")
-    lines = lines_by_tag(history)
-    var all = List<Mention>(), later = 0
-    for at, row in rows {
-      if row.day <= jumble.report_day() { all += mentions(row, line_of(at)) } else { later += 1 }
-    }
-
-    for mention in all {
-      hers = lines.filter(((tag, _)) => tag == mention.tag).map(((_, text)) => text)
-      in_cycles = hers.count(text => mention.is_in_cycle(text))
-      if in_cycles == 0 {
-        expect hers.any(text => mention.is_set_aside(text))
-        expect problems.any(
-          text => text.starts_with("{mention.tag} ") and mention.is_set_aside(text)
-        )
-      }
-    }
-
-    // So none is there twice, and none is made up.
-    expect all.size == lines.count(((_, text)) => {
-      text.contains("' was set aside: ") or all.any(mention => mention.is_in_cycle(text))
-    })
-
-    expect history.contains("Left out: {later.with_noun("record", "records")} ") == (later > 0)
-  })
-}
-
-test "a printed link is to a mating of hers within the range, and to none twice" (jumble: Jumble)
-    with scenarios {
-  with_tool(() => {
-    rows = jumble.rows()
-    pregnancy = jumble.chosen.ranges().pregnancy
-    var linked = Set<(Text, Day)>()
-    for (tag, text) in lines_by_tag(jumble.report("history", rows)) {
-      (birth, some(mating)) = text.cut_text(" after the mating of ") else continue
-      born = day_at_start(birth.trim_prefix("~"))
-      mated = day_at_start(mating)
-      expect rows.any(row => row.kind is :mating and row.sow == tag and row.day == mated)
-      expect pregnancy.min <= born - mated <= pregnancy.max
-      expect birth.ends_with(", {(born - mated).with_noun("day", "days")}")
-      expect not linked.has((tag, mated))
-      linked.add((tag, mated))
-    }
-  })
-}
-
-test "an event's date that's printed without ~ is the date of one of her records" (jumble: Jumble)
-    with scenarios {
-  with_tool(() => {
-    rows = jumble.rows()
-    for (command, column) in [("litters", 1), ("problems", 1), ("overdue", -1)] {
-      for line in jumble.report(command, rows).cut_text("Suggested").0.lines() {
-        words = line.words().list()
-        tag = words.first() else continue
-        if not Tag.all.any(each => each.text == tag) { continue }
-        date = words[column.floor_mod(words.size)]
-        expect date.starts_with("~")
-          or rows.any(row => date_text(row.day) == date and (row.sow == tag or row.to == tag))
-      }
-    }
-  })
-}
-
 // The report has one line that gives the number of strays, or no such line if there are none.
 fn expect_not_counted(report: Str, strays: Int) {
   counted = "Not counted: {strays.with_noun("tag", "tags")} with a single record"
@@ -1090,31 +933,6 @@ test "overdue and idle leave out, and count, just the tags that problems flags f
     expect jumble.report("idle", rows).ends_with(
       if days == 0 { "There are no days to count.\n" } else { " {days.with_commas()}  100.0%\n" }
     )
-  })
-}
-
-fn day_at_start(text: Str) -> Day {
-  (time.Date.parse(text[..10]) else panic("a date")).day_number()
-}
-
-// Leaves out the numbers of lines. The suggestions are in the order of those, so they're sorted.
-fn without_line_numbers(report: Str) -> List<Text> {
-  (body, suggestions) = report.cut_text("Suggested tag corrections")
-  kept = body.lines().map(line => "{line.cut_text(" (line").0.cut_text(" on line ").0}")
-  kept
-    + (suggestions else "").lines()
-      .map(line => (line.trim().cut(' ').1 else "").words().list().join(" "))
-      .sorted()
-}
-
-test "any rows give the same five reports in any order" (jumble: Jumble, seed: u64) with scenarios {
-  with_tool(() => {
-    var shuffled = jumble.rows(), rng = random.new(seed)
-    rng.shuffle(edit shuffled)
-    for command in ["history", "litters", "idle", "overdue", "problems"] {
-      expect without_line_numbers(jumble.report(command, shuffled))
-        == without_line_numbers(jumble.report(command, jumble.rows()))
-    }
   })
 }
 
