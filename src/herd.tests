@@ -10,17 +10,17 @@ import ./similar
 import ./tables
 import ./wording
 
-fn barn_on(today: Day, draw: Draw, sows: Int = 6) -> Barn {
+pub fn barn_on(today: Day, draw: Draw, sows: Int = 6) -> Barn {
   var barn = Barn(draw, sows)
   barn.run_until(today)
   barn
 }
 
 // Any day from the first entry until most sows have left.
-fn some_day(pick: u16) -> Day { Int(pick) * 37 % 800 }
+pub fn some_day(pick: u16) -> Day { Int(pick) * 37 % 800 }
 
 // Returns the rows below a table's heading, with single spaces between their words.
-fn rows_of(report: Str) -> List<Text> {
+pub fn rows_of(report: Str) -> List<Text> {
   (_, table) = report.cut_text("\n\n")
   (table else panic("a report has a heading")).lines()[1..].map(row => row.words().list().join(" "))
 }
@@ -154,7 +154,7 @@ test "more deaths than she had piglets show at once, though she's still nursing"
   expect_differences(barn.herd(), true_differences(barn))
 }
 
-fn true_overdue(barn: Barn, day: Day) -> List<Text> {
+pub fn true_overdue(barn: Barn, day: Day) -> List<Text> {
   barn.late_on(day).map(((tag, wait)) => {
     since = "{wait.task.since} {date_text(wait.since)}"
     "{tag} {wait.task.words} {day - wait.due} {date_text(wait.due)} {since}"
@@ -184,11 +184,11 @@ test "if the work stops, each sow is listed from the day after her limit" (draw:
   }
 }
 
-fn without_share(row: Str) -> Text {
+pub fn without_share(row: Str) -> Text {
   row.words().filter(word => not word.ends_with("%")).join(" ")
 }
 
-fn true_idle_rows(barn: Barn, from: Day) -> List<Text> {
+pub fn true_idle_rows(barn: Barn, from: Day) -> List<Text> {
   var rows: List<Text> = [""], idle_days = 0, all_days = 0
   for activity in Activity.all {
     each_sow = barn.sows.map(sow => barn.days_of(sow, activity, from))
@@ -211,52 +211,6 @@ test "the idle report has the true days of any period" (draw: Draw, pick: u16, f
   from = some_day(from_pick) % (barn.today + 1)
   printed = rows_of(tables.of_idle_days(barn.herd(), from)).map(row => without_share(row))
   expect printed.sorted() == true_idle_rows(barn, from).sorted()
-}
-
-// Adds tags that no sow wears, with one record each, and returns how many. Some transfers are
-// written as one to a stray and one from another, which leaves each real sow's story as it was.
-// The first makes the records old enough for a single one to be doubted.
-fn add_strays(edit barn: Barn) -> Int {
-  barn.rows.push(BarnRow { day: -barn.ranges.pregnancy.max - 1, sow: "first", kind: :mating })
-  var count = 1
-  for at in 0..barn.rows.size {
-    if barn.rows[at].kind is :moved_out and barn.roll(1, 2) == 1 {
-      barn.rows.push(BarnRow { ..barn.rows[at], sow: "giver{at}" })
-      barn.rows[at].to = "taker{at}"
-      count += 2
-    }
-  }
-
-  for kind in Kind.all {
-    if kind is :entry | :moved_out | :moved_in { continue }
-    day = barn.roll(0, barn.today)
-    barn.rows.push(BarnRow { day, sow: "stray{count}", kind, piglets: 2 })
-    count += 1
-  }
-
-  count
-}
-
-test "strays are all counted, and change nothing in the true overdue list or idle days" (
-  draw: Draw,
-  pick: u16,
-  from_pick: u16,
-) {
-  var barn = barn_on(some_day(pick), draw)
-  counted = "\nNot counted: {add_strays(edit barn)} tags with a single record\n"
-
-  from = some_day(from_pick) % (barn.today + 1)
-  days = tables.of_idle_days(barn.herd(), from)
-  expect days.contains(counted)
-  expect rows_of(days).map(row => without_share(row)).sorted()
-    == true_idle_rows(barn, from).sorted()
-
-  // If the work stops, every sow in the herd ends up overdue, and so would most strays.
-  for day in [barn.today, long_after] {
-    late = tables.of_overdue(Herd(records.parse(to_csv(barn.rows)), barn.ranges, day))
-    expect late.contains(counted)
-    expect rows_of(late) == true_overdue(barn, day)
-  }
 }
 
 test "a birth or a weaning that's left out is noticed" (draw: Draw, pick: u16) {
