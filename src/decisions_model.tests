@@ -4,8 +4,9 @@ import random
 import unicode
 import server/scenarios { run_command, write_file }
 import ./barn { BarnRow, line_of }
+import ./decisions { suggestions_in }
 import ./jumble { Jumble, Tag }
-import ./main { suggestions_in, with_tool }
+import ./main { with_tool }
 import ./records { date_text }
 import ./reports { mentions, without_line_numbers }
 

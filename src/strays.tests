@@ -2,10 +2,11 @@
 import server/scenarios { run_command, write_file }
 import ./barn { Barn, BarnRow, Draw, long_after, to_csv }
 import ./decision_file { decisions_header }
+import ./decisions { stray_death }
 import ./herd { Herd, barn_on, rows_of, some_day, true_idle_rows, true_overdue, without_share }
 import ./idle
 import ./jumble { Jumble, Tag }
-import ./main { printed_lines, run_decided, stray_death, with_tool }
+import ./main { printed_lines, run_decided, with_tool }
 import ./overdue
 import ./records { Kind }
 import ./tables
