@@ -1,4 +1,6 @@
+import server/scenarios { run_command, write_file }
 import ./helpers { brief, events }
+import ./main { printed_lines, with_tool }
 
 // Returns each birth's day and its mating's, and then the findings. ~ marks an inferred birth.
 fn outcome(script: Str, ranges: Ranges = Ranges {}) -> List<Text> {
@@ -95,4 +97,84 @@ test "a mating a whole cycle after a checked pregnancy shows a birth" {
   expect outcome("0 mating; 28 check_pregnant; 145 mating") == ["~115 from 0"]
   expect outcome("0 mating; 145 mating").is_empty()
   expect outcome("0 mating; 28 check_pregnant; 125 mating").is_empty()
+}
+
+test "the farm's pregnancy range decides the link" with scenarios {
+  with_tool(() => {
+    write_file("farm.csv", "stage,min,max\npregnancy,110,114\n")
+    text = run_command("history barn.csv 412 687 --on 2026-10-01 --ranges farm.csv").stdout
+    expect text.contains("13 piglets born alive, 114 days after the mating of 2026-03-24")
+    expect text.contains("11 piglets born alive, linked to no mating")
+    expect text.contains("born 115 days after the nearest mating, outside 110 to 114 days")
+  })
+}
+
+test "a birth that misses the range by a week or less is flagged, and gets no made-up mating"
+    with scenarios {
+  with_tool(() => {
+    write_file(
+      "x",
+      """
+        date,sow,event,piglets
+        2026-01-01,11,entry,
+        2026-01-31,11,mating,
+        2026-05-13,11,birth,10
+        2026-01-01,22,entry,
+        2026-01-31,22,mating,
+        2026-05-14,22,birth,10
+        2026-01-01,33,entry,
+        2026-01-31,33,mating,
+        2026-06-07,33,birth,10
+        2026-01-01,44,entry,
+        2026-01-31,44,mating,
+        2026-06-08,44,birth,10
+        """,
+    )
+    expect run_command("problems x --on 2026-06-10") == printed_lines("""
+      Problems in the records, as of 2026-06-10, by the default ranges
+
+      Sow         Date  Problem
+      11   ~2026-01-18  unrecorded mating, between 2026-01-13 and 2026-01-23 (line 4)
+      11    2026-01-31  'mated' was set aside: she was already carrying the litter that was born next (line 3)
+      11    2026-05-13  born 102 days after the nearest mating, outside 110 to 120 days (lines 3, 4)
+      22    2026-05-14  born 103 days after the nearest mating, outside 110 to 120 days (lines 6, 7)
+      33    2026-06-07  born 127 days after the nearest mating, outside 110 to 120 days (lines 9, 10)
+      44   ~2026-02-13  unrecorded mating, between 2026-02-08 and 2026-02-18 (line 13)
+      44    2026-06-08  born 128 days after the nearest mating, outside 110 to 120 days (lines 12, 13)
+      """)
+    expect run_command("history x 33 --on 2026-06-10").stdout.contains(
+      "  2026-01-31  mated (line 9)\n     2026-06-07  10 piglets born alive, linked to no mating"
+    )
+  })
+}
+
+test "a sow whose birth is just outside the range is pregnant from her heat" with scenarios {
+  with_tool(() => {
+    write_file(
+      "x",
+      """
+        date,sow,event,piglets
+        2026-01-01,11,entry,
+        2026-01-11,11,mating,
+        2026-02-08,11,check-pregnant,
+        2026-05-12,11,birth,10
+        2026-01-01,22,entry,
+        2026-01-11,22,mating,
+        2026-01-12,22,mating,
+        2026-02-08,22,check-pregnant,
+        2026-04-30,22,birth,10
+        """,
+    )
+    expect run_command("idle x --on 2026-05-20") == printed_lines("""
+      Idle days, as of 2026-05-20, by the default ranges
+
+      Cause                     Days   Share  Sows
+      entry to first mating       20    7.2%     2
+
+      idle in all                 20    7.2%
+      pregnant, or presumed so   230   82.7%
+      nursing                     28   10.1%
+      in the herd                278  100.0%
+      """)
+  })
 }

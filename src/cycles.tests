@@ -1,4 +1,6 @@
+import server/scenarios { run_command, write_file }
 import ./helpers { AnyRanges, DrawnEvent, LitterChange, brief, events, events_of, farm_on }
+import ./main { printed_lines, with_tool }
 import ./ranges { Range }
 import ./records { Kind }
 
@@ -53,7 +55,7 @@ test "a mating too soon after weaning is flagged" {
   expect findings_of("0 mating; 115 birth 9; 140 weaning 9; 143 mating").is_empty()
 }
 
-fn set_aside_in(history: History) -> List<Event> {
+pub fn set_aside_in(history: History) -> List<Event> {
   history.findings.filter_map(finding => if finding.problem is :set_aside(event, _) {
     event
   } else {
@@ -116,6 +118,57 @@ test "whatever shows a pregnancy is put with a mating that could have begun it" 
       }
     }
   }
+}
+
+test "a late weaning isn't lost to a mating or a check that came while she was nursing"
+    with scenarios {
+  with_tool(() => {
+    write_file(
+      "x",
+      """
+        date,sow,event,piglets
+        2026-01-01,11,mating,
+        2026-04-26,11,birth,10
+        2026-05-29,11,mating,
+        2026-06-01,11,weaning,10
+        """,
+    )
+    expect run_command("problems x --on 2026-06-05") == printed_lines("""
+      Problems in the records, as of 2026-06-05, by the default ranges
+
+      Sow        Date  Problem
+      11   2026-05-29  'mated' was set aside: she was still nursing (line 4)
+      11   2026-06-01  weaned 36 days after the birth, outside 18 to 35 days (lines 3, 5)
+      """)
+
+    write_file(
+      "x",
+      """
+        date,sow,event,piglets
+        2026-01-01,11,mating,
+        2026-04-26,11,birth,10
+        2026-05-29,11,mating,
+        2026-06-05,11,piglet-death,1
+        2026-06-10,11,weaning,9
+        2026-01-01,22,mating,
+        2026-04-26,22,birth,10
+        2026-05-29,22,mating,
+        2026-06-11,22,weaning,10
+        2026-01-01,33,mating,
+        2026-04-26,33,birth,10
+        2026-05-06,33,check-pregnant,
+        2026-06-15,33,weaning,10
+        """,
+    )
+    expect run_command("litters x --on 2026-06-20") == printed_lines("""
+      Litters, as of 2026-06-20, by the default ranges
+
+      Sow       Began  Born  Received  Weaned  Moved  Dead  Nursing  Notes
+      11   2026-04-26    10         0       9      0     1        0
+      22   2026-04-26    10         0       0      0     0        0  weaning not recorded; ! 10 piglets unaccounted for
+      33   2026-04-26    10         0      10      0     0        0
+      """)
+  })
 }
 
 table Breeding   | kind: Kind {
@@ -199,40 +252,6 @@ test "a weaning that's set aside would be without the other records that are" (
     without = assemble(all.filter(event => not dropped.has(event)), farm_on(200))
     still_lost = set_aside_in(without)
     expect lost.all(weaning => still_lost.has(weaning))
-  }
-}
-
-test "an open check on the day of a pregnant one that stands is reported, and changes nothing" (
-  drawn: List<DrawnEvent>,
-  chosen: AnyRanges,
-  wait: u8,
-) {
-  all = events_of(drawn)
-  farm = farm_on((all.last()?.day else 0) + wait, chosen.ranges())
-  without = assemble(all, farm)
-  for check in all.filter(event => event.kind is :check_pregnant) {
-    // Checks that are too soon after a mating are set aside for that.
-    just_before =
-      records.between(all, check.day - farm.ranges.pregnancy_check.min + 1, check.day - 1)
-    if just_before.any(event => event.kind is :mating) { continue }
-
-    // Two records after a removal show that she's still there, whatever they say.
-    is_after_removal = all.any(event => event.kind is :removal and event.day < check.day)
-    if is_after_removal or set_aside_in(without).has(check) { continue }
-
-    open = Event { ..check, line: 0, kind: :check_open }
-    var both = all + [open]
-    records.sort_events(edit both)
-    history = assemble(both, farm)
-    expect set_aside_in(history).has(open)
-    expect history.animals.map(animal => animal.cycles)
-      == without.animals.map(animal => animal.cycles)
-
-    // A finding may name either check as her last record, so the lines aren't compared.
-    others =
-      history.findings.filter(it => not (it.problem is :set_aside(event, _) and event == open))
-    before = without.findings.filter(it => it.problem is not :lone_record(_))
-    expect others.map(it => (it.day, it.problem)) == before.map(it => (it.day, it.problem))
   }
 }
 

@@ -1,4 +1,6 @@
+import server/scenarios { run_command, write_file }
 import ./helpers { brief, events }
+import ./main { with_tool }
 
 // Follows the script's first event, a birth. Returns each litter's end and the piglets that are
 // still nursing, and then the findings.
@@ -80,4 +82,23 @@ test "a weaning outside the farm's range is flagged, unless she took in younger 
   expect outcome("0 birth 9; 35 weaning 9") == ["weaned 35"]
   expect outcome("0 birth 9; 36 weaning 9") == ["weaned 36", "nursing 36 [2, 1]"]
   expect outcome("0 birth 9; 20 moved_out 9; 20 moved_in 8; 42 weaning 8") == ["weaned 42"]
+}
+
+test "piglets that go missing are flagged though the litter's birth wasn't recorded"
+    with scenarios {
+  with_tool(() => {
+    write_file(
+      "x",
+      """
+        date,sow,event,piglets,to
+        2026-01-01,55,birth,14
+        2026-01-02,55,transfer,10,1
+        2026-01-26,1,weaning,4
+        """,
+    )
+    for command in ["problems", "litters", "history"] {
+      expect run_command("{command} x --on 2026-01-31").stdout
+        .contains("at least 6 piglets unaccounted for")
+    }
+  })
 }

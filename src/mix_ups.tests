@@ -1,4 +1,6 @@
+import server/scenarios { read_file_bytes, run_command, write_file }
 import ./helpers { events }
+import ./main { example, expected_history, printed, with_tool }
 import ./ranges { Ranges }
 import ./records { Record }
 
@@ -72,4 +74,31 @@ test "a stray that's just like one of her own records is judged the same, whiche
   twice_mated = ("18", "60 mating; 66 mating; 90 check_pregnant; 176 birth 9")
   expect suggested(177, [stray, twice_mated]) == ["60 mating: 13 to 18, possible"]
   expect suggested(177, [twice_mated, stray]) == ["60 mating: 13 to 18, possible"]
+}
+
+test "a mistyped tag is suggested in the farm's first months of records too" with scenarios {
+  with_tool(() => {
+    write_file(
+      "x",
+      """
+        date,sow,event,piglets
+        2026-01-01,412,mating
+        2026-01-29,412,check-pregnant
+        2026-04-26,421,birth,9
+        """,
+    )
+    expect run_command("problems x --on 2026-05-10").stdout.contains("412        likely")
+  })
+}
+
+test "a suggestion changes nothing until the manager edits the line" with scenarios {
+  with_tool(() => {
+    expect run_command("problems barn.csv --on 2026-10-01").stdout.contains("412      421")
+    expect read_file_bytes("barn.csv") == copy example
+    expect run_command("history barn.csv --on 2026-10-01") == printed(expected_history)
+
+    write_file("barn.csv", example.utf8_lossy().replace("2026-08-08,412", "2026-08-08,421"))
+    text = run_command("problems barn.csv --on 2026-10-01").stdout
+    expect not (text.contains("412") or text.contains("421") or text.contains("Suggested"))
+  })
 }

@@ -1,3 +1,6 @@
+import server/scenarios { run_command, write_file }
+import ./main { with_tool }
+
 test "a file changes the stages that it names, and no others" {
   expect parse("\u{feff}Max;Stage;Min\r\n118; Pregnancy ;112\r\n;;\r\n7;weaning to mating;4\r\n")
     == Ranges {
@@ -49,4 +52,13 @@ test "a file that isn't a table of ranges is refused" {
   expect faults("stage,min\n") == ["1: the header has no column 'max'"]
   expect faults("stage,min,max,Min\n") == ["1: the header has the column 'min' twice"]
   expect faults("stage,min,max\n\"heat,1,2\n") == ["2: a quote isn't closed"]
+}
+
+test "ranges prints the farm's ranges over the defaults" with scenarios {
+  with_tool(() => {
+    expect run_command("ranges").stdout.contains("\npregnancy,110,120,")
+    write_file("farm.csv", "stage,min,max\npregnancy,112,118\n")
+    text = run_command("ranges --ranges farm.csv").stdout
+    expect text.contains("\npregnancy,112,118,") and text.contains("\nnursing,18,35,")
+  })
 }

@@ -1,7 +1,7 @@
 // What holds of the printed reports, whatever the records say.
 import random
 import time
-import server/scenarios
+import server/scenarios { run_command, write_file }
 import ./barn { BarnRow, line_of }
 import ./jumble { Jumble, Tag }
 import ./main { with_tool }
@@ -105,6 +105,15 @@ test "a printed link is to a mating of hers within the range, and to none twice"
       expect not linked.has((tag, mated))
       linked.add((tag, mated))
     }
+  })
+}
+
+test "an estimated date is marked in the overdue list and in the problems" with scenarios {
+  with_tool(() => {
+    expect run_command("overdue barn.csv --on 2027-01-07").stdout.contains("mated ~2026-09-04\n")
+    write_file("x", "date,sow,event,piglets\n2026-01-01,1,birth,9\n2026-01-31,1,mating\n")
+    expect run_command("problems x --on 2026-02-01").stdout
+      .contains("~2026-01-25  9 piglets unaccounted for")
   })
 }
 

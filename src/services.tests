@@ -1,4 +1,6 @@
+import server/scenarios { run_command, write_file }
 import ./helpers { brief, events }
+import ./main { with_tool }
 
 // Returns each service's day, outcome and lines, and then the findings. ~ marks an estimate.
 fn outcome(
@@ -35,6 +37,19 @@ test "each way in which a mating fails" {
   expect outcome("0 mating", last_day: 121) == ["0 no_birth [1]"]
   expect outcome("0 mating; 121 mating", last_day: 121) == ["0 no_birth [1]", "121 pending [2]"]
   expect outcome("0 mating", has_left: true) == ["0 sow_left [1]"]
+}
+
+test "a checked pregnancy that ends with no record is a problem, however late that shows"
+    with scenarios {
+  with_tool(() => {
+    checked = "date,sow,event\n2026-01-01,1,mating\n2026-01-29,1,check-pregnant\n"
+    for later in ["2026-05-06,1,mating", "2026-06-20,1,mating", "2026-06-20,1,removal"] {
+      write_file("x", "{checked}{later}\n")
+      expect run_command("problems x --on 2026-07-01").stdout.contains(
+        "unrecorded birth or loss of a checked pregnancy, between 2026-01-29 and 2026-05-01"
+      )
+    }
+  })
 }
 
 test "a birth overrules what was recorded during its pregnancy" {
