@@ -1,4 +1,6 @@
+import server/scenarios { run_command, write_file }
 import ./helpers { LitterChange, events, farm_on }
+import ./main { printed_lines, with_tool }
 import ./ranges { Ranges }
 
 fn spent(script: Str, today: Day, from: Day? = none) -> Text {
@@ -84,4 +86,43 @@ test "she's nursing on just those days that she ends with piglets" (
   farm = farm_on(until)
   animal = cycles.assemble(events(script), farm).animals[0]
   expect days_of(spells(animal, farm, none), :nursing) == nursed
+}
+
+test "idle gives each cause its days, its share and its sows, with the largest first"
+    with scenarios {
+  with_tool(() => {
+    write_file(
+      "x",
+      """
+        date,sow,event,piglets,to,boar
+        2026-01-01,11,mating,,,
+        2026-01-29,11,check-open,,,
+        2026-02-10,11,removal,,,
+        2026-01-01,22,entry,,,
+        2026-01-11,22,mating,,,
+        2026-01-01,33,mating,,,
+        2026-02-20,33,removal,,,
+        2026-01-01,44,entry,,,
+        2026-01-31,44,removal,,,
+        2026-04-01,55,birth,10,,
+        2026-04-02,55,piglet-death,1,,
+        """,
+    )
+    expect run_command("idle x --on 2026-06-01") == printed_lines("""
+      Idle days, as of 2026-06-01, by the default ranges
+
+      Cause                             Days   Share  Sows
+      mated, but no birth                141   42.5%     1
+      mated, but left before the birth    50   15.1%     1
+      checked not pregnant                40   12.0%     1
+      not mated, until she left           30    9.0%     1
+      weaning overdue                     26    7.8%     1
+      entry to first mating               10    3.0%     1
+
+      idle in all                        297   89.5%
+      pregnant, or presumed so             0    0.0%
+      nursing                             35   10.5%
+      in the herd                        332  100.0%
+      """)
+  })
 }

@@ -1,6 +1,6 @@
 import server/scenarios { run_command, write_file }
 import ./helpers { brief, events }
-import ./main { with_tool }
+import ./main { printed_lines, with_tool }
 
 // Follows the script's first event, a birth. Returns each litter's end and the piglets that are
 // still nursing, and then the findings.
@@ -100,5 +100,35 @@ test "piglets that go missing are flagged though the litter's birth wasn't recor
       expect run_command("{command} x --on 2026-01-31").stdout
         .contains("at least 6 piglets unaccounted for")
     }
+  })
+}
+
+test "litters gives a nurse sow's litter its own row, and begins on the day of --from"
+    with scenarios {
+  with_tool(() => {
+    write_file(
+      "x",
+      """
+        date,sow,event,piglets,to,boar
+        2026-01-01,11,mating,,,
+        2026-04-26,11,birth,12,,
+        2026-05-17,11,weaning,12,,
+        2026-01-18,22,mating,,,
+        2026-05-13,22,birth,16,,
+        2026-05-18,22,transfer,8,11,
+        2026-05-20,11,piglet-death,1,,
+        2026-05-31,22,part-weaning,3,,
+        2026-04-25,33,birth,10,,
+        2026-05-19,33,weaning,10,,
+        """,
+    )
+    expect run_command("litters x --on 2026-06-01 --from 2026-04-26") == printed_lines("""
+      Litters from 2026-04-26, as of 2026-06-01, by the default ranges
+
+      Sow       Began  Born  Received  Weaned  Moved  Dead  Nursing  Notes
+      11   2026-04-26    12         0      12      0     0        0
+      11   2026-05-18     0         8       0      0     1        7  8 from 22; nurse sow
+      22   2026-05-13    16         0       3      8     0        5  8 to 11
+      """)
   })
 }

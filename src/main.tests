@@ -91,6 +91,17 @@ test "no report is made from a file with bad lines, and all of them are listed" 
   })
 }
 
+test "no report is made from a file with a date that doesn't exist" with scenarios {
+  with_tool(() => {
+    write_file(
+      "x",
+      "date,sow,event,piglets,to,boar\n2026-01-01,11,entry,,,\n2026-02-30,11,mating,,,\n",
+    )
+    expect run_command("problems x --on 2026-06-01")
+      == refused("sowcycles: x:3: '2026-02-30' isn't a date, written as YYYY-MM-DD\n")
+  })
+}
+
 test "a reader that goes away ends the tool with 141" with scenarios {
   with_tool(() => {
     process = start_command("ranges")

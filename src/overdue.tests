@@ -1,4 +1,7 @@
+import server/scenarios { run_command, write_file }
 import ./helpers { AnyRanges, DrawnEvent, events, events_of, farm_on }
+import ./main { printed_lines, with_tool }
+import ./ranges { own_ranges }
 
 fn task_on(today: Day, script: Str) -> Task? {
   farm = farm_on(today)
@@ -62,4 +65,38 @@ test "a sow in the herd is listed once her last record is older than the farm's 
     is_known = animal.life.entry is not none or not animal.cycles.is_empty()
     if is_known and animal.life.left is none { expect find(animal, farm) is not none }
   }
+}
+
+test "overdue lists each kind of step by the farm's ranges, with the latest first" with scenarios {
+  with_tool(() => {
+    write_file("farm.csv", own_ranges)
+    write_file(
+      "x",
+      """
+        date,sow,event,piglets,to,boar
+        2026-01-01,11,entry,,,
+        2026-01-20,11,mating,,,
+        2026-02-16,11,check-pregnant,,,
+        2026-01-01,22,entry,,,
+        2026-03-01,22,mating,,,
+        2026-03-28,22,check-open,,,
+        2026-01-01,33,entry,,,
+        2026-04-20,33,mating,,,
+        2026-04-21,33,mating,,,
+        2026-01-05,44,mating,,,
+        2026-04-30,44,birth,11,,
+        2026-01-01,55,entry,,,
+        2026-05-02,55,mating,,,
+        """,
+    )
+    expect run_command("overdue x --on 2026-06-01 --ranges farm.csv") == printed_lines("""
+      Overdue, as of 2026-06-01, by the farm's ranges
+
+      Sow  Overdue for      Days late  Due by      Since
+      22   mating                  43  2026-04-19  found not pregnant 2026-03-28
+      11   birth                   14  2026-05-18  mated 2026-01-20
+      33   pregnancy check         11  2026-05-21  mated 2026-04-21
+      44   weaning                  4  2026-05-28  litter began 2026-04-30
+      """)
+  })
 }

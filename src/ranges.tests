@@ -1,5 +1,5 @@
 import server/scenarios { run_command, write_file }
-import ./main { with_tool }
+import ./main { printed_lines, with_tool }
 
 test "a file changes the stages that it names, and no others" {
   expect parse("\u{feff}Max;Stage;Min\r\n118; Pregnancy ;112\r\n;;\r\n7;weaning to mating;4\r\n")
@@ -60,5 +60,29 @@ test "ranges prints the farm's ranges over the defaults" with scenarios {
     write_file("farm.csv", "stage,min,max\npregnancy,112,118\n")
     text = run_command("ranges --ranges farm.csv").stdout
     expect text.contains("\npregnancy,112,118,") and text.contains("\nnursing,18,35,")
+  })
+}
+
+pub const own_ranges = """
+  stage,min,max
+  pregnancy,112,118
+  nursing,21,28
+  pregnancy-check,24,30
+  return-to-heat,18,22
+  """
+
+test "ranges prints every stage, with its meaning" with scenarios {
+  with_tool(() => {
+    write_file("farm.csv", own_ranges)
+    expect run_command("ranges --ranges farm.csv") == printed_lines("""
+      stage,min,max,meaning
+      entry-to-mating,0,60,from joining the herd to the first mating
+      heat,0,3,matings up to max days after the first count as one
+      return-to-heat,18,22,from a failed mating to the next heat
+      pregnancy-check,24,30,from mating to the pregnancy check
+      pregnancy,112,118,from mating to birth
+      nursing,21,28,from birth to weaning
+      weaning-to-mating,3,10,from weaning to the next mating
+      """)
   })
 }

@@ -1,10 +1,10 @@
-// What holds of the printed reports, whatever the records say.
+// How the reports show each record, link and date. Most tests draw records that make no sense.
 import random
 import time
 import server/scenarios { run_command, write_file }
 import ./barn { BarnRow, line_of }
 import ./jumble { Jumble, Tag }
-import ./main { with_tool }
+import ./main { printed_lines, with_tool }
 import ./records { Day, date_text }
 
 // Returns the lines of a history, each with the tag that it's printed under.
@@ -114,6 +114,38 @@ test "an estimated date is marked in the overdue list and in the problems" with 
     write_file("x", "date,sow,event,piglets\n2026-01-01,1,birth,9\n2026-01-31,1,mating\n")
     expect run_command("problems x --on 2026-02-01").stdout
       .contains("~2026-01-25  9 piglets unaccounted for")
+  })
+}
+
+test "problems says what is wrong, and names the lines that it rests on" with scenarios {
+  with_tool(() => {
+    write_file(
+      "x",
+      """
+        date,sow,event,piglets,to,boar
+        2026-01-01,11,mating,,,
+        2026-01-07,11,mating,,,
+        2026-04-27,11,birth,10,,
+        2026-05-01,22,mating,,,
+        2026-05-21,22,check-pregnant,,,
+        2026-01-01,33,mating,,,
+        2026-04-26,33,birth,9,,
+        2026-05-20,33,weaning,11,,
+        2026-05-22,33,mating,,,
+        2026-05-01,44,mating,,,
+        2026-05-03,44,mating,,,
+        2026-05-22,44,check-pregnant,,,
+        """,
+    )
+    expect run_command("problems x --on 2026-06-01") == printed_lines("""
+      Problems in the records, as of 2026-06-01, by the default ranges
+
+      Sow        Date  Problem
+      11   2026-04-27  the mating of 2026-01-07 fits this birth too (lines 2, 3)
+      22   2026-05-21  'checked pregnant' was set aside: it's too soon after her mating (lines 5, 6)
+      33   2026-05-20  2 piglets more than she had (lines 8, 9)
+      33   2026-05-22  mated 2 days after the weaning, outside 3 to 10 days (line 10)
+      """)
   })
 }
 

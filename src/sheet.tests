@@ -1,7 +1,7 @@
 // Separators, notes and quote marks, in each of the three kinds of file.
 import server/scenarios { run_command, write_file }
 import ./decision_file { decisions_header }
-import ./main { refused, with_tool }
+import ./main { printed_lines, refused, with_tool }
 import ./records { date_text }
 
 test "a row that ditto marks have made into a note isn't lost without a word" with scenarios {
@@ -165,6 +165,32 @@ test "a real note of several lines is read, wherever it is" (
 test "the commas in a long note aren't taken for the separator of a short file" {
   note = "Vaccines:\nparvo, 1 Dec\nery, 8 Dec\nflu, 15 Dec"
   expect records.parse("date;sow;event;note\n2026-01-01;1;entry;\"{note}\"\n").size == 1
+}
+
+test "the lines of a note count in the line numbers of the rows below it" with scenarios {
+  with_tool(() => {
+    write_file(
+      "x",
+      """
+        Date;Sow;Event;Note
+        2026-01-01;a7;Entry;"Vaccines:
+        parvo, 1 Dec
+        ery, 8 Dec
+        flu, 15 Dec"
+        2026-01-21;A7;mating;
+        """,
+    )
+    expect run_command("history x a7 --on 2026-02-01") == printed_lines("""
+      Cycle histories, as of 2026-02-01, by the default ranges
+
+      Sow A7
+           2026-01-01  entered the herd (line 2)
+        Cycle 1
+           2026-01-21  mated (line 6)
+                       = not checked yet, 11 days after mating
+        Idle for 20 days: 20 entry to first mating
+      """)
+  })
 }
 
 test "semicolons in a note aren't taken for the separator" {
