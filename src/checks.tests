@@ -1,7 +1,8 @@
 import server/scenarios { run_command, write_file }
 import ./cycles { assemble, set_aside_in }
-import ./helpers { AnyRanges, DrawnEvent, events_of, farm_on }
+import ./helpers { AnyRanges, DrawnEvent, events, events_of, farm_on }
 import ./main { printed_lines, with_tool }
+import ./services
 
 test "of two checks that disagree on one day, the pregnant one stands and the other is reported"
     with scenarios {
@@ -65,4 +66,35 @@ test "an open check on the day of a pregnant one that stands is reported, and ch
     before = without.findings.filter(it => it.problem is not :lone_record(_))
     expect others.map(it => (it.day, it.problem)) == before.map(it => (it.day, it.problem))
   }
+}
+
+// The rest are the cases in which the three stages disagree about a check.
+
+test "a mating that's set aside makes a check too soon by the records, but not in its service" {
+  script = "0 mating; 21 mating; 28 check_pregnant; 115 birth"
+  all = events(script)
+  expect not shows_pregnancy(all[2], all, Ranges {})
+  expect services.outcome(script) == ["0 birth [1, 3]", "while_pregnant [2]"]
+}
+
+test "a pregnant check that's set aside contradicts by the records, but not in a service" {
+  script = "0 mating; 50 abortion; 60 check_pregnant; 60 check_open"
+  all = events(script)
+  expect not shows_loss(all[3], all, Ranges {})
+  expect services.outcome(script) == ["0 aborted(50) [1, 2, 4]", "no_time_for_mating [3]"]
+}
+
+test "a pregnant check that's too late for a mating overrules by the records, but not in its service" {
+  script = "0 mating; 110 check_open; 125 check_pregnant"
+  all = events(script)
+  expect not shows_loss(all[1], all, Ranges {})
+  expect services.outcome(script)[0] == "0 checked_open(110) [1, 2]"
+}
+
+test "an open check that's too soon or is overruled still delays an estimated mating" {
+  script = each("2 check_open; -15 mating; 115 birth", "2 check_open; 22 check_pregnant; 115 birth")
+  all = events(script)
+  expect not all.any(event => shows_loss(event, all, Ranges {}))
+  expect services.outcome(script).has("unrecorded mating 3 [3]")
+  expect services.outcome(script.trim_prefix("2 check_open;")).has("unrecorded mating 0 [2]")
 }

@@ -1,5 +1,6 @@
 // Follows the piglets that a sow nurses, and balances their numbers.
 import ./births { Birth }
+import ./checks
 import ./findings {
   Difference, Estimate, Finding, estimate, is_set_aside, keeps, set_aside, unrecorded,
 }
@@ -191,7 +192,7 @@ fn Litter.is_followed_by_fostering(self, event: Event, events: [Event], ranges: 
 fn mated_by(event: Event, ranges: Ranges) -> Day? {
   match event.kind {
     :mating | :abortion => event.day
-    :check_pregnant | :check_open => event.day - ranges.pregnancy_check.min
+    :check_pregnant | :check_open => checks.latest_mating_day(event, ranges)
     else => none
   }
 }

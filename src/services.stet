@@ -25,6 +25,11 @@ pub data Service {
   outcome: Outcome = :pending,
 }
 
+// The day of the first mating, unless that's an estimate.
+fn Service.recorded_day(self) -> Day? {
+  if @estimate is none { @day } else { none }
+}
+
 pub fn Service.last_mating_day(self) -> Day {
   @events.last_where(event => event.kind is :mating)?.day else @day
 }
@@ -143,10 +148,9 @@ fn Walk.add_result(edit self, event: Event) {
   if @is_carrying() and event.is_loss() {
     @reject(event, :disproved_by_birth)
   } else if @services.last() is some(last) and is_about(last, event, @ranges) {
-    if is_too_soon(last, event, @ranges) {
-      @found.push(set_aside(event, :too_soon_to_check, last.events))
-    } else if contradicting(last, event) is some(pregnant) {
-      @found.push(set_aside(event, :checked_pregnant, [pregnant]))
+    if event.kind is not :abortion
+        and checks.objection(event, last.recorded_day(), last.events, @ranges) is some(finding) {
+      @found.push(finding)
     } else {
       @current().add_result(event)
     }
@@ -161,31 +165,20 @@ fn Walk.add_result(edit self, event: Event) {
   }
 }
 
-// A pregnancy that's found too soon after an open check to be a new one overrules that check. An
-// abortion as soon after another is the same loss.
+// Whether a check or an abortion belongs to her latest service, and not to a later mating that
+// nobody recorded. A service that was checked open takes a pregnant check only if that overrules
+// the check that failed it. An abortion that's sooner after another than a check could be is the
+// same loss.
 fn is_about(service: Service, event: Event, ranges: Ranges) -> Bool {
   if event.kind is :check_open or service.outcome is :birth { return true }
-  is_in_time = event.day - service.last_mating_day() <= ranges.pregnancy.max
+  if event.day - service.last_mating_day() > ranges.pregnancy.max { return false }
   is_abortion = event.kind is :abortion
-  soonest = ranges.pregnancy_check.min
   match service.outcome {
-    :pending => is_in_time
-    :checked_open(day) => is_in_time and (is_abortion or event.day - day < soonest)
-    :aborted(day) => is_in_time and is_abortion and event.day - day < soonest
+    :pending => true
+    :checked_open(day) => is_abortion or checks.overrules(event, day, ranges)
+    :aborted(day) => is_abortion and event.day - day < ranges.pregnancy_check.min
     else => false
   }
-}
-
-fn is_too_soon(service: Service, event: Event, ranges: Ranges) -> Bool {
-  event.kind is not :abortion
-    and service.estimate is none
-    and event.day - service.day < ranges.pregnancy_check.min
-}
-
-// Returns the service's pregnant check of the same day, if this is an open one.
-fn contradicting(service: Service, event: Event) -> Event? {
-  if event.kind is not :check_open { return none }
-  between(service.events, event.day, event.day).first_where(each => each.kind is :check_pregnant)
 }
 
 fn Service.add_result(edit self, event: Event) {
@@ -200,20 +193,27 @@ fn Service.add_result(edit self, event: Event) {
 
 // Estimates the mating behind a check or an abortion that has none.
 fn Walk.unrecorded_mating(self, event: Event) -> Estimate? {
-  check = @ranges.pregnancy_check
-  var earliest = event.day - @ranges.pregnancy.max, likely = event.day - check.typical()
+  var earliest = event.day - @ranges.pregnancy.max
+  var likely = event.day - @ranges.pregnancy_check.typical()
   if @setting.free_from is some(free) {
     earliest = max(earliest, free)
     likely = max(likely, free + @ranges.weaning_to_mating.min)
   }
 
-  if @services.last() is some(previous)
-      and previous.events.last_where(each => not checks.overrules(event, each, @ranges))
-        is some(last) {
-    earliest = max(earliest, last.day)
+  if @services.last() is some(previous) {
+    standing = previous.events.last_where(each => {
+      not (each.kind is :check_open and checks.overrules(event, each.day, @ranges))
+    })
+
+    if standing is some(last) { earliest = max(earliest, last.day) }
   }
 
-  latest = if event.kind is :abortion { event.day } else { event.day - check.min }
+  latest = if event.kind is :abortion {
+    event.day
+  } else {
+    checks.latest_mating_day(event, @ranges)
+  }
+
   estimate(likely, earliest, latest)
 }
 
@@ -224,7 +224,7 @@ fn conception(birth: Birth, events: [Event], free_from: Day?, ranges: Ranges) ->
   var earliest = birth.day - ranges.pregnancy.max
   if free_from is some(free) and free <= latest { earliest = max(earliest, free) }
   last_loss = events.last_where(event => {
-    event.is_loss() and event.day < latest and not checks.is_contradicted(event, events, ranges)
+    event.day < latest and checks.delays_estimated_mating(event, events, ranges)
   })
 
   if last_loss is some(loss) { earliest = max(earliest, loss.day + 1) }

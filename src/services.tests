@@ -3,7 +3,7 @@ import ./helpers { brief, events }
 import ./main { with_tool }
 
 // Returns each service's day, outcome and lines, and then the findings. ~ marks an estimate.
-fn outcome(
+pub fn outcome(
   script: Str,
   free_from: Day? = none,
   last_day: Day = 100,
