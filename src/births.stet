@@ -7,15 +7,25 @@ import ./records { Day, Event, between }
 
 pub type Source = recorded(Event) | inferred(Estimate, evidence: Event)
 
-pub data Birth {
-  day: Day,
-  source: Source,
-  mating: Event? = none,     // the one that it's linked to
-  near_miss: Event? = none,  // if there's none, one that's just outside the range
+// What the records show of the mating behind a birth.
+pub type Mating =
+  | linked(Event)     // it's within the pregnancy range
+  | near_miss(Event)  // it's just outside, so she's pregnant from it, but it isn't linked
+  | unrecorded
+
+pub data Birth { day: Day, source: Source, mating: Mating = :unrecorded }
+
+pub fn Birth.linked_mating(self) -> Event? {
+  if @mating is :linked(event) { event } else { none }
 }
 
 // The mating whose heat she's counted as pregnant from.
-pub fn Birth.pregnant_from(self) -> Event? { @mating else @near_miss }
+pub fn Birth.pregnant_from(self) -> read Event? {
+  match @mating {
+    :linked(event) | :near_miss(event) => event
+    :unrecorded => none
+  }
+}
 
 pub fn Birth.record(self) -> Event? {
   if @source is :recorded(event) { event } else { none }
@@ -59,6 +69,17 @@ fn nearest_miss(events: [Event], day: Day, previous_birth: Day?, pregnancy: Rang
   between(events, max(earliest, previous_birth else earliest), latest)
     .filter(event => event.kind is :mating)
     .min_by(event => max(pregnancy.min - (day - event.day), day - event.day - pregnancy.max))
+}
+
+// Only a recorded birth can be early or late, since an inferred one's date is itself an estimate.
+fn mating_of(birth: Birth, events: [Event], previous_birth: Day?, ranges: Ranges) -> Mating {
+  if best_mating(events, birth.day, previous_birth, ranges) is some(best) { return :linked(best) }
+  if birth.source is :recorded(_)
+      and nearest_miss(events, birth.day, previous_birth, ranges.pregnancy) is some(nearest) {
+    return :near_miss(nearest)
+  }
+
+  :unrecorded
 }
 
 // Counts the things that bear a birth out, with its mating worth more than its weaning.
@@ -227,7 +248,7 @@ spec fn has_record_near(births: [Birth], day: Day, pregnancy: Range) -> Bool {
 // A birth's mating is among her events, and is an allowed pregnancy before it. The birth goes
 // without one only if all those that fit are from before her previous birth.
 spec fn is_rightly_linked(birth: Birth, previous: Day?, events: [Event], pregnancy: Range) -> Bool {
-  if birth.mating is some(mating) {
+  if birth.mating is :linked(mating) {
     events.has(mating)
       and fits(mating, birth.day, pregnancy)
       and mating.day >= (previous else mating.day)
@@ -274,15 +295,7 @@ pub fn find(events: [Event], left: Day?, ranges: Ranges, edit found: List<Findin
       births[i].day == chosen[i].day and births[i].source == chosen[i].source
     }
 
-    previous = births.last()?.day
-    mating = best_mating(events, birth.day, previous, ranges)
-    near_miss = if mating is none and birth.source is :recorded(_) {
-      nearest_miss(events, birth.day, previous, ranges.pregnancy)
-    } else {
-      none
-    }
-
-    births.push(Birth { ..birth, mating, near_miss })
+    births.push(Birth { ..birth, mating: mating_of(birth, events, births.last()?.day, ranges) })
   }
 
   births

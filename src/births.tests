@@ -7,7 +7,7 @@ fn outcome(script: Str, ranges: Ranges = Ranges {}) -> List<Text> {
   var found = List<Finding>()
   links = find(events(script), none, ranges, edit found).map(birth => {
     mark = if birth.record() is none { "~" } else { "" }
-    mated = birth.mating.map(mating => "{mating.day}") else "none"
+    mated = birth.linked_mating().map(mating => "{mating.day}") else "none"
     "{mark}{birth.day} from {mated}"
   })
 

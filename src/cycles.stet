@@ -264,7 +264,7 @@ pub spec fn is_sound(history: History, events: [Event], ranges: Ranges) -> Bool 
 }
 
 spec fn is_mated_earlier(one: Birth, other: Birth) -> Bool {
-  if one.mating is some(first) and other.mating is some(second) {
+  if one.mating is :linked(first) and other.mating is :linked(second) {
     first.day < second.day
   } else {
     true

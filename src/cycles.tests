@@ -12,7 +12,7 @@ test "two cycles, the first with a failed mating" {
   cycles = history.animals[0].cycles
   expect cycles.map(cycle => cycle.services.map(service => service.outcome))
     == [[:returned(21), :birth], [:pending]]
-  expect cycles[0].birth?.mating?.day == 41
+  expect cycles[0].birth?.linked_mating()?.day == 41
   expect history.findings.is_empty()
 }
 
@@ -90,7 +90,7 @@ test "every record is in one cycle or is reported, and each birth has one servic
   for cycle in history.animals.flat_map(animal => animal.cycles) {
     fruitful = cycle.services.filter(service => service.outcome is :birth)
     expect fruitful.size == if cycle.birth is none { 0 } else { 1 }
-    if cycle.birth?.mating is some(mating) {
+    if cycle.birth?.linked_mating() is some(mating) {
       expect fruitful[0].events.has(mating) and not linked.has(mating.line)
       linked.add(mating.line)
     }
@@ -107,7 +107,7 @@ test "whatever shows a pregnancy is put with a mating that could have begun it" 
   for cycle in history.animals.flat_map(animal => animal.cycles) {
     for service in cycle.services {
       signs = service.events.filter(event => event.kind is :check_pregnant | :abortion)
-      is_near_miss = service.outcome is :birth and cycle.birth?.near_miss is not none
+      is_near_miss = service.outcome is :birth and cycle.birth?.mating is some(:near_miss(_))
       longest = ranges.pregnancy.max + if is_near_miss { 7 } else { 0 }
       expect signs.all(sign => sign.day - service.last_mating_day() <= longest)
 
@@ -279,7 +279,8 @@ test "a recorded birth gets an estimated mating only if none of hers is within a
 
       service = cycle.services.last() else panic("a birth has a service")
       least = misses.min() else 8
-      expect (service.estimate is none) == (least <= 7) and (birth.mating is none) == (least > 0)
+      expect (service.estimate is none) == (least <= 7)
+        and (birth.linked_mating() is none) == (least > 0)
       if 1 <= least <= 7 {
         nearest = matings[misses.find(least) else panic("it's one of them")]
         expect service.outcome is :birth and service.events.has(nearest)

@@ -45,7 +45,7 @@ test "complete records give back the true story, with nothing flagged" (draw: Dr
     for number, truth in barn.sows[at].births {
       birth = animal.cycles[number].birth else panic("every cycle has a birth")
       expect birth.day == truth.day
-      expect birth.mating is some(mating) and truth.heat.has(mating.day)
+      expect birth.linked_mating() is some(mating) and truth.heat.has(mating.day)
     }
   }
 
@@ -258,7 +258,7 @@ fn links(herd: Herd) -> List<(Day?, Day?)> {
   herd.sows
     .flat_map(sow => sow.history.animals)
     .flat_map(animal => animal.cycles)
-    .map(cycle => (cycle.birth?.day, cycle.birth?.mating?.day))
+    .map(cycle => (cycle.birth?.day, cycle.birth?.linked_mating()?.day))
 }
 
 test "an open check that's too soon or is overruled changes no birth, recorded or not" (
@@ -298,7 +298,7 @@ test "births just outside the range are flagged and not linked, and the true sto
       .filter(birth => not birth.heat.has(birth.day - length))
       .map(birth => birth.day)
     births = animal.cycles.filter_map(cycle => cycle.birth)
-    expect births.filter(birth => birth.mating is none).map(birth => birth.day) == outside
+    expect births.filter(birth => birth.linked_mating() is none).map(birth => birth.day) == outside
     expect sow.history.findings.map(finding => finding.day) == outside
     expect sow.history.findings.all(finding => finding.problem is :no_mating_in_range(_))
   }

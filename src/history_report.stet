@@ -44,7 +44,7 @@ fn add_service(edit text: Text, service: Service, farm: Farm) {
 }
 
 fn add_birth(edit text: Text, birth: Birth) {
-  link = birth.mating.map(mating => {
+  link = birth.linked_mating().map(mating => {
     ", {wording.days(birth.day - mating.day)} after the mating of {date_text(mating.day)}"
   }) else ", linked to no mating"
 

@@ -124,7 +124,7 @@ fn Walk.add_mating(edit self, mating: Event) {
     } else {
       @reject(mating, :while_pregnant)
     }
-  } else if @is_nursing(mating.day) and not (has_taken or @leads_to_near_miss(mating)) {
+  } else if @is_nursing(mating.day) and not @is_borne_out(mating) {
     @reject(mating, :while_nursing)
   } else {
     @begin(Service { day: mating.day, events: [mating] }, mating)
@@ -133,8 +133,17 @@ fn Walk.add_mating(edit self, mating: Event) {
   if has_taken { @current().outcome = :birth }
 }
 
-fn Walk.leads_to_near_miss(self, mating: Event) -> Bool {
-  @setting.birth?.near_miss is some(near) and 0 <= near.day - mating.day <= @ranges.heat.max
+// Whether the birth shows that a mating which begins a service was real, though she was nursing.
+fn Walk.is_borne_out(self, mating: Event) -> Bool {
+  birth = @setting.birth else return false
+  match birth.mating {
+    // Earlier matings of its heat stay set aside, which README.md gives as a known limit.
+    :linked(linked) => linked.line == mating.line
+
+    // She's pregnant from the start of the heat, and a late birth's near miss is the end of it.
+    :near_miss(near) => 0 <= near.day - mating.day <= @ranges.heat.max
+    :unrecorded => false
+  }
 }
 
 fn Walk.fits_birth(self, event: Event) -> Bool {
@@ -233,27 +242,35 @@ fn conception(birth: Birth, events: [Event], free_from: Day?, ranges: Ranges) ->
     else panic("earliest never passes latest")
 }
 
-fn outside_range(birth: Birth, nearest: Event) -> Finding {
-  problem: findings.Problem = :no_mating_in_range(birth.day - nearest.day)
-  Finding { day: birth.day, problem, lines: [birth.evidence().line, nearest.line] }
-}
-
-fn Walk.begin_unlinked(edit self, birth: Birth, when: Estimate, events: [Event]) {
+fn Walk.begin_unrecorded(edit self, birth: Birth, when: Estimate) {
   claim @keeps(old self)
 
   @begin(Service { day: when.day, estimate: when, outcome: :birth }, birth.evidence())
   @found.push(unrecorded(:mating, when, [birth.evidence()]))
+}
 
-  // A mating that misses the range by less than a heat cycle is likelier to be a wrong date, or an
-  // early or late birth, so the manager is shown it.
-  typical_day = birth.day - @ranges.pregnancy.typical()
-  nearest = events
-      .filter(event => event.kind is :mating)
-      .min_by(event => (event.day - typical_day).abs())
-    else return
-  if (nearest.day - typical_day).abs() < @ranges.return_to_heat.min {
-    @found.push(outside_range(birth, nearest))
+// Returns a mating that's too far out to be a near miss, but may have a wrong date. It's the one
+// closest to a typical pregnancy, if that's within a heat cycle, and so wasn't just another heat.
+fn possibly_misdated(birth: Birth, events: [Event], ranges: Ranges) -> Event? {
+  typical_day = birth.day - ranges.pregnancy.typical()
+  closest = try events
+    .filter(event => event.kind is :mating)
+    .min_by(event => (event.day - typical_day).abs())
+  if (closest.day - typical_day).abs() < ranges.return_to_heat.min { closest } else { none }
+}
+
+// Shows the manager a mating that's outside the range of a birth that has none linked. A near miss
+// is measured from the ends of the range, since it's taken for a real pregnancy that was short or
+// long. Any other is measured from the typical day, since that's where a mating is missing.
+fn outside_range(birth: Birth, events: [Event], ranges: Ranges) -> Finding? {
+  shown = match birth.mating {
+    :linked(_) => return none
+    :near_miss(mating) => mating
+    :unrecorded => try possibly_misdated(birth, events, ranges)
   }
+
+  problem: findings.Problem = :no_mating_in_range(birth.day - shown.day)
+  Finding { day: birth.day, problem, lines: [birth.evidence().line, shown.line] }
 }
 
 // Reports each mating that fits the birth, but is from another heat than the linked one.
@@ -261,7 +278,7 @@ fn Walk.report_rivals(edit self) {
   claim @keeps(old self)
 
   birth = @setting.birth else return
-  linked = birth.mating else return
+  :linked(linked) = birth.mating else return
   heat_start = @current().day
   for service in @services {
     for event in service.events {
@@ -299,17 +316,17 @@ pub fn find(
   claim keeps(found, old found)
 
   var walk = Walk { setting, ranges }, rest = events
-  if setting.birth is some(birth) and birth.pregnant_from() is none {
+  if setting.birth is some(birth) and birth.mating is :unrecorded {
     when = conception(birth, events, setting.free_from, ranges)
     at = events.partition_point(event => event.day < when.day)
     walk.add_all(events[..at])
-    walk.begin_unlinked(birth, when, events)
+    walk.begin_unrecorded(birth, when)
     rest = events[at..]
   }
 
   walk.add_all(rest)
-  if setting.birth is some(birth) and birth.near_miss is some(mating) {
-    walk.found.push(outside_range(birth, mating))
+  if setting.birth is some(birth) and outside_range(birth, events, ranges) is some(finding) {
+    walk.found.push(finding)
   }
 
   walk.report_rivals()

@@ -70,8 +70,8 @@ test "a birth with no mating in range gets an estimated one" {
   expect outcome("0 mating; 102 birth") == [
     "~-13 birth []",
     "unrecorded mating -13 [2]",
-    "nearest mating 102 [2, 1]",
     "while_pregnant [1]",
+    "nearest mating 102 [2, 1]",
   ]
   expect outcome("115 birth", free_from: 3)[0] == "~3 birth []"
 }
