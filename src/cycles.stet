@@ -110,15 +110,15 @@ fn services_after(
 fn without_misfits(stretch: Stretch, last: Litter?, life: Life, farm: Farm) -> List<Event> {
   claim every event in stretch.events { event.is_breeding() or result.has(event) }
 
-  var found = List<Finding>()
   setting = setting_after(last, stretch.next_birth, life, farm)
-  _ = services.find(stretch.events, setting, farm.ranges, edit found)
-  misfits = Set.of(findings.lines_of(findings.set_aside_events(found)))
+  misfits = Set.of(findings.lines_of(services.misfits(stretch.events, setting, farm.ranges)))
   stretch.events.filter(event => not (event.is_breeding() and misfits.has(event.line)))
 }
 
 // A mating or a check that's set aside mustn't cost her a weaning. But which are set aside depends
 // on when her litter ended. So if a weaning is lost, this finds them, and tries again without them.
+// Her litter may then end later, which sets more aside. It only tries again with fewer events, so
+// this ends.
 fn follow_litters(
   stretch: Stretch,
   life: Life,
@@ -133,6 +133,7 @@ fn follow_litters(
   }
 
   claim keeps(found, old found)
+  decreases stretch.events.size
 
   var of_litters = List<Finding>()
   nursed = litters.follow(stretch, farm.ranges, edit of_litters)

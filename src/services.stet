@@ -305,36 +305,6 @@ fn Walk.settle_last(edit self) {
   }
 }
 
-// `events` are those from her last birth to the day before her next, in order.
-pub fn find(
-  events: [Event],
-  setting: Setting,
-  ranges: Ranges,
-  edit found: List<Finding>,
-) -> List<Service> {
-  claim every event in events { not event.is_breeding() or is_placed(event, result, found) }
-  claim keeps(found, old found)
-
-  var walk = Walk { setting, ranges }, rest = events
-  if setting.birth is some(birth) and birth.mating is :unrecorded {
-    when = conception(birth, events, setting.free_from, ranges)
-    at = events.partition_point(event => event.day < when.day)
-    walk.add_all(events[..at])
-    walk.begin_unrecorded(birth, when)
-    rest = events[at..]
-  }
-
-  walk.add_all(rest)
-  if setting.birth is some(birth) and outside_range(birth, events, ranges) is some(finding) {
-    walk.found.push(finding)
-  }
-
-  walk.report_rivals()
-  walk.settle_last()
-  found += walk.found
-  walk.services
-}
-
 fn Walk.add_all(edit self, events: [Event]) {
   claim @keeps(old self)
   claim every event in events { not event.is_breeding() or @has(event) }
@@ -346,4 +316,47 @@ fn Walk.add_all(edit self, events: [Event]) {
       @add_result(event)
     }
   }
+}
+
+// Puts each mating, check and abortion in a service, or sets it aside.
+fn walk_through(events: [Event], setting: Setting, ranges: Ranges) -> Walk {
+  claim every event in events { not event.is_breeding() or result.has(event) }
+
+  var walk = Walk { setting, ranges }, rest = events
+  if setting.birth is some(birth) and birth.mating is :unrecorded {
+    when = conception(birth, events, setting.free_from, ranges)
+    at = events.partition_point(event => event.day < when.day)
+    walk.add_all(events[..at])
+    walk.begin_unrecorded(birth, when)
+    rest = events[at..]
+  }
+
+  walk.add_all(rest)
+  walk
+}
+
+// `events` are those from her last birth to the day before her next, in order.
+pub fn find(
+  events: [Event],
+  setting: Setting,
+  ranges: Ranges,
+  edit found: List<Finding>,
+) -> List<Service> {
+  claim every event in events { not event.is_breeding() or is_placed(event, result, found) }
+  claim keeps(found, old found)
+
+  var walk = walk_through(events, setting, ranges)
+  if setting.birth is some(birth) and outside_range(birth, events, ranges) is some(finding) {
+    walk.found.push(finding)
+  }
+
+  walk.report_rivals()
+  walk.settle_last()
+  found += walk.found
+  walk.services
+}
+
+// Returns the events that `find` would set aside.
+pub fn misfits(events: [Event], setting: Setting, ranges: Ranges) -> List<Event> {
+  findings.set_aside_events(walk_through(events, setting, ranges).found)
 }
