@@ -44,7 +44,7 @@ test "a mating on the day of one birth may lead to the next" {
   expect outcome("0 birth 9; 0 moved_out 9; 0 mating; 115 birth") == ["0 from none", "115 from 0"]
 }
 
-test "a stray birth doesn't displace the real one" {
+test "a misfiled birth doesn't displace the real one" {
   expect outcome("0 mating; 60 birth; 115 birth") == ["115 from 0", "near_another_birth [2, 3]"]
   expect outcome("60 birth; 115 birth; 136 weaning")
     == ["115 from none", "near_another_birth [1, 2]"]
@@ -74,7 +74,7 @@ test "a nurse sow's piglets show no birth, however long she goes on nursing" {
     == ["0 from none"]
 }
 
-test "a stray birth doesn't hide the piglets that show a real one" {
+test "a misfiled birth doesn't hide the piglets that show a real one" {
   expect outcome("-115 mating; 0 birth; 25 weaning; 30 mating; 109 birth; 141 piglet_death 1")
     == ["0 from -115", "~141 from 30", "near_another_birth [5, 2]"]
 }

@@ -63,7 +63,7 @@ test "an open check on the day of a pregnant one that stands is reported, and ch
     // A finding may name either check as her last record, so the lines aren't compared.
     others =
       history.findings.filter(it => not (it.problem is :set_aside(event, _) and event == open))
-    before = without.findings.filter(it => it.problem is not :lone_record(_))
+    before = without.findings.filter(it => it.problem is not :stray(_))
     expect others.map(it => (it.day, it.problem)) == before.map(it => (it.day, it.problem))
   }
 }

@@ -222,13 +222,14 @@ fn predates_records(finding: Finding, farm: Farm) -> Bool {
   finding.problem is :unrecorded(:mating | :birth, when) and when.earliest < farm.first_day
 }
 
-// A tag with a single record is often a slip of the pen, unless that's a gilt's entry. While the
-// records are young, every tag has one, and a sow that left in those days never gets another.
-pub fn lone_record(events: [Event], farm: Farm) -> Finding? {
+// A stray is a tag with a single record, which is taken for a slip of the pen. A gilt's entry
+// doesn't make one. Nor does any record while the records are young, since every tag then has just
+// one, and a sow that left in those days never gets another.
+pub fn stray_finding(events: [Event], farm: Farm) -> Finding? {
   [event] = events else return none
   last_day = if event.kind is :removal { event.day } else { farm.today }
   if event.kind is :entry or last_day - farm.first_day <= farm.ranges.pregnancy.max { return none }
-  Finding { day: event.day, problem: :lone_record(event), lines: [event.line] }
+  Finding { day: event.day, problem: :stray(event), lines: [event.line] }
 }
 
 fn differences(animals: [Animal]) -> List<Finding> {
@@ -301,8 +302,8 @@ spec fn is_hers(event: Event, animal: Animal) -> Bool {
     or any cycle in animal.cycles { is_in_cycle(event, cycle) }
 }
 
-pub spec fn flags_lone_record(history: History, events: [Event], farm: Farm) -> Bool {
-  if lone_record(events, farm) is some(finding) { history.findings.has(finding) } else { true }
+pub spec fn flags_stray(history: History, events: [Event], farm: Farm) -> Bool {
+  if stray_finding(events, farm) is some(finding) { history.findings.has(finding) } else { true }
 }
 
 // `events` are one tag's, and none is after `farm.today`.
@@ -311,7 +312,7 @@ pub fn assemble(events: [Event], farm: Farm) -> History {
   claim is_sound(result, events, farm.ranges)
   claim shares_no_mating(result)
   claim drops_nothing(result, events)
-  claim flags_lone_record(result, events, farm)
+  claim flags_stray(result, events, farm)
 
   var found = List<Finding>(), animals = List<Animal>()
   all_lives = lives.split(events, farm.ranges, edit found)
@@ -345,7 +346,7 @@ pub fn assemble(events: [Event], farm: Farm) -> History {
 
   spec unfiltered = found
   found.retain(finding => not predates_records(finding, farm))
-  if lone_record(events, farm) is some(finding) { found.push(finding) }
+  if stray_finding(events, farm) is some(finding) { found.push(finding) }
   found += differences(animals)
   found.sort_by_int(finding => finding.day)
   prove every event in events {

@@ -38,14 +38,14 @@ test "an unrecorded weaning is put before a mating that just misses the range" {
 test "what came before the first record isn't missed" {
   farm = Farm { ..farm_on(400), first_day: 0 }
   expect findings_of("10 weaning 9", Farm { ..farm, today: 120 }).is_empty()
-  expect findings_of("10 weaning 9", Farm { ..farm, today: 121 }) == ["lone [1]"]
+  expect findings_of("10 weaning 9", Farm { ..farm, today: 121 }) == ["stray [1]"]
   expect findings_of("120 removal", farm).is_empty()
   expect findings_of("119 birth 9; 140 weaning 9", farm).is_empty()
   expect findings_of("120 birth 9; 140 weaning 9", farm) == ["unrecorded mating 5 [1]"]
 }
 
 test "a tag's only record is flagged, unless it's an entry" {
-  expect findings_of("0 mating") == ["lone [1]"]
+  expect findings_of("0 mating") == ["stray [1]"]
   expect findings_of("0 entry").is_empty()
 }
 

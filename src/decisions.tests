@@ -324,10 +324,10 @@ test "a record is judged the same, whether one that's accepted as its twin is be
       2026-04-26,12,removal
       """
     own = "2026-05-02,12,check-open"
-    stray = "2026-05-02,99,check-open"
-    accept = "{stray},,,,,12,accept"
-    expect suggested_after(accept, "{others}\n{own}\n{stray}", "2027-03-01") == ["5 sow 12 14"]
-    expect suggested_after(accept, "{others}\n{stray}\n{own}", "2027-03-01") == ["6 sow 12 14"]
+    misfiled = "2026-05-02,99,check-open"
+    accept = "{misfiled},,,,,12,accept"
+    expect suggested_after(accept, "{others}\n{own}\n{misfiled}", "2027-03-01") == ["5 sow 12 14"]
+    expect suggested_after(accept, "{others}\n{misfiled}\n{own}", "2027-03-01") == ["6 sow 12 14"]
   })
 }
 

@@ -41,7 +41,7 @@ pub type Problem =
   | two_matings_fit(rival: Event)
   | out_of_range(Interval, days: Int, allowed: Range)
   | piglet_difference(Difference)
-  | lone_record(Event)
+  | stray(only_record: Event)
 
 // `lines` are the records that it rests on, any of which may be the wrong one.
 pub data Finding { day: Day, problem: Problem, lines: List<Int> }

@@ -33,7 +33,7 @@ pub fn brief(found: [Finding]) -> List<Text> {
       :two_matings_fit(_) => "two matings"
       :out_of_range(interval, days, _) => "{interval.name} {days}"
       :piglet_difference(difference) => "missing {difference.missing}"
-      :lone_record(_) => "lone"
+      :stray(_) => "stray"
     }
 
     "{words} {finding.lines}"

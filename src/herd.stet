@@ -21,7 +21,7 @@ pub type Herd {
   claim every sow in @sows { cycles.is_sound(sow.history, sow.events, @farm.ranges) }
   claim every sow in @sows { cycles.drops_nothing(sow.history, sow.events) }
   claim every sow in @sows { cycles.shares_no_mating(sow.history) }
-  claim every sow in @sows { cycles.flags_lone_record(sow.history, sow.events, @farm) }
+  claim every sow in @sows { cycles.flags_stray(sow.history, sow.events, @farm) }
 
 spec fn is_as_written(sow: Sow, all: [Record]) -> Bool {
   every event in sow.events {
@@ -44,15 +44,14 @@ fn Sow.new(tag: Str, hers: [Record], farm: Farm) -> Sow {
   claim cycles.is_sound(result.history, result.events, farm.ranges)
     and cycles.shares_no_mating(result.history)
   claim cycles.drops_nothing(result.history, result.events)
-  claim cycles.flags_lone_record(result.history, result.events, farm)
+  claim cycles.flags_stray(result.history, result.events, farm)
 
   var events = hers.map(record => record.event)
   records.sort_events(edit events)
   Sow { tag, events, history: cycles.assemble(events, farm) }
 }
 
-// A tag that's flagged for having a single record is taken for a miswritten number that no sow
-// wears.
+// Whether the tag is flagged as a stray, and so is taken for a number that no sow wears.
 pub fn Sow.is_stray(self, farm: Farm) -> Bool {
   claim result
     == (@events is [only] and match only.kind {
@@ -61,7 +60,7 @@ pub fn Sow.is_stray(self, farm: Farm) -> Bool {
       else => farm.today > farm.first_day + farm.ranges.pregnancy.max
     })
 
-  cycles.lone_record(@events, farm) is not none
+  cycles.stray_finding(@events, farm) is not none
 }
 
 pub fn Herd.new(

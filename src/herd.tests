@@ -320,7 +320,7 @@ fn mix_up(edit barn: Barn, odds: Int) -> Map<Int, Text> {
 }
 
 // The day of each of her records is tried, since the longest waits for the next ones begin there.
-test "a stray removal before her last birth costs a sow no birth" (draw: Draw) {
+test "a misfiled removal before her last birth costs a sow no birth" (draw: Draw) {
   var barn = barn_on(long_after, draw, sows: 1)
   without = links(barn.herd())
   last_birth = barn.sows[0].births.last()?.day else panic("a sow only leaves after a litter")
@@ -331,7 +331,7 @@ test "a stray removal before her last birth costs a sow no birth" (draw: Draw) {
   }
 }
 
-// A lone entry is what a new sow has, so nothing shows that one is wrong.
+// An entry is all that a new sow has, so nothing shows that one is wrong.
 test "any other record under a tag that no sow has is flagged, wherever it is" (
   draw: Draw,
   pick: u16,
@@ -384,8 +384,8 @@ fn score_suggestions(is_simple: Bool) -> Score {
   score
 }
 
-// Some can't be found: a stray check of a sow that is pregnant too looks like a second check, and
-// nothing tells which of two entries in the same month is hers.
+// Some can't be found: a misfiled check of a sow that is pregnant too looks like a second check,
+// and nothing tells which of two entries in the same month is hers.
 test "with one tag in a hundred wrong, most are found, and most suggestions are right" {
   set_time_limit(120s)
   score = score_suggestions(is_simple: true)

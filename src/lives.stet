@@ -21,7 +21,7 @@ fn Life.may_enter(self, day: Day, ranges: Ranges) -> Bool {
     and @events.all(event => event.is_breeding() and day - event.day <= ranges.pregnancy.max)
 }
 
-// One record after a removal is taken to be a stray, but two show that she's still there. A sow
+// One record after a removal is taken to be misfiled, but two show that she's still there. A sow
 // may go for a pregnancy without a record, before either of them.
 fn has_later_records(removal: Event, events: [Event], ranges: Ranges) -> Bool {
   longest = ranges.pregnancy.max

@@ -32,7 +32,7 @@ test "a removal is set aside if her records go on" {
     == ["0 [] 1", "after_removal [2]", "after_removal [3]"]
 }
 
-test "a stray removal early in a pregnancy doesn't end her records for good" {
+test "a misfiled removal early in a pregnancy doesn't end her records for good" {
   expect outcome("0 mating; 21 check_pregnant; 22 removal; 117 birth 9; 145 weaning 9")
     == ["0 [1, 2, 4, 5] 0", "still_in_herd [3]"]
 }

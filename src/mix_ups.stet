@@ -23,7 +23,7 @@ const mishap_weight = 1
 fn weight(problem: Problem) -> Int {
   match problem {
     :piglet_difference(it) => min(mishap_weight + it.missing.abs(), problem_weight)
-    :lone_record(_) => 0  // Any second record would end it, which shows nothing.
+    :stray(_) => 0  // Any second record would end it, which shows nothing.
     else => problem_weight
   }
 }

@@ -21,26 +21,26 @@ fn suggested(today: Day, sows: [(Str, Str)]) -> List<Text> {
 }
 
 const mated = "0 mating; 28 check_pregnant"
-const with_stray_birth = "{mated}; 115 birth 9; 136 weaning 9; 135 birth 12"
+const with_misfiled_birth = "{mated}; 115 birth 9; 136 weaning 9; 135 birth 12"
 
 test "a birth that doesn't fit is suggested for the similar tag that lacks one" {
   due = "20 mating; 48 check_pregnant"
-  expect suggested(142, [("412", with_stray_birth), ("421", due)])
+  expect suggested(142, [("412", with_misfiled_birth), ("421", due)])
     == ["135 birth: 412 to 421, likely"]
-  expect suggested(138, [("412", with_stray_birth), ("421", due)])
+  expect suggested(138, [("412", with_misfiled_birth), ("421", due)])
     == ["135 birth: 412 to 421, possible"]
 }
 
 test "nothing is suggested for a tag that isn't similar, or that the event doesn't fit" {
-  expect suggested(142, [("412", with_stray_birth), ("530", "20 mating; 48 check_pregnant")])
+  expect suggested(142, [("412", with_misfiled_birth), ("530", "20 mating; 48 check_pregnant")])
     .is_empty()
-  expect suggested(142, [("412", with_stray_birth), ("421", "60 mating; 88 check_pregnant")])
+  expect suggested(142, [("412", with_misfiled_birth), ("421", "60 mating; 88 check_pregnant")])
     .is_empty()
 }
 
 test "every sow that fits equally well is named, unless none of them has a gap" {
   due = "20 mating; 48 check_pregnant"
-  herd: [(Str, Str)] = [("412", with_stray_birth), ("413", due), ("421", due)]
+  herd: [(Str, Str)] = [("412", with_misfiled_birth), ("413", due), ("421", due)]
   expect suggested(142, herd) == ["135 birth: 412 to 413, likely", "135 birth: 412 to 421, likely"]
   expect suggested(138, herd).is_empty()
 }
@@ -69,11 +69,11 @@ test "the receiving sow of a transfer may be the wrong one" {
   ]) == ["116 moved_in: 13 to 18, likely"]
 }
 
-test "a stray that's just like one of her own records is judged the same, whichever came first" {
-  stray = ("13", "0 mating; 28 check_pregnant; 60 mating; 115 birth 9; 136 weaning 9")
+test "a misfiled record that's just like one of her own is judged the same, whichever came first" {
+  misfiled = ("13", "0 mating; 28 check_pregnant; 60 mating; 115 birth 9; 136 weaning 9")
   twice_mated = ("18", "60 mating; 66 mating; 90 check_pregnant; 176 birth 9")
-  expect suggested(177, [stray, twice_mated]) == ["60 mating: 13 to 18, possible"]
-  expect suggested(177, [twice_mated, stray]) == ["60 mating: 13 to 18, possible"]
+  expect suggested(177, [misfiled, twice_mated]) == ["60 mating: 13 to 18, possible"]
+  expect suggested(177, [twice_mated, misfiled]) == ["60 mating: 13 to 18, possible"]
 }
 
 test "a mistyped tag is suggested in the farm's first months of records too" with scenarios {

@@ -138,12 +138,12 @@ pub fn of_herd(herd: Herd) -> List<Late> {
     every animal in sow.history.animals {
       if find(animal, herd.farm) is some(step) {
         result.has(Late { tag: sow.tag, step })
-          or any finding in sow.history.findings { finding.problem is :lone_record(_) }
+          or any finding in sow.history.findings { finding.problem is :stray(_) }
       }
     }
   }
 
-  // Exactly the strays are left off.
+  // Every late sow that isn't a stray is listed.
   claim every sow in herd.sows {
     every animal in sow.history.animals {
       if not sow.is_stray(herd.farm) and find(animal, herd.farm) is some(step) {
@@ -152,6 +152,7 @@ pub fn of_herd(herd: Herd) -> List<Late> {
     }
   }
 
+  // Nobody else is, so no stray is listed.
   claim every late in result {
     any sow in herd.sows {
       sow.tag == late.tag

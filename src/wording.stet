@@ -70,7 +70,7 @@ pub fn finding(found: Finding, ranges: Ranges) -> Text {
     :two_matings_fit(rival) => "the mating of {date_text(rival.day)} fits this birth too"
     :out_of_range(which, count, allowed) => "{interval(which, count)}, outside {allowed.describe()}"
     :piglet_difference(it) => difference(it)
-    :lone_record(what) => "'{event(what)}' is the only record under this tag"
+    :stray(what) => "'{event(what)}' is the only record under this tag"
   }
 
   if found.lines.is_empty() { words } else { "{words} ({lines(found.lines)})" }
