@@ -111,6 +111,19 @@ pub fn Herd.new(
   Herd { farm, sows, later: all.filter(record => record.event.day > today), decisions: decided }
 }
 
+// Returns the sows that `overdue` and `idle` count.
+pub fn Herd.without_strays(self) -> List<read Sow> {
+  claim every sow in @sows { sow.is_stray(@farm) or result.has(sow) }
+  claim every sow in result { @sows.has(sow) and not sow.is_stray(@farm) }
+
+  var counted = List<read Sow>()
+  for sow in @sows {
+    if not sow.is_stray(@farm) { counted.push(sow) }
+  }
+
+  counted
+}
+
 pub fn Herd.stray_count(self) -> Int { @sows.count(sow => sow.is_stray(@farm)) }
 
 pub fn Herd.find(self, written: Str) -> read Sow? {

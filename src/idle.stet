@@ -1,5 +1,6 @@
 // Counts each of a sow's days in the herd as pregnant, as nursing, or as idle for one cause.
 import ./cycles { Animal, Cycle, Farm }
+import ./herd { Herd }
 import ./litters { Litter }
 import ./records { Day }
 import ./services { Outcome }
@@ -143,4 +144,26 @@ pub fn by_cause(all: [Spell]) -> List<Spell> {
     .map(activity => Spell { activity, days: days_of(all, activity) })
     .filter(total => total.days > 0)
     .sorted_by(total => -total.days)
+}
+
+// How a whole herd spent its days.
+pub type HerdDays {
+  pub readonly spells: List<Spell>,
+  sow_counts: List<Int>,  // in the order of the activities
+}
+
+pub fn HerdDays.sows_idle_for(self, cause: Activity) -> Int { @sow_counts[Int(cause)] }
+
+// Adds up the days of every tag but the strays.
+pub fn of_herd(herd: Herd, from: Day?) -> HerdDays {
+  var days = HerdDays { spells: [], sow_counts: List.filled(Activity.all.size, 0) }
+  for sow in herd.without_strays() {
+    for animal in sow.history.animals {
+      hers = spells(animal, herd.farm, from)
+      for cause in by_cause(hers) { days.sow_counts[Int(cause.activity)] += 1 }
+      days.spells += hers
+    }
+  }
+
+  days
 }

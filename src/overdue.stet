@@ -1,6 +1,6 @@
 // Works out what each sow is waiting for, and whether it's late.
 import ./cycles { Animal, Farm }
-import ./herd { Herd }
+import ./herd { Herd, Sow }
 import ./litters { Litter }
 import ./ranges { Ranges }
 import ./records { Day, Event, Kind }
@@ -121,6 +121,20 @@ pub fn find(animal: Animal, farm: Farm) -> Step? {
 
 pub data Late { tag: Text, step: Step }
 
+spec fn lists_if_late(listed: [Late], sow: Sow, farm: Farm) -> Bool {
+  every animal in sow.history.animals {
+    if find(animal, farm) is some(step) { listed.has(Late { tag: sow.tag, step }) }
+  }
+}
+
+spec fn is_rightly_listed(late: Late, herd: Herd) -> Bool {
+  any sow in herd.sows {
+    sow.tag == late.tag
+      and not sow.is_stray(herd.farm)
+      and any animal in sow.history.animals { find(animal, herd.farm) == late.step }
+  }
+}
+
 // Returns the late steps of every tag but the strays, with the longest overdue first.
 pub fn of_herd(herd: Herd) -> List<Late> {
   // A sow that has entered the herd, or has more than one record, is never left off.
@@ -145,27 +159,25 @@ pub fn of_herd(herd: Herd) -> List<Late> {
 
   // Every late sow that isn't a stray is listed.
   claim every sow in herd.sows {
-    every animal in sow.history.animals {
-      if not sow.is_stray(herd.farm) and find(animal, herd.farm) is some(step) {
-        result.has(Late { tag: sow.tag, step })
-      }
-    }
+    if not sow.is_stray(herd.farm) { lists_if_late(result, sow, herd.farm) }
   }
 
   // Nobody else is, so no stray is listed.
-  claim every late in result {
-    any sow in herd.sows {
-      sow.tag == late.tag
-        and not sow.is_stray(herd.farm)
-        and any animal in sow.history.animals { find(animal, herd.farm) == late.step }
-    }
-  }
+  claim every late in result { is_rightly_listed(late, herd) }
 
   var all = List<Late>()
-  for sow in herd.sows {
-    if sow.is_stray(herd.farm) { continue }
+  counted = herd.without_strays()
+  for at, sow in counted {
+    invariant every done in counted[..at] { lists_if_late(all, done, herd.farm) }
+    invariant every late in all { is_rightly_listed(late, herd) }
+
+    prove herd.sows.has(sow) and not sow.is_stray(herd.farm)
     for animal in sow.history.animals {
-      if find(animal, herd.farm) is some(step) { all.push(Late { tag: sow.tag, step }) }
+      invariant every late in all { is_rightly_listed(late, herd) }
+
+      step = find(animal, herd.farm) else continue
+      prove is_rightly_listed(Late { tag: sow.tag, step }, herd)
+      all.push(Late { tag: sow.tag, step })
     }
   }
 

@@ -13,11 +13,6 @@ import ./wording
 
 fn is_since(day: Day, from: Day?) -> Bool { day >= (from else return true) }
 
-fn heading(title: Str, herd: Herd, from: Day?, strays: Int = 0) -> Text {
-  period = from.map(day => " from {date_text(day)}") else ""
-  wording.heading("{title}{period}", herd, strays)
-}
-
 // Says where a litter's piglets came from or went, as in "3 to 421".
 fn transfers(litter: Litter, kind: Kind, direction: Str) -> List<Text> {
   litter.events
@@ -57,7 +52,7 @@ pub fn of_litters(herd: Herd, from: Day?) -> Text {
     }
   }
 
-  title = heading("Litters", herd, from)
+  title = wording.heading("Litters", herd, from)
   if rows.size == 1 { return "{title}There are no litters.\n" }
   title
     + unicode.format_table(rows, [:left, :right, :right, :right, :right, :right, :right, :right])
@@ -108,7 +103,7 @@ pub fn of_problems(herd: Herd, from: Day?) -> Text {
     }
   }
 
-  title = heading("Problems in the records", herd, from)
+  title = wording.heading("Problems in the records", herd, from)
   problems = if rows.size == 1 {
     "There are no problems.\n"
   } else {
@@ -134,7 +129,7 @@ pub fn to_decide(herd: Herd) -> Text {
 
 pub fn of_overdue(herd: Herd) -> Text {
   late = overdue.of_herd(herd)
-  title = wording.heading("Overdue", herd, herd.stray_count())
+  title = wording.heading("Overdue", herd, omits_strays: true)
   if late.is_empty() { return "{title}No sow is overdue.\n" }
   var rows: List<List<Text>> = [["Sow", "Overdue for", "Days late", "Due by", "Since"]]
   for Late { tag, step } in late {
@@ -150,30 +145,21 @@ fn days_row(words: Str, days: Int, total: Int) -> List<Text> {
 }
 
 pub fn of_idle_days(herd: Herd, from: Day?) -> Text {
-  var all = List<idle.Spell>(), sows = List<Int>.filled(Activity.all.size, 0)
-  for sow in herd.sows {
-    if sow.is_stray(herd.farm) { continue }
-    for animal in sow.history.animals {
-      hers = idle.spells(animal, herd.farm, from)
-      for cause in idle.by_cause(hers) { sows[Int(cause.activity)] += 1 }
-      all += hers
-    }
-  }
-
-  title = heading("Idle days", herd, from, herd.stray_count())
-  total = all.sum(spell => spell.days)
+  days = idle.of_herd(herd, from)
+  title = wording.heading("Idle days", herd, from, omits_strays: true)
+  total = days.spells.sum(spell => spell.days)
   if total == 0 { return "{title}There are no days to count.\n" }
   var rows: List<List<Text>> = [["Cause", "Days", "Share", "Sows"]]
-  for cause in idle.by_cause(all) {
+  for cause in idle.by_cause(days.spells) {
     row = days_row(cause.activity.words, cause.days, total)
-    rows.push(row + [sows[Int(cause.activity)].with_commas()])
+    rows.push(row + [days.sows_idle_for(cause.activity).with_commas()])
   }
 
   rows.push([])
-  rows.push(days_row("idle in all", idle.idle_days(all), total))
+  rows.push(days_row("idle in all", idle.idle_days(days.spells), total))
   for activity in Activity.all {
     if not activity.is_idle {
-      rows.push(days_row(activity.words, idle.days_of(all, activity), total))
+      rows.push(days_row(activity.words, idle.days_of(days.spells, activity), total))
     }
   }
 

@@ -98,16 +98,18 @@ pub fn finding_date(found: Finding, sow: Sow) -> Text {
   date(found.day, found.problem is :unrecorded(_, _) or not has_record)
 }
 
-// Opens a report with what it rests on. `strays` is the number of tags that it leaves out.
-pub fn heading(title: Str, herd: Herd, strays: Int = 0) -> Text {
+// Opens a report with what it rests on, and what it leaves out.
+pub fn heading(title: Str, herd: Herd, from: Day? = none, omits_strays: Bool = false) -> Text {
+  period = from.map(day => " from {date_text(day)}") else ""
   source = if herd.farm.ranges == Ranges {} { "the default" } else { "the farm's" }
-  var text = "{title}, as of {date_text(herd.farm.today)}, by {source} ranges\n"
+  var text = "{title}{period}, as of {date_text(herd.farm.today)}, by {source} ranges\n"
   if herd.later.first() is some(first) {
     count = herd.later.count(record => record.event.kind is not :moved_in)
     left_out = count.with_noun("record", "records")
     text.add("Left out: {left_out} with a later date, the first on line {first.event.line}\n")
   }
 
+  strays = if omits_strays { herd.stray_count() } else { 0 }
   if strays > 0 {
     text.add("Not counted: {strays.with_noun("tag", "tags")} with a single record\n")
   }
