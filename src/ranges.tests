@@ -30,7 +30,7 @@ test "a pregnancy of no days is refused" (longest: u16) {
   expect faults("stage,min,max\npregnancy,0,{longest}") == ["2: a pregnancy takes at least a day"]
 }
 
-fn faults(text: Str) -> List<Text> {
+pub fn faults(text: Str) -> List<Text> {
   _ = parse(text) catch e { return e.lines.map(bad => "{bad.line}: {bad.reason}") }
   []
 }

@@ -55,31 +55,48 @@ fn header_fault(names: [Text], required: [Str], optional: [Str]) -> Text? {
   none
 }
 
-fn column_names(header: [Text]) -> List<Text> {
-  header.map(name => unicode.trim(name).lower_ascii())
+// A file whose header has been read. It's at the header until `advance` moves it to a row.
+type Sheet { reader: csv.Reader, separator: csv.Separator, names: List<Text> = [] }
+
+fn Sheet.new(text: Str, separator: csv.Separator) -> Sheet {
+  var sheet = Sheet { reader: csv.reader(text, separator), separator }
+  if not sheet.advance() { fail BadLine { line: 1, reason: "the file has no header" } }
+  sheet.names = sheet.reader.row.map(name => unicode.trim(name).lower_ascii())
+  sheet
 }
 
-fn has_header(text: Str, separator: csv.Separator, required: [Str]) -> Bool {
-  var reader = csv.reader(text, separator)
-  while (reader.next() catch _ { false }) {
-    if reader.row.all(cell => cell.is_blank()) { continue }
-    return header_fault(column_names(reader.row), required, []) is none
+// Moves to the next row that isn't blank, or returns false at the end of the file.
+fn Sheet.advance(edit self) -> Bool {
+  loop {
+    has_row = @reader.next() catch e { fail BadLine { line: e.line, reason: "{e.kind.message()}" } }
+    if not has_row { return false }
+    if @reader.row.any(cell => not cell.is_blank()) { return true }
   }
-
-  false
 }
+
+fn Sheet.row(self) -> Row {
+  Row { line: @reader.line, names: @names, cells: @reader.row }
+}
+
+fn Sheet.bad_line(self, reason: Str) -> BadLine { BadLine { line: @reader.line, reason } }
 
 const separators: [csv.Separator; 4] = [',', ';', '\t', '|']
 
-// The header decides, since notes can mislead a guess. That's only used to say what a header lacks.
-fn find_separator(text: Str, required: [Str]) -> csv.Separator {
-  separators.first_where(separator => has_header(text, separator, required))
-    else csv.guess_separator(text)
+// Reads the header with the first separator that splits it into the required columns. The rows have
+// no say in that, since their notes may be full of other separators.
+fn read_header(text: Str, required: [Str]) -> Sheet {
+  for separator in separators {
+    sheet = Sheet(text, separator) catch _ { continue }
+    if header_fault(sheet.names, required, []) is none { return sheet }
+  }
+
+  // The file will be refused. A guess at its separator lets the message name the right column.
+  Sheet(text, csv.guess_separator(text))
 }
 
 const padding = ascii_set(" \r")
 
-pub const runs_on = "a quoted cell runs on over another row, so look for a stray quote mark"
+const runs_on = "a quoted cell runs on over another row, so look for a stray quote mark"
 
 // A ditto mark has a cell to itself, so the text between two of them has a separator at one end,
 // and a separator or a line break at the other. One of the two rows may have the wrong separator.
@@ -118,6 +135,16 @@ fn Row.hides_a_row(self, separator: csv.Separator, is_row: fn(Row) -> Bool) -> B
   rows > own or @cells.any(cell => is_between_dittos(cell, separator))
 }
 
+// Returns why the cells at hand can't be taken as one row of the header's columns, if they can't.
+fn Sheet.layout_fault(self, is_row: fn(Row) -> Bool) -> BadLine? {
+  row = @row()
+  if row.cells.size > @names.size and row.cells[@names.size..].any(cell => not cell.is_blank()) {
+    return @bad_line("the row has more cells than the header")
+  }
+
+  if row.hides_a_row(@separator, is_row) { @bad_line(runs_on) } else { none }
+}
+
 // Passes on each row below the header that isn't blank. Columns may come in any order, and those
 // that aren't named here are ignored. `is_row` tells a row, even one with a slip, from a line of
 // someone's note.
@@ -128,41 +155,26 @@ pub fn each_row(
   is_row: fn(Row) -> Bool,
   handle: fn(Row) fails BadRow,
 ) {
-  separator = find_separator(text, required)
-  var reader = csv.reader(text, separator), bad = List<BadLine>()
-  var names = List<Text>()
+  var sheet = read_header(text, required) catch e { fail Unreadable { lines: [e] } }
+  if header_fault(sheet.names, required, optional) is some(reason) {
+    fail Unreadable { lines: [sheet.bad_line(reason)] }
+  }
+
+  // A quote mark in the header can hide a row too.
+  var bad = List<BadLine>()
+  if sheet.layout_fault(is_row) is some(fault) { bad.push(fault) }
   loop {
-    has_row = reader.next() catch e {
-      bad.push(BadLine { line: e.line, reason: "{e.kind.message()}" })
+    has_row = sheet.advance() catch e {
+      bad.push(e)
       break
     }
 
     if not has_row { break }
-    if reader.row.all(cell => cell.is_blank()) { continue }
-    line = reader.line
-    is_header = names.is_empty()
-    if is_header {
-      names = column_names(reader.row)
-      if header_fault(names, required, optional) is some(reason) {
-        fail Unreadable { lines: [BadLine { line, reason }] }
-      }
+    if sheet.layout_fault(is_row) is some(fault) {
+      bad.push(fault)
+    } else {
+      handle(sheet.row()) catch e { bad.push(sheet.bad_line(e.reason)) }
     }
-
-    if reader.row.size > names.size and reader.row[names.size..].any(cell => not cell.is_blank()) {
-      bad.push(BadLine { line, reason: "the row has more cells than the header" })
-      continue
-    }
-
-    row = Row { line, names, cells: reader.row }
-    if row.hides_a_row(separator, is_row) {
-      bad.push(BadLine { line, reason: runs_on })
-    } else if not is_header {
-      handle(row) catch e { bad.push(BadLine { line, reason: e.reason }) }
-    }
-  }
-
-  if names.is_empty() and bad.is_empty() {
-    bad.push(BadLine { line: 1, reason: "the file has no header" })
   }
 
   if not bad.is_empty() { fail Unreadable { lines: bad } }

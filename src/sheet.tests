@@ -1,8 +1,14 @@
-// Separators, notes and quote marks, in each of the three kinds of file.
+// Headers, separators, notes and quote marks, in each of the three kinds of file.
 import server/scenarios { run_command, write_file }
 import ./decision_file { decisions_header }
 import ./main { printed_lines, refused, with_tool }
+import ./ranges
 import ./records { date_text }
+
+test "the header is the first line that isn't blank, and its fault is named with any separator" {
+  expect ranges.faults(";;\n \nstage;min;max\nheat;2;1\n") == ["4: min is above max"]
+  expect ranges.faults(";;\nstage;min\nheat;2\n") == ["2: the header has no column 'max'"]
+}
 
 test "a row that ditto marks have made into a note isn't lost without a word" with scenarios {
   with_tool(() => {
