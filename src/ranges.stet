@@ -45,21 +45,21 @@ fn Ranges.of_stage(self, stage: Stage) -> edit Range {
   }
 }
 
+fn stage_named(word: Str) -> Stage? { Stage.all.first_where(each => each.word == word) }
+
 fn read_stage(row: Row) -> Stage {
   word = row.keyword("stage")
-  Stage.all.first_where(each => each.word == word) else {
+  stage_named(word) else {
     known = Stage.all.map(each => each.word).join(", ")
     fail BadRow { reason: "unknown stage '{word}' (the stages are {known})" }
   }
 }
 
-// A range with a slip still has its stage, or else both its numbers.
+// A range with a slip still has its stage and a cell for its min, or else both its numbers.
 fn looks_like_range(row: Row) -> Bool {
-  _ = read_stage(row) catch _ {
-    return ["min", "max"].all(column => row.cell(column).to_int() is not none)
-  }
-
-  row.reaches("min")
+  has_stage = stage_named(sheet.as_keyword(row.cell("stage"))) is not none
+  has_numbers = ["min", "max"].all(column => row.cell(column).to_int() is not none)
+  (has_stage and row.reaches("min")) or has_numbers
 }
 
 // A stage that the file leaves out keeps its default.

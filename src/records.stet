@@ -78,24 +78,25 @@ fn read_day(row: Row) -> Day {
   date.day_number()
 }
 
+fn kind_named(word: Str) -> Kind? { Kind.all.first_where(kind => kind.word == word) }
+
 fn read_kind(row: Row) -> Kind {
   word = row.keyword("event")
-  Kind.all.first_where(kind => kind.word == word) else {
+  kind_named(word) else {
     known = Kind.all.filter(kind => kind is not :moved_in).map(kind => kind.word).join(", ")
     fail BadRow { reason: "unknown event '{word}' (the events are {known})" }
   }
 }
 
+fn looks_like_tag(text: Str) -> Bool {
+  text.bytes.any(byte => byte.is_digit()) and not text.has(' ')
+}
+
 // A record with a slip still has its event, or else its date and its tag.
 pub fn looks_like_record(row: Row) -> Bool {
   if not ["date", "sow", "event"].all(column => row.reaches(column)) { return false }
-  _ = read_kind(row) catch _ {
-    sow = row.cell("sow")
-    is_tag = sow.bytes.any(byte => byte.is_digit()) and not sow.has(' ')
-    return is_tag and time.Date.parse(row.cell("date")) is not none
-  }
-
-  true
+  has_event = kind_named(sheet.as_keyword(row.cell("event"))) is not none
+  has_event or (looks_like_tag(row.cell("sow")) and time.Date.parse(row.cell("date")) is not none)
 }
 
 // A transfer is read from the giver's side.

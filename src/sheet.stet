@@ -36,9 +36,9 @@ pub fn Row.number(self, column: Str) -> u16 {
 }
 
 // Reads a word such as "Part weaning" as "part-weaning".
-pub fn Row.keyword(self, column: Str) -> Text {
-  @required(column).lower_ascii().replace(" ", "-").replace("_", "-")
-}
+pub fn as_keyword(text: Str) -> Text { text.lower_ascii().replace(" ", "-").replace("_", "-") }
+
+pub fn Row.keyword(self, column: Str) -> Text { as_keyword(@required(column)) }
 
 fn header_fault(names: [Text], required: [Str], optional: [Str]) -> Text? {
   for column in required {
