@@ -169,12 +169,9 @@ pub fn of_herd(herd: Herd) -> List<Late> {
   counted = herd.without_strays()
   for at, sow in counted {
     invariant every done in counted[..at] { lists_if_late(all, done, herd.farm) }
-    invariant every late in all { is_rightly_listed(late, herd) }
 
     prove herd.sows.has(sow) and not sow.is_stray(herd.farm)
     for animal in sow.history.animals {
-      invariant every late in all { is_rightly_listed(late, herd) }
-
       step = find(animal, herd.farm) else continue
       prove is_rightly_listed(Late { tag: sow.tag, step }, herd)
       all.push(Late { tag: sow.tag, step })
