@@ -8,30 +8,31 @@ None.
    mating is given two births.
 2. Piglets born alive plus those received equal those weaned, moved, dead or still nursing, or the
    difference is flagged.
-3. Only records that the manager accepts or voids are read differently from how they were written.
-   Every report says so, and no file is ever changed.
-4. No row is lost without a word. Its record is in a cycle, or it's reported, as set aside or as
-   voided, or the file is refused.
+3. Only records that the manager accepts or voids are read differently from how they were written,
+   and the results are exactly those of records that were edited by hand as decided. Every report
+   counts those decisions, and no file is ever changed.
+4. No row of the records is lost without a word. Its record is in a sow's history, or it's reported,
+   as later than the report's day, set aside or voided, or the file is refused.
 5. A record that's entered late gives the same result as one that's entered on time.
 6. Each of a sow's days in the herd is counted once: as pregnant, as nursing, or as idle for one cause.
-7. A sow in the herd who is past the farm's limit for her next step is on the overdue list.
-8. Cycles, litters, idle days, overdue sows and problems are exactly what the records would give if
-   they were edited by hand as decided.
-9. Sorting the records, or adding late ones, never moves a decision to a record that says something
+7. A sow whose history has her in the herd, and past the farm's limit for her next step, is on the
+   overdue list. A stray isn't taken for a sow in the herd.
+8. Sorting the records, or adding late ones, never moves a decision to a record that says something
    else.
-10. No tag is left out of a report without being counted in its heading.
-11. Only strays are left out of `overdue` and `idle`, and that changes no other tag's row or days.
-    A stray is a tag that `problems`, without `--from`, flags for having only one record. So every
-    tag that's left out is flagged. A stray isn't taken for a sow in the herd.
+9. Only strays are left out of a report, and only of `overdue` and `idle`. Each is counted in the
+   heading, and is flagged by `problems` without `--from`. Leaving one out changes no other tag's row
+   or days.
 
 ## Other rules
+README.md gives the main rules, and the known limits.
+
 Reading
 - Tags ignore the case of A to Z, but not leading zeros. Unknown columns, and cells that an event
   doesn't use, are ignored. Commas, semicolons, tabs or bars may separate the cells.
 - The rule on quoted cells of several lines holds for headers and decisions too. In a file of ranges,
   a line looks like a row if it has a stage, or else both its numbers.
 - Counts of piglets and days in a range go up to 65,535.
-- A late record's date is the day on which the event happened. Dates are never shifted to fit.
+- Recorded dates are never shifted to fit.
 - Records dated after the report's day are left out, and the report's heading counts them.
 - One day's events are taken in the order of a cycle. Piglets received on the day of a weaning come
   after it, and a mating comes after a birth. So a piglet that's lost on the day when a sow weans and
@@ -41,15 +42,13 @@ Decisions
 - A row names a record by its date, sow and event, and the piglets, to or boar that the event uses.
   The boar has to be spelled just as in the record, capitals included, and a blank one names only a
   mating that has none. A row always names what the workers wrote, and never a corrected record.
-- Among identical records, each accept or void takes the first that's left, and the file is refused
-  if none is. A reject covers them all, and takes none.
 - An accept takes the whole record, so a transfer with both tags wrong has to be edited, or voided
   and entered again.
-- A row that names no record is unmatched, even a reject. A row with no decision is ignored, even if
-  it can't be read as a record, and so is a void's tag.
-- An accepted record gets no more suggestions, for either column. A rejected tag counts as not
-  similar, for that column of that record. If a correction makes a record identical to one of the
-  sow's own, hers is judged as if it came first.
+- Even a reject is unmatched if it names no record. A row with no decision is ignored even if it
+  can't be read as a record, and so is a void's tag.
+- An accept ends the suggestions for both columns. A rejected tag counts as not similar, for that
+  column of that record. If a correction makes a record identical to one of the sow's own, hers is
+  judged as if it came first.
 - The heading counts the whole file. `problems` and `history` list decisions by date and then in the
   order of the decisions file, even those after the report's day. A matched reject isn't listed.
 - `decisions` prints each decided row's cells as they were typed, under its own ten columns, and
@@ -57,45 +56,46 @@ Decisions
 
 Animals
 - An entry after a removal, or more than a pregnancy after the tag's last record, is a new animal.
-  A sow may have matings and checks before her entry, if she was bought pregnant.
+- A sow that was bought pregnant may have matings and checks before her entry. If any is more than
+  the longest pregnancy before it, the entry is set aside, unless it begins a new animal.
 - A tag isn't followed to a new sow on the day of the last one's removal, or to one that's already
   mated. The entry or the earlier records are set aside, and the two sows may be taken for one.
 - After a removal, only her piglets' deaths, transfers and weaning are taken, for up to the longest
   nursing. If two other records follow, with at most a pregnancy before each, the removal is set
   aside instead.
-- A tag with one record is flagged once the records go back more than a pregnancy, unless that's an
-  entry, or a removal from that first stretch. A mating or a birth that may be from before the first
-  record isn't flagged as missing.
+- A mating or a birth that may be from before the first record isn't flagged as missing.
 
 Matings and births
 - If several matings fit a birth, one that no open check or abortion follows wins, then the one
   nearest the middle of the range, then the earliest. It's flagged if they're from different heats.
-- A heat that misses the range by seven days or less stands even if she was still nursing, and the
-  birth overrules what came during that pregnancy. Of two matings that miss equally, the earlier
-  wins. A birth that wasn't recorded has no such leeway.
+- A heat that misses the range by seven days or less stands whole, even if she was still nursing. Of
+  two matings that miss equally, the earlier wins. A birth that wasn't recorded has no such leeway.
 - Of two births less than a pregnancy apart, the one with a fitting mating stands, then the one
   with a fitting weaning, then the earlier.
-- A mating while she's still nursing is set aside until a birth bears it out, and meanwhile she may
-  be listed as overdue for a mating.
+- A mating while she's still nursing is set aside, and she may then be listed as overdue for a mating.
+  It stands once a birth is linked to it, but any earlier matings of its heat stay set aside.
 - A birth overrules an open check, an abortion or a later mating during its pregnancy.
-- A check sooner than the farm's range counts for nothing. A pregnant check overrules an open one
-  if there wasn't time for a new pregnancy between them.
-- Of a pregnant and an open check on one day, the pregnant one stands, and the open one is set aside
-  with both lines. If either is set aside for another reason, only that is reported.
+- Otherwise a check counts unless it's sooner after her mating than the farm's range, or it's an open
+  one that a pregnant one overrules. That takes a pregnant check on the same day, or too soon after it
+  for a new pregnancy. Only on the same day is the open check set aside, with both lines, and if either
+  is set aside for another reason, only that is reported. A birth's unrecorded mating is still dated
+  after an open check that's too soon, or is overruled on a later day, if the range allows.
 - An abortion ends her last mating only within the longest pregnancy. A second one shows a new
   mating, unless it's sooner after the first than a check could be.
 - A birth is inferred from piglet records, or from a mating a whole cycle after a checked pregnancy.
-  A mating is inferred from a check, an abortion or a birth, and a weaning from later breeding.
+  A mating, an open check or an abortion during that pregnancy can prevent it, even one that's then
+  set aside.
 - Otherwise a checked pregnancy that runs out of time counts as failed. Once she's mated again or
-  leaves, it's flagged as a birth or a loss that wasn't recorded.
+  leaves, it's flagged as a birth or a loss that wasn't recorded, unless an open check came first.
+- A mating is inferred from a check, an abortion or a birth, and a weaning from later breeding. Later
+  records are judged by the estimated date, and not by the span that it could fall in.
 - Piglet records show no new birth while they follow on from her last one, with no breeding and no
   gap over the longest nursing or `weaning-to-mating`. So a nurse sow may nurse for any time.
 - A mating sooner than the range after an entry or a weaning is flagged. A later one is idle days.
 - Only the `max` of `heat` is used.
 
 Litters
-- The piglets that are still nursing are what is left of the litter. Missing piglets show once the
-  litter has ended, and a surplus shows at once.
+- A surplus of piglets is flagged at once, without waiting for the weaning.
 - Piglets received within `weaning-to-mating` of a weaning, before she's mated, are a nurse sow's
   litter, which is balanced apart. Weanings on one day add up, and a later one is set aside.
 - Receiving piglets restarts the time until weaning is due.
@@ -107,11 +107,10 @@ Litters
 - If a weaning wasn't recorded, or the sow left with piglets, those that remain are unaccounted for.
 
 Reports
-- To find the strays, a tag's records are counted up to the report's day, as decided, whatever
-  `--from` is. A transfer counts for both its tags. Identical rows each count, and so do records that
-  are set aside.
-- `Not counted` gives the number of strays, even those that wouldn't have been overdue or had days.
-  It comes between `Left out` and `Decisions`, only in `overdue` and `idle`, and only if there are any.
+- To find the strays, records before `--from` count too. So do identical rows, and records that are
+  set aside.
+- `Not counted` includes strays that wouldn't have been overdue or had days. It comes between
+  `Left out` and `Decisions`, and only if there are any.
 - A sow is overdue for one thing at a time. The check and the birth are timed from the last mating
   of the heat. After an open check or an abortion, she has `return-to-heat` to be mated again.
 - A day in the herd is idle if she's neither nursing nor carrying a litter. So are all the days of a
@@ -119,7 +118,7 @@ Reports
 - Days count from her entry, or else her first record in a cycle, and the last day isn't counted.
   Estimated dates count like recorded ones. A mating counts as pregnant until it's known to have
   failed, and nursing past the limit with no weaning recorded is idle.
-- Days on which a litter's count is down to none are idle, as after a weaning, unless more piglets
-  left it than it had.
+- Days on which a litter's count is down to none are idle, as after a weaning. If more piglets left it
+  than it had, she counts as nursing until its last record, and as idle after that.
 - Tags are similar if one character differs, is dropped or added, or two neighbors are swapped.
   Only a record that's doubtful where it stands is suggested for another tag.
