@@ -74,19 +74,22 @@ Matings and births
   with a fitting weaning, then the earlier.
 - A mating while she's still nursing is set aside, and she may then be listed as overdue for a mating.
   It stands once a birth is linked to it, but any earlier matings of its heat stay set aside.
-- A birth overrules an open check, an abortion or a later mating during its pregnancy.
-- Otherwise a check counts unless it's sooner after her mating than the farm's range, or it's an open
-  one that a pregnant one overrules. That takes a pregnant check on the same day, or too soon after it
-  for a new pregnancy. Only on the same day is the open check set aside, with both lines, and if either
-  is set aside for another reason, only that is reported. A birth's unrecorded mating is still dated
-  after an open check that's too soon, or is overruled on a later day, if the range allows.
+- Where records disagree about a pregnancy, it's settled as follows:
+  - A birth overrules an open check, an abortion or a later mating during its pregnancy.
+  - A check that's sooner after her mating than the farm's range is set aside.
+  - A pregnant check overrules an earlier open one if there wasn't time for a new pregnancy between
+    them. If they're on one day, the open one is also set aside, with both lines, unless either is
+    set aside for another reason. Then only that is reported.
+  - An open check that's too soon, or is overruled on a later day, still has one effect. A birth's
+    unrecorded mating is dated after it, if the range allows.
 - An abortion ends her last mating only within the longest pregnancy. A second one shows a new
   mating, unless it's sooner after the first than a check could be.
 - A birth is inferred from piglet records, or from a mating a whole cycle after a checked pregnancy.
   A mating, an open check or an abortion during that pregnancy can prevent it, even one that's then
   set aside.
 - Otherwise a checked pregnancy that runs out of time counts as failed. Once she's mated again or
-  leaves, it's flagged as a birth or a loss that wasn't recorded, unless an open check came first.
+  leaves, it's flagged as a birth or a loss that wasn't recorded, unless she has been checked open
+  in the meantime.
 - A mating is inferred from a check, an abortion or a birth, and a weaning from later breeding. Later
   records are judged by the estimated date, and not by the span that it could fall in.
 - Piglet records show no new birth while they follow on from her last one, with no breeding and no
